@@ -1,0 +1,18 @@
+// Builds small stories for tests.
+import ./story { Action, Clues, Event, Fact, Place, Scene, Story }
+import ./story_time { StoryTime }
+
+pub fn event(action: Action, fact: Fact) -> Event {
+  Event { action, fact, is_hidden: false, place: Place { file: "book", line: 1 } }
+}
+
+pub fn scene(minute: Int, events: [Event]) -> Scene { Scene { time: StoryTime(minute), events } }
+
+// The killer follows from the boots and the motive, or from the diary. The motive follows from the
+// will.
+pub fn mystery(scenes: [Scene]) -> Story {
+  var deductions = Map<Fact, List<Clues>>()
+  deductions["killer"] = [["boots", "motive"], ["diary"]]
+  deductions["motive"] = [["will"]]
+  Story { deductions, scenes }
+}

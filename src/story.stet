@@ -1,0 +1,42 @@
+// A tagged novel, with its prose left out.
+import ./story_time { StoryTime }
+
+// Both are names, spelled as they were declared.
+pub type Character = distinct Text
+pub type Fact = distinct Text
+
+// Where a tag is in the manuscript.
+pub data Place { file: Text, line: Int }
+
+Place is Shown {
+  fn text(self) -> Text { "{@file}:{@line}" }
+}
+
+pub type Action =
+  | witness(witnesses: List<Character>)
+  | say(speaker: Character, listeners: List<Character>)
+  | lie(speaker: Character, listeners: List<Character>)
+  | deduce(who: Character)
+  | act(who: Character)  // Someone behaves as only a person who knows the fact would.
+  | narrate              // The narrator tells the reader, and no character.
+
+// One thing that happens to one fact. If it's hidden, the reader doesn't see it happen.
+pub data Event { action: Action, fact: Fact, is_hidden: Bool, place: Place }
+
+pub data Scene { time: StoryTime, events: List<Event> }
+
+// All that it takes to deduce a fact in one way.
+pub type Clues = List<Fact>
+
+pub data Story {
+  deductions: Map<Fact, List<Clues>>,  // The ways to deduce each fact. Any one of them will do.
+  scenes: List<Scene>,                 // These are in page order.
+}
+
+// Returns what stands between someone and deducing `fact`, by the way that they're closest to
+// completing. It's empty if they can deduce it, and the fact itself if nobody ever could.
+pub fn Story.missing_clues(self, fact: Fact, has: fn(Fact) -> Bool) -> List<Fact> {
+  ways = @deductions.get(fact) else return [fact]
+  nearest = ways.min_by(clues => clues.count(clue => not has(clue))) else return [fact]
+  nearest.filter(clue => not has(clue))
+}
