@@ -1,0 +1,122 @@
+// Reads one line of a manuscript. Names aren't looked up here.
+import unicode
+import ./story_time { StoryTime }
+
+pub type Tag =
+  | heading  // A Markdown heading, which ends a scene.
+  | character(name: Text)
+  | fact(name: Text, description: Text, is_clue: Bool)
+  | deduction(fact: Text, clues: List<Text>)
+  | scene(time: StoryTime, is_offstage: Bool)
+  | present(names: List<Text>)
+  | leaves(names: List<Text>)
+  | event(deed: Deed, facts: List<Text>, is_hidden: Bool)
+
+// Where a list of people is none, it means whoever is present.
+pub type Deed =
+  | witness(witnesses: List<Text>?)
+  | says(speaker: Text, listeners: List<Text>?)
+  | lies(speaker: Text, listeners: List<Text>?)
+  | deduces(who: Text)
+  | acts(who: Text)
+  | narrates
+
+table Keyword | form: Str {
+  character   | "NAME"
+  fact        | "FACT[: DESCRIPTION]"
+  clue        | "FACT[: DESCRIPTION]"
+  deduction   | "FACT: CLUE, ..."
+  scene       | "YYYY-MM-DD HH:MM [TITLE]"
+  offstage    | "YYYY-MM-DD HH:MM [TITLE]"
+  present     | "NAME, ..."
+  leaves      | "NAME, ..."
+  witness     | "[NAME, ...:] FACT, ..."
+  says        | "NAME [to NAME, ...]: FACT, ..."
+  lies        | "NAME [to NAME, ...]: FACT, ..."
+  deduces     | "NAME: FACT, ..."
+  acts        | "NAME: FACT, ..."
+  narrates    | "FACT, ..."
+  hidden      | "witness|says|lies|deduces|acts ..."
+}
+
+pub data BadTag { message: Text }
+
+// Returns none for prose.
+pub fn parse(line: Str) -> Tag? {
+  text = unicode.trim(line)
+  if is_heading(text) { return :heading }
+  words = unicode.words(try text.strip_prefix("@"))
+  if words is [first, second, ..] and keyword_of(first) == :hidden {
+    return match parse_words(second, words[2..]) {
+      :event(deed, facts, false) if deed is not :narrates => :event(deed, facts, true)
+      else => fail expected(:hidden)
+    }
+  }
+
+  parse_words(words.first() else "", words[min(1, words.size)..])
+}
+
+fn is_heading(text: Str) -> Bool {
+  (marks, _) = text.cut(' ')
+  marks.size > 0 and marks.bytes.all(byte => byte == '#')
+}
+
+fn keyword_of(word: Str) -> Keyword? { Keyword.from_name(word.lower_ascii()) }
+
+fn expected(keyword: Keyword) -> BadTag {
+  BadTag { message: "expected @{keyword.name} {keyword.form}" }
+}
+
+fn parse_words(first: Str, rest: [Str]) -> Tag {
+  keyword = keyword_of(first)
+    else fail BadTag { message: "@{first} isn't a tag. If this line is prose, begin it with \\@" }
+  parse_body(keyword, rest.join(" ")) else fail expected(keyword)
+}
+
+// The words of `body` have single spaces between them.
+fn parse_body(keyword: Keyword, body: Str) -> Tag? {
+  (head, tail) = body.cut(':')
+  match keyword {
+    :character => :character(try name(body))
+    :fact | :clue => :fact(try name(head), (tail else "").trim(), keyword == :clue)
+    :deduction => :deduction(try name(head), try names(try tail))
+    :scene | :offstage => :scene(try leading_time(body), keyword == :offstage)
+    :present => :present(try names(body))
+    :leaves => :leaves(try names(body))
+    :witness if tail is none => event(:witness(none), body)
+    :witness => event(:witness(try names(head)), try tail)
+    :says | :lies => {
+      (speaker, listeners) = try speaker_and_listeners(head)
+      event(
+        if keyword == :says { :says(speaker, listeners) } else { :lies(speaker, listeners) },
+        try tail,
+      )
+    }
+    :deduces => event(:deduces(try name(head)), try tail)
+    :acts => event(:acts(try name(head)), try tail)
+    :narrates => event(:narrates, body)
+    :hidden => none  // `parse` deals with one that has a tag after it.
+  }
+}
+
+fn event(deed: Deed, facts: Str) -> Tag? { :event(deed, try names(facts), false) }
+
+fn leading_time(body: Str) -> StoryTime? {
+  story_time.parse(body.split(' ').list().first_items(2).join(" "))
+}
+
+fn speaker_and_listeners(text: Str) -> (Text, List<Text>?)? {
+  (speaker, rest) = text.cut_text(" to ")
+  listeners = rest else return (try name(speaker), none)
+  (try name(speaker), try names(listeners))
+}
+
+fn name(text: Str) -> Text? {
+  if text.is_blank() or text.has(',') or text.has(':') { none } else { text.trim() }
+}
+
+fn names(text: Str) -> List<Text>? {
+  var found = List<Text>()
+  for part in text.split(',') { found.push(try name(part)) }
+  found
+}
