@@ -1,0 +1,171 @@
+// Turns a manuscript's files into a story, or lists the mistakes in their tags.
+import ./names { Names }
+import ./story { Action, Character, Event, Fact, Place, Scene, Story }
+import ./tags { Deed, Tag }
+
+pub data File { name: Text, text: Text }
+
+pub data Book {
+  story: Story = Story { deductions: Map(), scenes: [] },
+  names: Names = Names.new(),
+  descriptions: Map<Fact, Text> = Map(),
+  clues: Set<Fact> = Set(),
+}
+
+pub data Mistake { place: Place, message: Text }
+pub data Invalid { mistakes: List<Mistake> }
+
+// A scene that's still being read.
+type Stage { is_offstage: Bool, present: List<Character> = [] }
+
+type Misplaced =
+  | outside_scene
+  | absent(Character)
+  | no_witness
+  | tells_self
+  | circular
+  | narrated_offstage
+
+// The files are in page order. Each of the three passes needs the one before it to be clean, so
+// that one slip isn't reported again at every tag that depends on it.
+pub fn read(files: [File]) -> Book {
+  var book = Book {}, mistakes = List<Mistake>()
+  tagged = files.map(file => find_tags(file, edit mistakes))
+  if not mistakes.is_empty() { fail Invalid { mistakes } }
+
+  // Names are declared for the whole book, so that moving a chapter can't undeclare one.
+  for file_tags in tagged {
+    for (place, tag) in file_tags {
+      book.declare(tag, place) catch e { mistakes.push(Mistake { place, message: e.message }) }
+    }
+  }
+
+  if not mistakes.is_empty() { fail Invalid { mistakes } }
+
+  for file_tags in tagged {
+    // A scene never runs on into the next file, which may be a different one tomorrow.
+    var stage: Stage? = none
+    for (place, tag) in file_tags {
+      book.add(tag, place, edit stage) catch e {
+        message = match e {
+          names.BadName(bad) => bad.message
+          Misplaced(why) => explain(why)
+        }
+
+        mistakes.push(Mistake { place, message })
+      }
+    }
+  }
+
+  if not mistakes.is_empty() { fail Invalid { mistakes } }
+  book
+}
+
+fn find_tags(file: File, edit mistakes: List<Mistake>) -> List<(Place, Tag)> {
+  var found = List<(Place, Tag)>()
+  for index, line in file.text.lines() {
+    place = Place { file: file.name, line: index + 1 }
+    parsed = tags.parse(line) catch e {
+      mistakes.push(Mistake { place, message: e.message })
+      continue
+    }
+
+    if parsed is some(tag) { found.push((place, tag)) }
+  }
+
+  found
+}
+
+fn explain(why: Misplaced) -> Text {
+  match why {
+    :outside_scene => "this tag needs a @scene above it. A heading or a file's end closes a scene"
+    :absent(who) => "{who} isn't present"
+    :no_witness => "nobody is present to witness this. Use @narrates to tell only the reader"
+    :tells_self => "a speaker can't be their own listener"
+    :circular => "a fact can't be a clue to itself"
+    :narrated_offstage => "the reader doesn't see an @offstage scene, so it can't have @narrates"
+  }
+}
+
+fn Book.declare(edit self, tag: Tag, place: Place) {
+  if tag is :character(name) { @names.declare_character(name, place) }
+  if tag is :fact(name, description, is_clue) {
+    @names.declare_fact(name, place)
+    @descriptions[Fact(name)] = description
+    if is_clue { @clues.add(Fact(name)) }
+  }
+}
+
+fn Book.add(edit self, tag: Tag, place: Place, edit stage: Stage?) {
+  match tag {
+    :character(_) | :fact(_, _, _) => {}
+    :heading => stage = none
+    :deduction(name, clue_names) => {
+      fact = @names.fact(name)
+      clues = without_repeats(clue_names.map(clue => @names.fact(clue)))
+      if clues.has(fact) { fail Misplaced.circular }
+      @story.deductions.get_or_insert(fact, []).push(clues)
+    }
+    :scene(time, is_offstage) => {
+      @story.scenes.push(Scene { time, events: [] })
+      stage = Stage { is_offstage }
+    }
+    :present(people) => {
+      edit open = stage else fail Misplaced.outside_scene
+      for name in people { open.present.push_unique(@names.character(name)) }
+    }
+    :leaves(people) => {
+      edit open = stage else fail Misplaced.outside_scene
+      leaving = open.find_all(@names, people)
+      open.present.retain(who => not leaving.has(who))
+    }
+    :event(deed, facts, is_hidden) => {
+      open = stage else fail Misplaced.outside_scene
+      action = open.action_for(@names, deed)
+      edit scene = @story.scenes[@story.scenes.size - 1]
+      for name in facts {
+        fact = @names.fact(name)
+        scene.events.push(Event { action, fact, is_hidden: is_hidden or open.is_offstage, place })
+      }
+    }
+  }
+}
+
+fn Stage.action_for(self, known: Names, deed: Deed) -> Action {
+  match deed {
+    :witness(some(people)) => :witness(@find_all(known, people))
+    :witness(none) if @present.is_empty() => fail Misplaced.no_witness
+    :witness(none) => :witness(@present)
+    :says(name, listeners) => {
+      speaker = @find(known, name)
+      :say(speaker, @audience(known, speaker, listeners))
+    }
+    :lies(name, listeners) => {
+      speaker = @find(known, name)
+      :lie(speaker, @audience(known, speaker, listeners))
+    }
+    :deduces(name) => :deduce(@find(known, name))
+    :acts(name) => :act(@find(known, name))
+    :narrates if @is_offstage => fail Misplaced.narrated_offstage
+    :narrates => :narrate
+  }
+}
+
+fn Stage.audience(self, known: Names, speaker: Character, named: List<Text>?) -> List<Character> {
+  people = named else return @present.filter(who => who != speaker)
+  listeners = @find_all(known, people)
+  if listeners.has(speaker) { fail Misplaced.tells_self }
+  listeners
+}
+
+fn Stage.find(self, known: Names, name: Str) -> Character {
+  who = known.character(name)
+  if not @present.has(who) { fail Misplaced.absent(who) }
+  who
+}
+
+fn Stage.find_all(self, known: Names, people: [Text]) -> List<Character> {
+  without_repeats(people.map(name => @find(known, name)))
+}
+
+fn without_repeats<T: Key + Copy>(items: [T]) -> List<T> { Set.of(items).keys() }

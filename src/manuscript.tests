@@ -1,0 +1,97 @@
+const cast = "@character Ann\n@character Bob\n@character Cy\n@clue boots\n@fact killer\n"
+const opening = "@scene 1931-10-03 21:00\n@present Ann, Bob\n"
+
+// The declarations come last, which has to make no difference.
+fn read_chapters(texts: [Str]) -> Book {
+  var files = List<File>()
+  for index, text in texts { files.push(File { name: "ch{index + 1}", text }) }
+  read(files + [File { name: "cast", text: cast }])
+}
+
+fn events(text: Str) -> List<Event> {
+  read_chapters([text]).story.scenes.flat_map(scene => scene.events)
+}
+
+fn mistakes(texts: [Str]) -> List<Text> {
+  _ = read_chapters(texts) catch e {
+    return e.mistakes.map(mistake => "{mistake.place}: {mistake.message}")
+  }
+
+  []
+}
+
+test "an event reaches whoever is present at that line, or just those that it names" {
+  text = opening + """
+    @witness boots
+    @present cy, ANN
+    @says Ann: boots
+    @says Ann to Cy, Cy: boots
+    @leaves Bob
+    @lies Ann: boots
+    @witness Cy: BOOTS
+    """
+  expected: List<Action> = [
+    :witness(["Ann", "Bob"]),
+    :say("Ann", ["Bob", "Cy"]),
+    :say("Ann", ["Cy"]),
+    :lie("Ann", ["Cy"]),
+    :witness(["Cy"]),
+  ]
+  expect events(text).map(event => event.action) == expected
+  expect events(text).all(event => event.fact == "boots")
+}
+
+test "an event is hidden by its tag or by its scene" {
+  text = opening
+    + "@hidden witness boots\n@witness boots\n"
+    + "@offstage 1931-10-03 22:00\n@present Ann\n@witness boots, killer"
+  expect events(text).map(event => (event.place.line, event.is_hidden))
+    == [(3, true), (4, false), (7, true), (7, true)]
+}
+
+test "a byte-order mark and CR LF are accepted" {
+  expect events("\u{feff}@scene 1931-10-03 21:00\r\n@narrates boots\r\n").size == 1
+}
+
+test "a scene ends at a heading or with its file, and the next one starts empty" {
+  outside = explain(:outside_scene)
+  expect mistakes([opening + "# Two\n@witness boots"]) == ["ch1:4: {outside}"]
+  expect mistakes([opening, "@present Cy\n@leaves Ann"]) == ["ch2:1: {outside}", "ch2:2: {outside}"]
+  expect mistakes([opening + "@scene 1931-10-04 09:00\n@acts Ann: boots"])
+    == ["ch1:4: Ann isn't present"]
+}
+
+test "every tag that can't be followed is reported" {
+  text = opening + """
+    @present Bbo
+    @witness boot
+    @says Ann to Cy: boots
+    @says Ann to Ann: boots
+    @leaves Cy
+    @deduction killer: boots, killer
+    @offstage 1931-10-04 09:00
+    @witness boots
+    @narrates boots
+    """
+  expect mistakes([text]) == [
+    "ch1:3: no @character declares \"Bbo\"",
+    "ch1:4: no @fact or @clue declares \"boot\"",
+    "ch1:5: Cy isn't present",
+    "ch1:6: {explain(:tells_self)}",
+    "ch1:7: Cy isn't present",
+    "ch1:8: {explain(:circular)}",
+    "ch1:10: {explain(:no_witness)}",
+    "ch1:11: {explain(:narrated_offstage)}",
+  ]
+}
+
+test "a broken scene tag is reported once, and not at each of its events" {
+  expect mistakes(["@scene teatime\n@present Ann\n@witness boots"])
+    == ["ch1:1: expected @scene YYYY-MM-DD HH:MM [TITLE]"]
+}
+
+test "a name is declared once, and can't be mistaken for a speaker and a listener" {
+  expect mistakes(["@fact Boots"]) == ["cast:4: \"boots\" is already declared, at ch1:1"]
+  expect mistakes(["@character Maid to Ann"])
+    == ["ch1:1: a name can't have the word \"to\", which @says puts before listeners"]
+}
