@@ -1,0 +1,77 @@
+// Finds a book's problems, and words them for its authors.
+import ./manuscript { Book }
+import ./story { Character, Fact, Place }
+import ./story_time { StoryTime }
+import ./timeline { Step }
+
+pub table Kind | label: Str {
+  premature    | "premature knowledge"
+}
+
+pub data Finding { kind: Kind, place: Place, message: Text, notes: List<Text> }
+
+// The earliest step, in story order, at which each character learns each fact.
+type Lessons = Map<(Character, Fact), (StoryTime, Place)>
+
+// The findings are in page order.
+pub fn find(book: Book) -> List<Finding> {
+  steps = timeline.in_page_order(book.story)
+  lessons = first_lessons(steps)
+  var findings = List<Finding>()
+  for step in steps {
+    if not step.outcome.missing.is_empty() { findings.push(premature(step, lessons)) }
+  }
+
+  findings
+}
+
+pub fn report(book: Book, findings: [Finding]) -> List<Text> {
+  var lines = List<Text>()
+  for finding in findings {
+    lines.push("{finding.place}: {finding.kind.label}: {finding.message}")
+    for note in finding.notes { lines.push("  {note}") }
+  }
+
+  problems = if findings.is_empty() {
+    "No problems"
+  } else {
+    findings.size.with_noun("problem", "problems")
+  }
+
+  lines + ["{problems} in {book.story.scenes.size.with_noun("scene", "scenes")}."]
+}
+
+fn first_lessons(steps: [Step]) -> Lessons {
+  var lessons: Lessons = Map()
+  for step in steps {
+    for who in step.outcome.learners {
+      key = (who, step.event.fact)
+      if lessons.get(key) is some((time, _)) and time <= step.time { continue }
+      lessons[key] = (step.time, step.event.place)
+    }
+  }
+
+  lessons
+}
+
+fn premature(step: Step, lessons: Lessons) -> Finding {
+  (who, verb, lack) = match step.event.action {
+    :say(who, _) => (who, "says", "it")
+    :lie(who, _) => (who, "lies about", "it")
+    :act(who) => (who, "acts on", "it")
+    :deduce(who) => (who, "deduces", quoted(step.outcome.missing))
+    :witness(_) | :narrate => panic("only an event with an actor can lack knowledge")
+  }
+
+  Finding {
+    kind: :premature,
+    place: step.event.place,
+    message: "{who} {verb} \"{step.event.fact}\" at {step.time} without knowing {lack}",
+    notes: step.outcome.missing.map(fact => match lessons.get((who, fact)) {
+      some((time, place)) => "{who} doesn't learn \"{fact}\" until {place}, at {time}"
+      none => "{who} never learns \"{fact}\""
+    }),
+  }
+}
+
+fn quoted(facts: [Fact]) -> Text { facts.map(fact => "\"{fact}\"").join(", ") }

@@ -1,0 +1,18 @@
+// Puts each event beside its time and what came of it, for the reports.
+import ./knowledge { Outcome }
+import ./story { Event, Story }
+import ./story_time { StoryTime }
+
+pub data Step { time: StoryTime, event: Event, outcome: Outcome }
+
+pub fn in_page_order(story: Story) -> List<Step> {
+  var steps = List<Step>()
+  for index, outcomes in knowledge.follow(story) {
+    scene = story.scenes[index]
+    for at, outcome in outcomes {
+      steps.push(Step { time: scene.time, event: scene.events[at], outcome })
+    }
+  }
+
+  steps
+}
