@@ -6,6 +6,7 @@ import ./timeline { Step }
 
 pub table Kind | label: Str {
   premature    | "premature knowledge"
+  unfair       | "unfair revelation"
 }
 
 pub data Finding { kind: Kind, place: Place, message: Text, notes: List<Text> }
@@ -17,9 +18,11 @@ type Lessons = Map<(Character, Fact), (StoryTime, Place)>
 pub fn find(book: Book) -> List<Finding> {
   steps = timeline.in_page_order(book.story)
   lessons = first_lessons(steps)
+  showings = first_showings(steps)
   var findings = List<Finding>()
   for step in steps {
     if not step.outcome.missing.is_empty() { findings.push(premature(step, lessons)) }
+    if not step.reading.missing.is_empty() { findings.push(unfair(step, showings)) }
   }
 
   findings
@@ -54,6 +57,11 @@ fn first_lessons(steps: [Step]) -> Lessons {
   lessons
 }
 
+fn first_showings(steps: [Step]) -> Map<Fact, Place> {
+  firsts = steps.filter(step => step.reading.is_first_showing)
+  Map.of(firsts, step => (step.event.fact, step.event.place))
+}
+
 fn premature(step: Step, lessons: Lessons) -> Finding {
   (who, verb, lack) = match step.event.action {
     :say(who, _) => (who, "says", "it")
@@ -70,6 +78,18 @@ fn premature(step: Step, lessons: Lessons) -> Finding {
     notes: step.outcome.missing.map(fact => match lessons.get((who, fact)) {
       some((time, place)) => "{who} doesn't learn \"{fact}\" until {place}, at {time}"
       none => "{who} never learns \"{fact}\""
+    }),
+  }
+}
+
+fn unfair(step: Step, showings: Map<Fact, Place>) -> Finding {
+  Finding {
+    kind: :unfair,
+    place: step.event.place,
+    message: "\"{step.event.fact}\" relies on {quoted(step.reading.missing)}, which the reader hasn't seen",
+    notes: step.reading.missing.map(fact => match showings.get(fact) {
+      some(place) => "the reader isn't shown \"{fact}\" until {place}"
+      none => "the reader is never shown \"{fact}\""
     }),
   }
 }

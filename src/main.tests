@@ -64,6 +64,24 @@ test "a flashback can't use what an earlier chapter learned" with scenarios {
   })
 }
 
+test "a solution is unfair if its clues are printed later, or never" with scenarios {
+  chapter = """
+    @scene 1931-10-03 21:00
+    @present Ann
+    @deduces Ann: killer
+    @scene 1931-10-01 09:00
+    @present Ann
+    @witness boots
+    @hidden witness will
+    """
+  with_chapter(chapter, () => expect_output("check cast one", 1, """
+    one:3: unfair revelation: "killer" relies on "boots", "will", which the reader hasn't seen
+      the reader isn't shown "boots" until one:6
+      the reader is never shown "will"
+    1 problem in 2 scenes.
+    """))
+}
+
 test "a manuscript that can't be read gets no verdict" with scenarios {
   with_chapter("@scene 1931-10-03 21:00\n@present A\u{1b}n\n@acts Bob: will", () => {
     expect_refusal(

@@ -1,16 +1,19 @@
 // Puts each event beside its time and what came of it, for the reports.
 import ./knowledge { Outcome }
+import ./reader { Reading }
 import ./story { Event, Story }
 import ./story_time { StoryTime }
 
-pub data Step { time: StoryTime, event: Event, outcome: Outcome }
+pub data Step { time: StoryTime, event: Event, outcome: Outcome, reading: Reading }
 
 pub fn in_page_order(story: Story) -> List<Step> {
+  readings = reader.follow(story, story.scenes.flat_map(scene => scene.events))
   var steps = List<Step>()
   for index, outcomes in knowledge.follow(story) {
     scene = story.scenes[index]
     for at, outcome in outcomes {
-      steps.push(Step { time: scene.time, event: scene.events[at], outcome })
+      reading = readings[steps.size]
+      steps.push(Step { time: scene.time, event: scene.events[at], outcome, reading })
     }
   }
 
