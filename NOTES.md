@@ -12,7 +12,10 @@
 - **Does the reader have to see every step of a deduction?** No. A clue is fair if the reader was
   shown it, or could have worked it out by declared deductions from what they were shown.
 - **If a fact can be deduced in several ways, which one counts?** Any. The reader's way needn't be
-  the detective's, and once someone deduces the fact, the clues of all its ways count as used.
+  the detective's.
+- **When is a clue used?** When a chain of declared deductions leads from it to a fact that someone
+  deduces, or says on the page. So a clue that the reader needs is never called unused, even if the
+  detective got there another way.
 
 ## Rules that must always hold
 1. A character learns a fact only by witnessing it, being told it, or making a declared deduction
@@ -23,5 +26,5 @@
    without its clues. Nobody else is.
 5. The reader has only what earlier pages showed. A revelation is reported exactly when that isn't
    enough to work it out.
-6. A clue that the reader is shown, and that no deduction in the story uses, is reported.
+6. A clue that the reader is shown, and that leads to none of the story's conclusions, is reported.
 7. A mistyped tag is never skipped. The manuscript gets no verdict until it's mended.

@@ -1,5 +1,6 @@
 // Finds a book's problems, and words them for its authors.
 import ./manuscript { Book }
+import ./payoffs
 import ./story { Character, Fact, Place }
 import ./story_time { StoryTime }
 import ./timeline { Step }
@@ -7,6 +8,7 @@ import ./timeline { Step }
 pub table Kind | label: Str {
   premature    | "premature knowledge"
   unfair       | "unfair revelation"
+  unused       | "unused clue"
 }
 
 pub data Finding { kind: Kind, place: Place, message: Text, notes: List<Text> }
@@ -19,10 +21,14 @@ pub fn find(book: Book) -> List<Finding> {
   steps = timeline.in_page_order(book.story)
   lessons = first_lessons(steps)
   showings = first_showings(steps)
+  unused_clues = book.clues.difference(payoffs.used_facts(book.story, book.story.events()))
   var findings = List<Finding>()
   for step in steps {
     if not step.outcome.missing.is_empty() { findings.push(premature(step, lessons)) }
     if not step.reading.missing.is_empty() { findings.push(unfair(step, showings)) }
+    if step.reading.is_first_showing and unused_clues.has(step.event.fact) {
+      findings.push(unused(step))
+    }
   }
 
   findings
@@ -91,6 +97,15 @@ fn unfair(step: Step, showings: Map<Fact, Place>) -> Finding {
       some(place) => "the reader isn't shown \"{fact}\" until {place}"
       none => "the reader is never shown \"{fact}\""
     }),
+  }
+}
+
+fn unused(step: Step) -> Finding {
+  Finding {
+    kind: :unused,
+    place: step.event.place,
+    message: "\"{step.event.fact}\" is planted here, and nothing is ever deduced from it",
+    notes: [],
   }
 }
 

@@ -14,7 +14,7 @@ const lost_output: u8 = 3
 
 // Follows facts from character to character through a novel. Give its files in page order.
 type Command =
-  | check(files: Files)  // report who knows too much, and what is unfair to the reader
+  | check(files: Files)  // report premature knowledge, unfair revelations and unused clues
 
 type Files = List<cli.File> where it.size > 0
 

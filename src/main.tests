@@ -82,6 +82,21 @@ test "a solution is unfair if its clues are printed later, or never" with scenar
     """))
 }
 
+test "an unused clue is reported once, where the reader first sees it" with scenarios {
+  chapter = """
+    @fact red herring
+    @scene 1931-10-03 21:00
+    @present Ann
+    @hidden witness boots, will
+    @witness red herring, boots
+    @says Ann: boots
+    """
+  with_chapter(chapter, () => expect_output("check cast one", 1, """
+    one:5: unused clue: "boots" is planted here, and nothing is ever deduced from it
+    1 problem in 1 scene.
+    """))
+}
+
 test "a manuscript that can't be read gets no verdict" with scenarios {
   with_chapter("@scene 1931-10-03 21:00\n@present A\u{1b}n\n@acts Bob: will", () => {
     expect_refusal(

@@ -33,6 +33,8 @@ pub data Story {
   scenes: List<Scene>,                 // These are in page order.
 }
 
+pub fn Story.events(self) -> List<Event> { @scenes.flat_map(scene => scene.events) }
+
 // Returns what stands between someone and deducing `fact`, by the way that they're closest to
 // completing. It's empty if they can deduce it, and the fact itself if nobody ever could.
 pub fn Story.missing_clues(self, fact: Fact, has: fn(Fact) -> Bool) -> List<Fact> {

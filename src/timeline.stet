@@ -7,7 +7,7 @@ import ./story_time { StoryTime }
 pub data Step { time: StoryTime, event: Event, outcome: Outcome, reading: Reading }
 
 pub fn in_page_order(story: Story) -> List<Step> {
-  readings = reader.follow(story, story.scenes.flat_map(scene => scene.events))
+  readings = reader.follow(story, story.events())
   var steps = List<Step>()
   for index, outcomes in knowledge.follow(story) {
     scene = story.scenes[index]
