@@ -6,6 +6,9 @@ import io
 import printf
 import ./findings
 import ./manuscript { Book }
+import ./names
+import ./queries
+import ./story_time { StoryTime }
 
 const program = "whoknew"
 const found_problems: u8 = 1
@@ -15,10 +18,18 @@ const lost_output: u8 = 3
 // Follows facts from character to character through a novel. Give its files in page order.
 type Command =
   | check(files: Files)  // report premature knowledge, unfair revelations and unused clues
+  | knows(name: Text, files: Files, Until)  // list what a character knows, and how they learned it
+  | trace(fact: Text, files: Files)  // follow one fact from character to character
+  | reader(files: Files)  // list what the reader is shown, in page order
+
+data Until {
+  at: StoryTime?,  // stop after the scenes at this time, such as "1931-10-03 21:00"
+}
 
 type Files = List<cli.File> where it.size > 0
 
 Command is cli.Cli
+Until is cli.Cli { at as "--at TIME" }
 
 data Report { lines: List<Text>, exit_code: u8 = 0 }
 
@@ -39,6 +50,15 @@ fn run(command: Command) -> Report {
         exit_code: if found.is_empty() { 0 } else { found_problems },
       }
     }
+    :knows(name, files, until) => {
+      book = read_book(files)
+      Report { lines: queries.knows(book, book.names.character(name), until.at) }
+    }
+    :trace(name, files) => {
+      book = read_book(files)
+      Report { lines: queries.history(book, book.names.fact(name)) }
+    }
+    :reader(files) => Report { lines: queries.reader(read_book(files)) }
   }
 }
 
@@ -57,6 +77,7 @@ fn main() -> u8 {
   report = run(command) catch e {
     return refuse(match e {
       io.Error(error) => ["{program}: {error}"]
+      names.BadName(bad) => ["{program}: {bad.message}"]
       manuscript.Invalid(invalid) => invalid.mistakes.map(it => "{it.place}: error: {it.message}")
     })
   }

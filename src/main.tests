@@ -97,6 +97,61 @@ test "an unused clue is reported once, where the reader first sees it" with scen
     """))
 }
 
+const flashback = """
+  @scene 1931-10-01 09:00
+  @present Ann, Bob
+  @hidden witness Bob: will
+  @lies Bob: will
+  @acts Ann: will
+  """
+
+test "knows lists a character's facts up to a time, and the lies that still stand" with scenarios {
+  with_chapter(fair_chapter, () => {
+    write_file("two", flashback)
+    expect_output("knows ann cast one two --at '1931-10-03 20:59'", 0, """
+      As of 1931-10-03 20:59, Ann knows 0 facts.
+      Ann has been lied to about these, and doesn't know the truth:
+        1931-10-01 09:00  two:4  lied about by Bob  will
+      """)
+    expect_output("knows ann cast one two --at '1931-10-03 21:00'", 0, """
+      As of 1931-10-03 21:00, Ann knows 3 facts.
+        1931-10-03 21:00  one:5  told by Bob     boots: The boots were wet
+        1931-10-03 21:00  one:5  told by Bob     will
+        1931-10-03 21:00  one:6  deduced by Ann  killer: Bob did it
+      """)
+    expect_output("knows Bob cast one two", 0, """
+      By the end, Bob knows 2 facts.
+        1931-10-01 09:00  two:3  witnessed by Bob  will
+        1931-10-03 21:00  one:3  witnessed by Bob  boots: The boots were wet
+      """)
+    expect_refusal("knows Cy cast one", "whoknew: no @character declares \"Cy\"")
+    expect run_command("knows Ann cast one --at teatime").exit_code == 2
+  })
+}
+
+test "trace follows a fact in story order, and reader lists facts in page order" with scenarios {
+  with_chapter(fair_chapter, () => {
+    write_file("two", flashback)
+    expect_output("trace will cast one two", 0, """
+      will
+        1931-10-01 09:00  two:3  witnessed by Bob (new to Bob; hidden from the reader)
+        1931-10-01 09:00  two:4  lied about by Bob to Ann
+        1931-10-01 09:00  two:5  acted on by Ann (premature)
+        1931-10-03 21:00  one:3  witnessed by Bob
+        1931-10-03 21:00  one:5  told by Bob to Ann (new to Ann)
+      The reader is first shown it at one:3.
+      """)
+    expect_output("trace killer cast two", 0, "killer: Bob did it\nThe reader is never shown it.")
+    expect_output("reader cast two one", 0, """
+      The reader is shown 3 facts.
+        1931-10-03 21:00  one:3  witnessed by Bob  boots: The boots were wet
+        1931-10-03 21:00  one:3  witnessed by Bob  will
+        1931-10-03 21:00  one:6  deduced by Ann    killer: Bob did it
+      """)
+    expect_refusal("trace knife cast one", "whoknew: no @fact or @clue declares \"knife\"")
+  })
+}
+
 test "a manuscript that can't be read gets no verdict" with scenarios {
   with_chapter("@scene 1931-10-03 21:00\n@present A\u{1b}n\n@acts Bob: will", () => {
     expect_refusal(

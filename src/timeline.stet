@@ -19,3 +19,9 @@ pub fn in_page_order(story: Story) -> List<Step> {
 
   steps
 }
+
+// Simultaneous scenes are listed by their files' names, so that the order of the files is no part
+// of the answer.
+pub fn in_story_order(story: Story) -> List<Step> {
+  in_page_order(story).sorted_by(step => (step.time, step.event.place.file[..]))
+}

@@ -1,0 +1,88 @@
+// Answers an author's questions about one character, one fact or the reader.
+import unicode
+import ./manuscript { Book }
+import ./story { Action, Character, Fact }
+import ./story_time { StoryTime }
+import ./timeline { Step }
+
+// Lists what someone knows once the scenes at `until` are over, or at the end of the story.
+pub fn knows(book: Book, who: Character, until: StoryTime?) -> List<Text> {
+  var lessons = Map<Fact, Step>(), lies = List<Step>()
+  for step in timeline.in_story_order(book.story) {
+    if until is some(time) and step.time > time { break }
+    if step.outcome.learners.has(who) and not lessons.has(step.event.fact) {
+      lessons[step.event.fact] = step
+    }
+
+    if step.event.action is :lie(_, listeners) and listeners.has(who) { lies.push(step) }
+  }
+
+  when = if until is some(time) { "As of {time}" } else { "By the end" }
+  var lines: List<Text> = ["{when}, {who} knows {lessons.size.with_noun("fact", "facts")}."]
+  lines += columns(lessons.values().map(step => fact_row(book, step)))
+  lies.retain(step => not lessons.has(step.event.fact))
+  if not lies.is_empty() {
+    lines.push("{who} has been lied to about these, and doesn't know the truth:")
+    lines += columns(lies.map(step => fact_row(book, step)))
+  }
+
+  lines
+}
+
+// Lists each fact where the reader is first shown it.
+pub fn reader(book: Book) -> List<Text> {
+  showings = timeline.in_page_order(book.story).filter(step => step.reading.is_first_showing)
+  ["The reader is shown {showings.size.with_noun("fact", "facts")}."]
+    + columns(showings.map(step => fact_row(book, step)))
+}
+
+// Lists all that happens to a fact, in story order.
+pub fn history(book: Book, fact: Fact) -> List<Text> {
+  steps = timeline.in_story_order(book.story).filter(step => step.event.fact == fact)
+  showing = match steps.first_where(step => step.reading.is_first_showing) {
+    some(step) => "The reader is first shown it at {step.event.place}."
+    none => "The reader is never shown it."
+  }
+
+  [title(book, fact)] + columns(steps.map(step => history_row(step))) + [showing]
+}
+
+fn fact_row(book: Book, step: Step) -> List<Text> {
+  ["{step.time}", "{step.event.place}", source(step.event.action), title(book, step.event.fact)]
+}
+
+fn history_row(step: Step) -> List<Text> {
+  var remarks = List<Text>()
+  if not step.outcome.learners.is_empty() { remarks.push("new to {listed(step.outcome.learners)}") }
+  if not step.outcome.missing.is_empty() { remarks.push("premature") }
+  if step.event.is_hidden { remarks.push("hidden from the reader") }
+  var what = source(step.event.action)
+  if step.event.action is :say(_, listeners) | :lie(_, listeners) and not listeners.is_empty() {
+    what += " to {listed(listeners)}"
+  }
+
+  if not remarks.is_empty() { what += " ({remarks.join("; ")})" }
+  ["{step.time}", "{step.event.place}", what]
+}
+
+fn source(action: Action) -> Text {
+  match action {
+    :witness(witnesses) => "witnessed by {listed(witnesses)}"
+    :say(speaker, _) => "told by {speaker}"
+    :lie(speaker, _) => "lied about by {speaker}"
+    :deduce(who) => "deduced by {who}"
+    :act(who) => "acted on by {who}"
+    :narrate => "narrated"
+  }
+}
+
+fn title(book: Book, fact: Fact) -> Text {
+  description = book.descriptions[fact]
+  if description.is_empty() { "{fact}" } else { "{fact}: {description}" }
+}
+
+fn listed(people: [Character]) -> Text { people.map(who => "{who}").join(", ") }
+
+fn columns(rows: [List<Text>]) -> List<Text> {
+  unicode.format_table(rows, []).lines().map(line => "  {line}")
+}
