@@ -1,5 +1,6 @@
 // Follows what each character knows, in story order.
-import ./story { Character, Event, Fact, Scene, Story }
+import ./knowing
+import ./story { Character, Fact, Scene, Story }
 import ./story_time { StoryTime }
 
 // What came of one event.
@@ -23,35 +24,140 @@ fn Minds.knows(self, who: Character, fact: Fact) -> Bool {
     or (@first_learned.get((who, fact)) is some(time) and time < @now)
 }
 
+spec fn is_right(story: Story, scene: Scene, at: Int, outcome: Outcome) -> Bool {
+  (outcome.missing.size > 0) == knowing.is_premature(story, scene, at) and every who: Character {
+    outcome.learners.has(who) == knowing.learns(story, scene, at, who)
+  }
+}
+
+spec fn are_right(story: Story, scene: Scene, outcomes: [Outcome]) -> Bool {
+  outcomes.size == scene.events.size
+    and every at, outcome in outcomes { is_right(story, scene, at, outcome) }
+}
+
+spec fn has_before(
+  first_learned: FirstLearned,
+  time: StoryTime,
+  who: Character,
+  fact: Fact,
+) -> Bool {
+  first_learned.get((who, fact)) is some(first) and first < time
+}
+
+spec fn is_right_before(story: Story, first_learned: FirstLearned, time: StoryTime) -> Bool {
+  every who: Character {
+    every fact: Fact {
+      has_before(first_learned, time, who, fact) == knowing.knew_before(story, time, who, fact)
+    }
+  }
+}
+
+spec fn is_up_to(story: Story, scene: Scene, done: Int, minds: Minds) -> Bool {
+  every who: Character {
+    every fact: Fact {
+      minds.knows(who, fact) == knowing.knows(story, scene, done, who, fact)
+    }
+  }
+}
+
+spec fn covers(story: Story, scenes: [Scene], first_learned: FirstLearned) -> Bool {
+  every time: StoryTime {
+    every who: Character {
+      every fact: Fact {
+        has_before(first_learned, time, who, fact) == any scene in scenes {
+          scene.time < time and knowing.knows(story, scene, scene.events.size, who, fact)
+        }
+      }
+    }
+  }
+}
+
+spec fn are_lessons(
+  story: Story,
+  scene: Scene,
+  done: Int,
+  learned: Set<(Character, Fact)>,
+) -> Bool {
+  every who: Character {
+    every fact: Fact {
+      learned.has((who, fact))
+        == (knowing.knows(story, scene, done, who, fact)
+          and not knowing.knew_before(story, scene.time, who, fact))
+    }
+  }
+}
+
 // Returns an outcome for each event of each scene, at the same positions as in the story.
 pub fn follow(story: Story) -> List<List<Outcome>> {
+  claim result.size == story.scenes.size
+  claim every index, scene in story.scenes { are_right(story, scene, result[index]) }
+
   first_learned = find_first_learned(story)
-  story.scenes.map(scene => follow_scene(story, first_learned, scene))
+  story.scenes.map(scene => follow_scene(story, first_learned, scene).outcomes)
 }
 
 fn find_first_learned(story: Story) -> FirstLearned {
+  claim every time: StoryTime { is_right_before(story, result, time) }
+
   var first_learned: FirstLearned = Map()
-  for scene in story.scenes.sorted_by(scene => scene.time) {
-    for at, outcome in follow_scene(story, first_learned, scene) {
-      for who in outcome.learners { first_learned[(who, scene.events[at].fact)] = scene.time }
-    }
+  scenes = story.scenes.sorted_by(scene => scene.time)
+  for index, scene in scenes {
+    invariant covers(story, scenes[..index], first_learned)
+
+    learned = follow_scene(story, first_learned, scene).learned
+    record(edit first_learned, learned, scene.time)
   }
 
   first_learned
 }
 
-fn follow_scene(story: Story, first_learned: FirstLearned, scene: Scene) -> List<Outcome> {
+fn record(edit first_learned: FirstLearned, learned: Set<(Character, Fact)>, time: StoryTime) {
+  claim every key: (Character, Fact) {
+    first_learned.get(key)
+      == if learned.has(key) { some(time) } else { (old first_learned).get(key) }
+  }
+
+  for key in learned { first_learned[key] = time }
+}
+
+data Followed { outcomes: List<Outcome>, learned: Set<(Character, Fact)> }
+
+fn follow_scene(story: Story, first_learned: FirstLearned, scene: Scene) -> Followed {
+  proved require is_right_before(story, first_learned, scene.time)
+  claim are_right(story, scene, result.outcomes)
+  claim are_lessons(story, scene, scene.events.size, result.learned)
+
   var minds = Minds { now: scene.time, first_learned }, outcomes = List<Outcome>()
-  for event in scene.events {
-    outcome = outcome_of(story, minds, event)
-    for who in outcome.learners { minds.learned_in_scene.add((who, event.fact)) }
+  for at, event in scene.events {
+    invariant are_lessons(story, scene, at, minds.learned_in_scene)
+    invariant outcomes.size == at
+      and every done, outcome in outcomes { is_right(story, scene, done, outcome) }
+
+    prove is_up_to(story, scene, at, minds)
+    outcome = outcome_of(story, scene, at, minds)
+    remember(edit minds.learned_in_scene, outcome.learners, event.fact)
     outcomes.push(outcome)
   }
 
-  outcomes
+  Followed { outcomes, learned: minds.learned_in_scene }
 }
 
-fn outcome_of(story: Story, minds: Minds, event: Event) -> Outcome {
+fn remember(edit learned: Set<(Character, Fact)>, learners: [Character], fact: Fact) {
+  claim every who: Character {
+    every other: Fact {
+      learned.has((who, other))
+        == ((old learned).has((who, other)) or (other == fact and learners.has(who)))
+    }
+  }
+
+  for who in learners { learned.add((who, fact)) }
+}
+
+fn outcome_of(story: Story, scene: Scene, at: Size, minds: Minds) -> Outcome {
+  proved require at < scene.events.size and is_up_to(story, scene, at, minds)
+  claim is_right(story, scene, at, result)
+
+  event = scene.events[at]
   missing: List<Fact> = match event.action {
     :say(who, _) | :lie(who, _) | :act(who) => if minds.knows(who, event.fact) {
       []

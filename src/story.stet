@@ -38,6 +38,11 @@ pub fn Story.events(self) -> List<Event> { @scenes.flat_map(scene => scene.event
 // Returns what stands between someone and deducing `fact`, by the way that they're closest to
 // completing. It's empty if they can deduce it, and the fact itself if nobody ever could.
 pub fn Story.missing_clues(self, fact: Fact, has: fn(Fact) -> Bool) -> List<Fact> {
+  claim result.is_empty()
+    == (@deductions.get(fact) is some(all) and any clues in all {
+      every clue in clues { has(clue) }
+    })
+
   ways = @deductions.get(fact) else return [fact]
   nearest = ways.min_by(clues => clues.count(clue => not has(clue))) else return [fact]
   nearest.filter(clue => not has(clue))
