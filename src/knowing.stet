@@ -1,6 +1,6 @@
 // What it means for a character to know a fact. The claims in knowledge.stet hold the code to these
 // definitions, which never run.
-import ./story { Character, Fact, Scene, Story }
+import ./story { Action, Character, Fact, Scene, Story }
 import ./story_time { StoryTime }
 
 // They knew it by the end of some scene that's earlier in the story.
@@ -51,4 +51,85 @@ pub spec fn is_premature(story: Story, scene: Scene, at: Int) -> Bool {
 pub spec fn learns(story: Story, scene: Scene, at: Int, who: Character) -> Bool {
   event = scene.events.get(at) else return false
   knows(story, scene, at + 1, who, event.fact) and not knows(story, scene, at, who, event.fact)
+}
+
+// Both stories have the same scenes and the same deductions, in any order.
+pub spec fn is_reordering(a: Story, b: Story) -> Bool { has_all_of(a, b) and has_all_of(b, a) }
+
+spec fn has_all_of(whole: Story, part: Story) -> Bool {
+  (every scene in part.scenes { whole.scenes.has(scene) }) and every fact, ways in part.deductions {
+    every clues in ways { whole.deductions.get(fact) is some(all) and all.has(clues) }
+  }
+}
+
+// Reordering chapters never changes what anyone knows, at any point in any scene.
+pub proof fn order_never_matters(
+  a: Story,
+  b: Story,
+  scene: Scene,
+  done: Int,
+  who: Character,
+  fact: Fact,
+) {
+  require is_reordering(a, b)
+  claim knows(a, scene, done, who, fact) == knows(b, scene, done, who, fact)
+
+  more_scenes_teach_no_less(a, b, scene, done, who, fact)
+  more_scenes_teach_no_less(b, a, scene, done, who, fact)
+}
+
+proof fn more_scenes_teach_no_less(
+  whole: Story,
+  part: Story,
+  scene: Scene,
+  done: Int,
+  who: Character,
+  fact: Fact,
+) {
+  require has_all_of(whole, part)
+  claim if knows(part, scene, done, who, fact) { knows(whole, scene, done, who, fact) }
+  decreases (Int(scene.time), max(done, 0))
+
+  if done <= 0 {
+    prove every earlier in part.scenes {
+      if earlier.time < scene.time and knows(part, earlier, earlier.events.size, who, fact) {
+        knows(whole, earlier, earlier.events.size, who, fact)
+      }
+    } by {
+      more_scenes_teach_no_less(whole, part, earlier, earlier.events.size, who, fact)
+    }
+  } else {
+    prove every clue: Fact {
+      if knows(part, scene, done - 1, who, clue) { knows(whole, scene, done - 1, who, clue) }
+    } by {
+      more_scenes_teach_no_less(whole, part, scene, done - 1, who, clue)
+    }
+  }
+}
+
+// Someone who only ever hears lies about a fact never knows it, whatever else happens.
+pub proof fn lies_never_teach(story: Story, scene: Scene, done: Int, who: Character, fact: Fact) {
+  require story.scenes.has(scene)
+  require every other in story.scenes {
+    every event in other.events {
+      if event.fact == fact { not could_inform(event.action, who) }
+    }
+  }
+
+  claim not knows(story, scene, done, who, fact)
+  decreases (Int(scene.time), max(done, 0))
+
+  if done <= 0 {
+    prove every earlier in story.scenes {
+      if earlier.time < scene.time { not knows(story, earlier, earlier.events.size, who, fact) }
+    } by {
+      lies_never_teach(story, earlier, earlier.events.size, who, fact)
+    }
+  } else {
+    lies_never_teach(story, scene, done - 1, who, fact)
+  }
+}
+
+spec fn could_inform(action: Action, who: Character) -> Bool {
+  (action is :witness(people) | :say(_, people) and people.has(who)) or action == :deduce(who)
 }
