@@ -1,4 +1,5 @@
 // Follows what the reader knows, in page order. Story times play no part here.
+import ./fairness
 import ./story { Event, Fact, Story }
 
 // What one event does for the reader.
@@ -7,17 +8,52 @@ pub data Reading {
   missing: List<Fact>,  // If it's an unfair revelation, these are the clues that the reader lacks.
 }
 
+spec fn is_right(story: Story, events: [Event], at: Int, reading: Reading) -> Bool {
+  event = events.get(at) else return false
+  reading.is_first_showing
+      == (fairness.shows(event) and not fairness.was_shown(events, at, event.fact))
+    and (reading.missing.size > 0) == fairness.is_unfair(story, events, at)
+}
+
+spec fn is_subset(part: Set<Fact>, whole: Set<Fact>) -> Bool {
+  every fact: Fact {
+    if part.has(fact) { whole.has(fact) }
+  }
+}
+
+// All that's been reached follows from the start.
+spec fn is_forced(story: Story, start: Set<Fact>, reached: Set<Fact>) -> Bool {
+  every facts: Set<Fact> {
+    if fairness.is_complete(story, facts) and is_subset(start, facts) { is_subset(reached, facts) }
+  }
+}
+
 // Returns a reading for each of the events, which are in page order.
 pub fn follow(story: Story, events: [Event]) -> List<Reading> {
+  claim result.size == events.size
+  claim every at, reading in result { is_right(story, events, at, reading) }
+
   var shown = Set<Fact>(), within_reach = Set<Fact>(), readings = List<Reading>()
-  for event in events {
+  for at, event in events {
+    invariant readings.size == at
+    invariant every done, reading in readings { is_right(story, events, done, reading) }
+    invariant every fact: Fact { shown.has(fact) == fairness.was_shown(events, at, fact) }
+    invariant is_subset(shown, within_reach)
+    invariant is_forced(story, shown, within_reach)
+
     is_first_showing = shows_fact(event) and not shown.has(event.fact)
     var missing = List<Fact>()
     if is_revelation(story, event, is_first_showing) {
       work_out(story, edit within_reach)
       missing = story.missing_clues(event.fact, clue => within_reach.has(clue))
+      prove fairness.is_full_reading(story, events, at, within_reach)
+      prove missing.is_empty() == fairness.follows_from(story, within_reach, event.fact)
+      prove every facts: Set<Fact> {
+        if fairness.is_full_reading(story, events, at, facts) { is_subset(within_reach, facts) }
+      }
     }
 
+    prove (missing.size > 0) == fairness.is_unfair(story, events, at)
     if is_first_showing {
       shown.add(event.fact)
       within_reach.add(event.fact)
@@ -48,9 +84,19 @@ fn is_revelation(story: Story, event: Event, is_first_showing: Bool) -> Bool {
 
 // Adds all that follows from these facts, since a reader needs no tag to make a deduction.
 fn work_out(story: Story, edit facts: Set<Fact>) {
+  claim fairness.is_complete(story, facts) and is_subset(old facts, facts)
+  claim is_forced(story, old facts, facts)
+
   loop {
+    invariant is_subset(old facts, facts) and is_forced(story, old facts, facts)
+
     var has_grown = false
     for fact, ways in story.deductions {
+      invariant is_subset(old facts, facts) and is_forced(story, old facts, facts)
+      invariant has_grown or every other: Fact {
+        if not _rest.has(other) and fairness.follows_from(story, facts, other) { facts.has(other) }
+      }
+
       if not facts.has(fact) and ways.any(clues => clues.all(clue => facts.has(clue))) {
         facts.add(fact)
         has_grown = true

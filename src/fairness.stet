@@ -1,0 +1,50 @@
+// What it means to play fair with the reader. The claims in reader.stet and payoffs.stet hold the
+// code to these definitions, which never run. The events are always in page order.
+import ./story { Event, Fact, Story }
+
+pub spec fn shows(event: Event) -> Bool {
+  not event.is_hidden and event.action is not :lie(_, _) and event.action is not :act(_)
+}
+
+// One of the first `done` events showed it to the reader.
+pub spec fn was_shown(events: [Event], done: Int, fact: Fact) -> Bool {
+  any at, event in events { at < done and event.fact == fact and shows(event) }
+}
+
+pub spec fn follows_from(story: Story, facts: Set<Fact>, fact: Fact) -> Bool {
+  story.deductions.get(fact) is some(ways) and any clues in ways {
+    every clue in clues { facts.has(clue) }
+  }
+}
+
+// No deduction adds anything to these facts.
+pub spec fn is_complete(story: Story, facts: Set<Fact>) -> Bool {
+  every fact: Fact {
+    if follows_from(story, facts, fact) { facts.has(fact) }
+  }
+}
+
+// A reader might have these facts after `done` events, if they made every deduction open to them.
+pub spec fn is_full_reading(story: Story, events: [Event], done: Int, facts: Set<Fact>) -> Bool {
+  is_complete(story, facts) and every fact: Fact {
+    if was_shown(events, done, fact) { facts.has(fact) }
+  }
+}
+
+// It's a deduction on the page, or the reader's first word of something that has to be deduced.
+pub spec fn is_revelation(story: Story, events: [Event], at: Int) -> Bool {
+  event = events.get(at) else return false
+  is_announcement = event.action is :say(_, _)
+    and story.deductions.has(event.fact)
+    and not was_shown(events, at, event.fact)
+  not event.is_hidden and (event.action is :deduce(_) or is_announcement)
+}
+
+// A reader could have taken in every earlier page, deduced all that follows, and still not have
+// the clues to this revelation.
+pub spec fn is_unfair(story: Story, events: [Event], at: Int) -> Bool {
+  event = events.get(at) else return false
+  is_revelation(story, events, at) and any facts: Set<Fact> {
+    is_full_reading(story, events, at, facts) and not follows_from(story, facts, event.fact)
+  }
+}
