@@ -48,3 +48,30 @@ pub spec fn is_unfair(story: Story, events: [Event], at: Int) -> Bool {
     is_full_reading(story, events, at, facts) and not follows_from(story, facts, event.fact)
   }
 }
+
+pub spec fn is_clue_to(story: Story, clue: Fact, fact: Fact) -> Bool {
+  story.deductions.get(fact) is some(ways) and any clues in ways { clues.has(clue) }
+}
+
+// Someone deduces its fact, or says it on the page.
+pub spec fn concludes(event: Event) -> Bool {
+  event.action is :deduce(_) or (event.action is :say(_, _) and shows(event))
+}
+
+// These facts include the clues to each conclusion, the clues to those, and so on.
+pub spec fn has_all_support(story: Story, events: [Event], facts: Set<Fact>) -> Bool {
+  every clue: Fact {
+    (every event in events {
+      if concludes(event) and is_clue_to(story, clue, event.fact) { facts.has(clue) }
+    })
+      and every fact: Fact {
+        if facts.has(fact) and is_clue_to(story, clue, fact) { facts.has(clue) }
+      }
+  }
+}
+
+pub spec fn is_subset(part: Set<Fact>, whole: Set<Fact>) -> Bool {
+  every fact: Fact {
+    if part.has(fact) { whole.has(fact) }
+  }
+}

@@ -1,5 +1,5 @@
 // Follows what the reader knows, in page order. Story times play no part here.
-import ./fairness
+import ./fairness { is_subset }
 import ./story { Event, Fact, Story }
 
 // What one event does for the reader.
@@ -13,12 +13,6 @@ spec fn is_right(story: Story, events: [Event], at: Int, reading: Reading) -> Bo
   reading.is_first_showing
       == (fairness.shows(event) and not fairness.was_shown(events, at, event.fact))
     and (reading.missing.size > 0) == fairness.is_unfair(story, events, at)
-}
-
-spec fn is_subset(part: Set<Fact>, whole: Set<Fact>) -> Bool {
-  every fact: Fact {
-    if part.has(fact) { whole.has(fact) }
-  }
 }
 
 // All that's been reached follows from the start.
