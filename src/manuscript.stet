@@ -63,7 +63,7 @@ pub fn read(files: [File]) -> Book {
 
 fn find_tags(file: File, edit mistakes: List<Mistake>) -> List<(Place, Tag)> {
   var found = List<(Place, Tag)>()
-  for index, line in file.text.lines() {
+  for index, line in file.text.replace("\r\n", "\n").replace("\r", "\n").lines() {
     place = Place { file: file.name, line: index + 1 }
     parsed = tags.parse(line) catch e {
       mistakes.push(Mistake { place, message: e.message })

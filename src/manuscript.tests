@@ -53,6 +53,11 @@ test "a byte-order mark and CR LF are accepted" {
   expect events("\u{feff}@scene 1931-10-03 21:00\r\n@narrates boots\r\n").size == 1
 }
 
+test "a lone CR or an invisible character doesn't turn a tag into prose" {
+  text = "Rain.\r@scene 1931-10-03 21:00\r\n\u{feff}@narrates boots\n\u{200b} @narrates killer"
+  expect events(text).map(event => event.place.line) == [3, 4]
+}
+
 test "a scene ends at a heading or with its file, and the next one starts empty" {
   outside = explain(:outside_scene)
   expect mistakes([opening + "# Two\n@witness boots"]) == ["ch1:4: {outside}"]

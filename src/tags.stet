@@ -43,7 +43,8 @@ pub data BadTag { message: Text }
 
 // Returns none for prose.
 pub fn parse(line: Str) -> Tag? {
-  text = unicode.trim(line)
+  // Files that were joined together may have a byte-order mark in the middle.
+  (_, text) = unicode.split_prefix_where(unicode.trim(line), is_invisible)
   if is_heading(text) { return :heading }
   words = unicode.words(try text.strip_prefix("@"))
   if words is [first, second, ..] and keyword_of(first) == :hidden {
@@ -55,6 +56,8 @@ pub fn parse(line: Str) -> Tag? {
 
   parse_words(words.first() else "", words[min(1, words.size)..])
 }
+
+fn is_invisible(c: Char) -> Bool { c.is_space() or unicode.is_default_ignorable(c) }
 
 fn is_heading(text: Str) -> Bool {
   (marks, _) = text.cut(' ')
