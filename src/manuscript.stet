@@ -26,7 +26,7 @@ type Misplaced =
   | circular
   | narrated_offstage
 
-// The files are in page order. Each of the three passes needs the one before it to be clean, so
+// The files are in page order. Each pass needs the one before it to be clean, so
 // that one slip isn't reported again at every tag that depends on it.
 pub fn read(files: [File]) -> Book {
   var book = Book {}, mistakes = List<Mistake>()
@@ -57,8 +57,18 @@ pub fn read(files: [File]) -> Book {
     }
   }
 
+  if mistakes.is_empty() { mistakes = undeclared_deductions(book.story) }
   if not mistakes.is_empty() { fail Invalid { mistakes } }
   book
+}
+
+fn undeclared_deductions(story: Story) -> List<Mistake> {
+  story.events()
+    .filter(event => event.action is :deduce(_) and not story.deductions.has(event.fact))
+    .map(event => Mistake {
+      place: event.place,
+      message: "no @deduction leads to \"{event.fact}\"",
+    })
 }
 
 fn find_tags(file: File, edit mistakes: List<Mistake>) -> List<(Place, Tag)> {

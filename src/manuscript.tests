@@ -90,6 +90,12 @@ test "every tag that can't be followed is reported" {
   ]
 }
 
+test "a deduction has to be declared, though that may come later" {
+  deduced = opening + "@deduces Ann: killer"
+  expect mistakes([deduced]) == ["ch1:3: no @deduction leads to \"killer\""]
+  expect mistakes([deduced, "@deduction killer: boots"]).is_empty()
+}
+
 test "a broken scene tag is reported once, and not at each of its events" {
   expect mistakes(["@scene teatime\n@present Ann\n@witness boots"])
     == ["ch1:1: expected @scene YYYY-MM-DD HH:MM [TITLE]"]

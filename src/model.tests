@@ -21,18 +21,21 @@ data Novel { rules: List<Rule>, chapters: List<Chapter> }
 
 fn random_novel(edit rng: random.Rng) -> Novel {
   var novel = Novel { rules: [], chapters: [] }
-  for _ in 0..rng.below(6) {
+  for _ in 0..rng.below(8) {
     fact = rng.below(facts)
     var clues = List<Int>()
     for _ in 0..=rng.below(3) { clues.push((fact + 1 + rng.below(facts - 1)) % facts) }
     novel.rules.push(Rule { fact, clues })
   }
 
-  for index in 0..rng.below(8) { novel.chapters.push(random_chapter(edit rng, "ch{index}")) }
+  for index in 0..rng.below(8) {
+    novel.chapters.push(random_chapter(edit rng, novel.rules, "ch{index}"))
+  }
+
   novel
 }
 
-fn random_chapter(edit rng: random.Rng, name: Str) -> Chapter {
+fn random_chapter(edit rng: random.Rng, rules: [Rule], name: Str) -> Chapter {
   hour = rng.below(hours)
   is_offstage = rng.below(5) == 0
   var tags: List<Text> = ["@{if is_offstage { "offstage" } else { "scene" }} 1931-10-03 0{hour}:00"]
@@ -46,6 +49,7 @@ fn random_chapter(edit rng: random.Rng, name: Str) -> Chapter {
 
     verb = Verb.all[rng.below(if is_offstage { 5 } else { 6 })]
     fact = rng.below(facts)
+    if verb == :deduces and not rules.any(rule => rule.fact == fact) { continue }  // It's refused.
     others = present.filter(who => who != actor)
     is_private = rng.below(2) == 0 and not others.is_empty()
     is_hidden = verb != :narrates and rng.below(5) == 0
