@@ -83,7 +83,8 @@ fn main() -> u8 {
   }
 
   io.with_stdout(add => add("{printable(report.lines)}\n")) catch e {
-    return io.report(lost_output, "{program}: the output is incomplete: {e}")
+    io.print_error("{program}: the output is incomplete: {e}")
+    return lost_output
   }
 
   report.exit_code

@@ -26,6 +26,11 @@ echo '@acts Ann: will' >> book.md
 expect_exit 1 "$PROGRAM" check book.md
 expect_text out 'book.md:5: premature knowledge'
 
+if [ -w /dev/full ]; then
+  expect_exit 3 sh -c '"$PROGRAM" check book.md > /dev/full'
+  expect_text err 'whoknew: the output is incomplete'
+fi
+
 expect_exit 2 "$PROGRAM" check missing
 expect_text err 'no such file or folder'
 
