@@ -27,4 +27,20 @@
 5. The reader has only what earlier pages showed. A revelation is reported exactly when that isn't
    enough to work it out.
 6. A clue that the reader is shown, and that leads to none of the story's conclusions, is reported.
-7. A mistyped tag is never skipped. The manuscript gets no verdict until it's mended.
+7. A line that begins with @ is never skipped. If it can't be followed, the book gets no verdict.
+
+## Other rules that a user would notice
+- A deduction without its clues teaches the character nothing, so their later uses of the fact are
+  reported too. It's reported even if they already knew the fact some other way.
+- An unfair revelation still shows the reader its fact, so later deductions may build on it.
+- Witnessing or narrating a solution is never unfair, so a book may open with the crime. A later
+  deduction of it on the page still needs its clues shown.
+- When a fact can be deduced in several ways, a report names the missing clues of the way that lacks
+  the fewest.
+- A clue that the reader is never shown isn't planted, so it's never reported as unused.
+- A name is declared once in the whole book, and a character's can't have the word "to" in it.
+- These tags are refused: a `@deduces` with no `@deduction`, a fact as its own clue, a speaker as
+  their own listener, a `@witness` with nobody present, and `@narrates` in an `@offstage` scene.
+- Mistakes in tags are reported a kind at a time, starting with malformed lines, so mending some may
+  bring up others.
+- `knows` lists a lie only while the character doesn't know the truth.

@@ -181,3 +181,23 @@ test "a reader that goes away ends the tool with 141" with scenarios {
     expect process.wait_for_exit(1m) == 141
   })
 }
+
+const example_cast: [u8] = embed "../example/cast.md"
+const example_one: [u8] = embed "../example/ch1.md"
+const example_two: [u8] = embed "../example/ch2.md"
+
+test "the README's example" with scenarios {
+  with_chapter("", () => {
+    write_file("cast.md", example_cast)
+    write_file("ch1.md", example_one)
+    write_file("ch2.md", example_two)
+    expect_output("check cast.md ch1.md ch2.md", 1, """
+      ch1.md:10: unused clue: "torn ticket" is planted here, and nothing is ever deduced from it
+      ch1.md:13: premature knowledge: Mrs Pike says "in the boathouse" at 1931-10-04 09:00 without knowing it
+        Mrs Pike never learns "in the boathouse"
+      ch2.md:16: unfair revelation: "ash did it" relies on "new will", which the reader hasn't seen
+        the reader is never shown "new will"
+      3 problems in 4 scenes.
+      """)
+  })
+}
