@@ -1,4 +1,6 @@
 // Follows what each character knows, in story order.
+part proofs/knowledge
+
 import ./knowing
 import ./story { Character, Fact, Scene, Story }
 import ./story_time { StoryTime }
@@ -33,58 +35,6 @@ spec fn is_right(story: Story, scene: Scene, at: Int, outcome: Outcome) -> Bool 
 spec fn are_right(story: Story, scene: Scene, outcomes: [Outcome]) -> Bool {
   outcomes.size == scene.events.size
     and every at, outcome in outcomes { is_right(story, scene, at, outcome) }
-}
-
-spec fn has_before(
-  first_learned: FirstLearned,
-  time: StoryTime,
-  who: Character,
-  fact: Fact,
-) -> Bool {
-  first_learned.get((who, fact)) is some(first) and first < time
-}
-
-spec fn is_right_before(story: Story, first_learned: FirstLearned, time: StoryTime) -> Bool {
-  every who: Character {
-    every fact: Fact {
-      has_before(first_learned, time, who, fact) == knowing.knew_before(story, time, who, fact)
-    }
-  }
-}
-
-spec fn is_up_to(story: Story, scene: Scene, done: Int, minds: Minds) -> Bool {
-  every who: Character {
-    every fact: Fact {
-      minds.knows(who, fact) == knowing.knows(story, scene, done, who, fact)
-    }
-  }
-}
-
-spec fn covers(story: Story, scenes: [Scene], first_learned: FirstLearned) -> Bool {
-  every time: StoryTime {
-    every who: Character {
-      every fact: Fact {
-        has_before(first_learned, time, who, fact) == any scene in scenes {
-          scene.time < time and knowing.knows(story, scene, scene.events.size, who, fact)
-        }
-      }
-    }
-  }
-}
-
-spec fn are_lessons(
-  story: Story,
-  scene: Scene,
-  done: Int,
-  learned: Set<(Character, Fact)>,
-) -> Bool {
-  every who: Character {
-    every fact: Fact {
-      learned.has((who, fact))
-        == (knowing.knows(story, scene, done, who, fact)
-          and not knowing.knew_before(story, scene.time, who, fact))
-    }
-  }
 }
 
 // Returns an outcome for each event of each scene, at the same positions as in the story.
