@@ -36,7 +36,7 @@
 - Witnessing or narrating a solution is never unfair, so a book may open with the crime. A later
   deduction of it on the page still needs its clues shown.
 - When a fact can be deduced in several ways, a report names the missing clues of the way that lacks
-  the fewest.
+  the fewest. Of ways that lack as many, it takes the one that's declared first.
 - A clue that the reader is never shown isn't planted, so it's never reported as unused.
 - A name is declared once in the whole book, and a character's can't have the word "to" in it.
 - These tags are refused: a `@deduces` with no `@deduction`, a fact as its own clue, a speaker as

@@ -129,6 +129,24 @@ test "knows lists a character's facts up to a time, and the lies that still stan
   })
 }
 
+test "knows leaves out a lie that was told to someone else" with scenarios {
+  chapter = """
+    @character Cy
+    @scene 1931-10-03 21:00
+    @present Ann, Bob, Cy
+    @witness Bob: will
+    @lies Bob to Cy: will
+    """
+  with_chapter(chapter, () => {
+    expect_output("knows Ann cast one", 0, "By the end, Ann knows 0 facts.")
+    expect_output("knows Cy cast one", 0, """
+      By the end, Cy knows 0 facts.
+      Cy has been lied to about these, and doesn't know the truth:
+        1931-10-03 21:00  one:5  lied about by Bob  will
+      """)
+  })
+}
+
 test "trace follows a fact in story order, and reader lists facts in page order" with scenarios {
   with_chapter(fair_chapter, () => {
     write_file("two", flashback)

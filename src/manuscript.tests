@@ -41,6 +41,24 @@ test "an event reaches whoever is present at that line, or just those that it na
   expect events(text).all(event => event.fact == "boots")
 }
 
+test "every name in a list counts" {
+  text = opening + """
+    @present Cy
+    @says Ann to Cy, Bob: boots
+    @lies Bob to Ann, Cy: boots
+    @witness Cy, Ann: boots
+    @leaves Bob, Cy
+    @says Ann: boots
+    """
+  expected: List<Action> = [
+    :say("Ann", ["Cy", "Bob"]),
+    :lie("Bob", ["Ann", "Cy"]),
+    :witness(["Cy", "Ann"]),
+    :say("Ann", []),
+  ]
+  expect events(text).map(event => event.action) == expected
+}
+
 test "an event is hidden by its tag or by its scene" {
   text = opening
     + "@hidden witness boots\n@witness boots\n"
