@@ -38,7 +38,8 @@
 - When a fact can be deduced in several ways, a report names the missing clues of the way that lacks
   the fewest. Of ways that lack as many, it takes the one that's declared first.
 - A clue that the reader is never shown isn't planted, so it's never reported as unused.
-- A name is declared once in the whole book, and a character's can't have the word "to" in it.
+- A name is declared once in the whole book. A character's can't have the word "to" in it, whatever
+  its case.
 - These tags are refused: a `@deduces` with no `@deduction`, a fact as its own clue, a speaker as
   their own listener, a `@witness` with nobody present, and `@narrates` in an `@offstage` scene.
 - Mistakes in tags are reported a kind at a time, starting with malformed lines, so mending some may

@@ -121,6 +121,6 @@ test "a broken scene tag is reported once, and not at each of its events" {
 
 test "a name is declared once, and can't be mistaken for a speaker and a listener" {
   expect mistakes(["@fact Boots"]) == ["cast:4: \"boots\" is already declared, at ch1:1"]
-  expect mistakes(["@character Maid to Ann"])
+  expect mistakes(["@character Maid {each("to", "To", "TO")} Ann"])
     == ["ch1:1: a name can't have the word \"to\", which @says puts before listeners"]
 }

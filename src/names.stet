@@ -11,7 +11,7 @@ pub data BadName { message: Text }
 pub fn Names.new() -> Names { Names {} }
 
 pub fn Names.declare_character(edit self, name: Str, place: Place) {
-  if unicode.words(name).has("to") {
+  if unicode.words(unicode.name_key(name)).has("to") {
     fail BadName { message: "a name can't have the word \"to\", which @says puts before listeners" }
   }
 
