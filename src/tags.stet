@@ -60,8 +60,8 @@ pub fn parse(line: Str) -> Tag? {
 fn is_invisible(c: Char) -> Bool { c.is_space() or unicode.is_default_ignorable(c) }
 
 fn is_heading(text: Str) -> Bool {
-  (marks, _) = text.cut(' ')
-  marks.size > 0 and marks.bytes.all(byte => byte == '#')
+  (marks, title) = unicode.split_prefix_where(text, c => c == '#')
+  not marks.is_empty() and (title.is_empty() or title[0] is ' ' | '\t')
 }
 
 fn keyword_of(word: Str) -> Keyword? { Keyword.from_name(word.lower_ascii()) }
