@@ -1,0 +1,166 @@
+// Writes random manuscripts that use every form of tag, and records what each tag means. Characters
+// and facts are numbers here, and are called P0, P1… and f0, f1… in the text.
+import random { Rng }
+import ./manuscript { File }
+
+// There are few of each, so that tags often meet and scenes are often simultaneous. It takes four
+// people for a speaker to name two listeners and leave someone out.
+pub const people = 4
+pub const facts = 6
+pub const hours = 4
+
+pub type Verb = witness | says | lies | deduces | acts | narrates
+
+pub data Rule { fact: Int, clues: List<Int> }
+
+// What one tag does to one of its facts.
+pub data Line { verb: Verb, actor: Int, hearers: List<Int>, fact: Int, is_seen: Bool, place: Text }
+
+pub data Scene { hour: Int, lines: List<Line> }
+
+pub data Chapter {
+  name: Text,
+  text: List<Text> = [],
+  rules: List<Rule> = [],
+  scenes: List<Scene> = [],
+}
+
+pub data Novel { chapters: List<Chapter> }
+
+data Declaration { tag: Text, rule: Rule? = none }
+
+type Writer {
+  rng: Rng,
+  deducible: List<Int>,
+  undeclared: List<Declaration>,
+  chapter: Chapter = Chapter { name: "" },
+  present: List<Int> = [],
+}
+
+pub fn is_clue(fact: Int) -> Bool { fact % 2 == 0 }
+
+pub fn clock(hour: Int) -> Text { "1931-10-03 0{hour}:00" }
+
+pub fn Novel.files(self) -> List<File> {
+  @chapters.map(chapter => File { name: chapter.name, text: chapter.text.join("\n") })
+}
+
+pub fn random_novel(edit rng: Rng) -> Novel {
+  undeclared = random_declarations(edit rng)
+  deducible = undeclared.filter_map(declaration => declaration.rule?.fact)
+  var writer = Writer { rng: random.new(rng.next()), deducible, undeclared }
+  var chapters = List<Chapter>()
+  last = rng.below(5)
+  for index in 0..=last {
+    writer.chapter = Chapter { name: "ch{index}" }
+    for _ in 0..rng.below(4) { writer.write_scene() }
+    while index == last and not writer.undeclared.is_empty() { writer.declare() }
+    chapters.push(writer.chapter)
+  }
+
+  rng.shuffle(edit chapters)
+  Novel { chapters }
+}
+
+fn random_declarations(edit rng: Rng) -> List<Declaration> {
+  var all = List.filled_by(people, who => Declaration { tag: "@character P{who}" })
+  for fact in 0..facts {
+    all.push(Declaration { tag: if is_clue(fact) { "@clue f{fact}" } else { "@fact f{fact}" } })
+  }
+
+  for _ in 0..rng.below(8) {
+    fact = rng.below(facts)
+    var clues = List<Int>()
+    for _ in 0..=rng.below(3) { clues.push((fact + 1 + rng.below(facts - 1)) % facts) }
+    all.push(Declaration {
+      tag: "@deduction f{fact}: {clues.map(clue => "f{clue}").join(", ")}",
+      rule: Rule { fact, clues: Set.of(clues).keys() },
+    })
+  }
+
+  rng.shuffle(edit all)
+  all
+}
+
+// Declarations and prose may come before any line, even in the middle of a scene.
+fn Writer.write(edit self, line: Str) {
+  if @rng.chance(0.3) { @declare() }
+  if @rng.chance(0.2) {
+    @chapter.text.push(@rng.choice(["", "#1 suspect", "\\@leaves P0"]) else "")
+  }
+
+  @chapter.text.push(line)
+}
+
+fn Writer.declare(edit self) {
+  declaration = @undeclared.pop() else return
+  @chapter.text.push(declaration.tag)
+  if declaration.rule is some(rule) { @chapter.rules.push(rule) }
+}
+
+// Picks one to three, which may repeat.
+fn Writer.some_of(edit self, choices: [Int]) -> List<Int> {
+  var picked = List<Int>()
+  for _ in 0..=@rng.below(3) { picked.push(choices[@rng.below(choices.size)]) }
+  picked
+}
+
+// Names are in either case.
+fn Writer.spell(edit self, letters: Str, numbers: [Int]) -> Text {
+  numbers.map(number => "{Char(letters[@rng.below(2)])}{number}").join(", ")
+}
+
+fn Writer.write_scene(edit self) {
+  if @rng.chance(0.3) { @write("## Later") }
+  hour = @rng.below(hours)
+  is_offstage = @rng.chance(0.2)
+  title = if @rng.chance(0.5) { " The library: again" } else { "" }
+  @write("@{if is_offstage { "offstage" } else { "scene" }} {clock(hour)}{title}")
+  @present.clear()
+  var lines = List<Line>()
+  for _ in 0..@rng.below(12) {
+    if @present.is_empty() or @rng.chance(0.4) {
+      arriving = @some_of(List.filled_by(people, who => who))
+      @write("@present {@spell("Pp", arriving)}")
+      for who in arriving { @present.push_unique(who) }
+    }
+
+    lines += @write_event(is_offstage)
+    if @rng.chance(0.25) {
+      leaving = @some_of(@present)
+      @write("@leaves {@spell("Pp", leaving)}")
+      @present.retain(who => not leaving.has(who))
+    }
+  }
+
+  @chapter.scenes.push(Scene { hour, lines })
+}
+
+fn Writer.write_event(edit self, is_offstage: Bool) -> List<Line> {
+  verb = Verb.all[@rng.below(if is_offstage { 5 } else { 6 })]
+  choices = if verb == :deduces { @deducible } else { List.filled_by(facts, fact => fact) }
+  if choices.is_empty() { return [] }  // A @deduces would be refused.
+  about = @some_of(choices)
+  actor = @present[@rng.below(@present.size)]
+  name = @spell("Pp", [actor])
+  in_earshot = @present.filter(who => verb == :witness or who != actor)
+  is_private = @rng.chance(0.5) and not in_earshot.is_empty()
+  named = if is_private { @some_of(in_earshot) } else { in_earshot }
+  subject: Text = match verb {
+    :witness if is_private => "{@spell("Pp", named)}:"
+    :witness | :narrates => ""
+    :says | :lies if is_private => "{name} to {@spell("Pp", named)}:"
+    :says | :lies | :deduces | :acts => "{name}:"
+  }
+
+  is_hidden = verb != :narrates and @rng.chance(0.2)
+  @write("@{if is_hidden { "hidden " } else { "" }}{verb.name} {subject} {@spell("fF", about)}")
+  about.map(fact => Line {
+    verb,
+    actor,
+    hearers: if verb is :witness | :says | :lies { Set.of(named).keys() } else { [] },
+    fact,
+    is_seen: not is_hidden and not is_offstage,
+    place: "{@chapter.name}:{@chapter.text.size}",
+  })
+}
