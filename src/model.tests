@@ -4,7 +4,7 @@ import random
 import tasks
 import ./findings
 import ./manuscript { Book, File }
-import ./novels { Line, Rule, Scene, clock, facts, hours, is_clue, people, random_novel }
+import ./novels { Line, Rule, Scene, clock, facts, hours, is_clue, people, random_novel, title }
 import ./queries
 import ./story_time
 
@@ -59,60 +59,241 @@ fn Model.is_used(self, fact: Int, steps_left: Int) -> Bool {
   })
 }
 
-fn Model.problems(self) -> List<Text> {
-  var problems = List<Text>(), shown = Set<Int>()
-  for scene in @scenes {
-    for at, line in scene.lines {
-      known = @known(line.actor, scene.hour, scene.lines[..at])
-      if (line.verb is :says | :lies | :acts and not known.has(line.fact))
-          or (line.verb == :deduces and not @follows(line.fact, known)) {
-        problems.push("{line.place} premature knowledge")
-      }
-
-      if not line.is_seen or line.verb is :lies | :acts { continue }
-      is_new = not shown.has(line.fact)
-      is_announced = line.verb == :says and is_new and @rules.any(rule => rule.fact == line.fact)
-      if (line.verb == :deduces or is_announced) and not @follows(line.fact, @within_reach(shown)) {
-        problems.push("{line.place} unfair revelation")
-      }
-
-      if is_new and is_clue(line.fact) and not @is_used(line.fact, facts) {
-        problems.push("{line.place} unused clue")
-      }
-
-      shown.add(line.fact)
+// The clues that are lacking from the first of the nearest ways to deduce a fact.
+fn Model.lacked(self, fact: Int, known: Set<Int>) -> List<Int> {
+  for count in 0..facts {
+    for rule in @rules {
+      lacked = rule.clues.filter(clue => not known.has(clue))
+      if rule.fact == fact and lacked.size == count { return lacked }
     }
   }
 
-  problems
+  []
 }
 
-fn knows_report(book: Book, who: Int, hour: Int) -> List<Text> {
-  queries.knows(book, book.names.character("P{who}"), story_time.parse(clock(hour)))
+// A line, and all that came of it.
+data Entry {
+  line: Line,
+  hour: Int,
+  learners: List<Int>,
+  actor_lacks: List<Int>,
+  reader_lacks: List<Int>,
+  is_first_showing: Bool,
 }
 
-test "check finds the problems that the model does" (seed: u32) {
+fn Model.page_order(self) -> List<Entry> {
+  var entries = List<Entry>(), shown = Set<Int>()
+  for scene in @scenes {
+    for at, line in scene.lines {
+      learners = (line.hearers + [line.actor].filter(who => not line.hearers.has(who)))
+        .filter(who => not @known(who, scene.hour, scene.lines[..at]).has(line.fact))
+        .filter(who => @known(who, scene.hour, scene.lines[..at + 1]).has(line.fact))
+      known = @known(line.actor, scene.hour, scene.lines[..at])
+      actor_lacks: List<Int> = match line.verb {
+        :says | :lies | :acts => [line.fact].filter(fact => not known.has(fact))
+        :deduces => @lacked(line.fact, known)
+        :witness | :narrates => []
+      }
+
+      is_shown = line.is_seen and line.verb is not :lies | :acts
+      is_first_showing = is_shown and not shown.has(line.fact)
+      var reader_lacks = List<Int>()
+      if (line.verb == :deduces and is_shown) or (line.verb == :says and is_first_showing) {
+        reader_lacks = @lacked(line.fact, @within_reach(shown))
+      }
+
+      if is_shown { shown.add(line.fact) }
+      entries.push(Entry {
+        line,
+        hour: scene.hour,
+        learners,
+        actor_lacks,
+        reader_lacks,
+        is_first_showing,
+      })
+    }
+  }
+
+  entries
+}
+
+fn Model.story_order(self) -> List<Entry> {
+  @page_order().sorted_by(entry => (entry.hour, entry.line.place.cut(':').0))
+}
+
+fn Model.check(self) -> List<Text> {
+  var lines = List<Text>()
+  entries = @page_order()
+  for entry in entries {
+    line = entry.line
+    if not entry.actor_lacks.is_empty() { lines += premature(entry, entries) }
+    if not entry.reader_lacks.is_empty() { lines += unfair(entry, entries) }
+    if entry.is_first_showing and is_clue(line.fact) and not @is_used(line.fact, facts) {
+      lines.push(
+        "{line.place}: unused clue: \"f{line.fact}\" is planted here, and nothing is ever deduced from it"
+      )
+    }
+  }
+
+  count = lines.count(line => not line.starts_with(" "))
+  problems = if count == 0 { "No problems" } else { counted(count, "problem") }
+  lines + ["{problems} in {counted(@scenes.size, "scene")}."]
+}
+
+fn premature(entry: Entry, entries: [Entry]) -> List<Text> {
+  line = entry.line
+  verb = match line.verb {
+    :lies => "lies about"
+    :acts => "acts on"
+    else => line.verb.name
+  }
+
+  lack = if line.verb == :deduces { quoted(entry.actor_lacks) } else { "it" }
+  notes = entry.actor_lacks.map(fact => {
+    lessons = entries.filter(other => other.line.fact == fact and other.learners.has(line.actor))
+    match lessons.min_by(lesson => lesson.hour) {
+      some(first) =>
+        "  P{line.actor} doesn't learn \"f{fact}\" until {first.line.place}, at {clock(first.hour)}"
+      none => "  P{line.actor} never learns \"f{fact}\""
+    }
+  })
+
+  [
+    "{line.place}: premature knowledge: P{line.actor} {verb} \"f{line.fact}\" at {clock(entry.hour)} without knowing {lack}",
+  ] + notes
+}
+
+fn unfair(entry: Entry, entries: [Entry]) -> List<Text> {
+  notes = entry.reader_lacks.map(fact => match first_showing(entries, fact) {
+    some(place) => "  the reader isn't shown \"f{fact}\" until {place}"
+    none => "  the reader is never shown \"f{fact}\""
+  })
+
+  [
+    "{entry.line.place}: unfair revelation: \"f{entry.line.fact}\" relies on {quoted(entry.reader_lacks)}, which the reader hasn't seen",
+  ] + notes
+}
+
+fn Model.knows(self, who: Int, until: Int?) -> List<Text> {
+  last_hour = until else hours
+  entries = @story_order().filter(entry => entry.hour <= last_hour)
+  known = @known(who, last_hour + 1, [])
+  var lessons = List<Entry>()
+  for entry in entries {
+    is_listed = lessons.any(lesson => lesson.line.fact == entry.line.fact)
+    if entry.learners.has(who) and not is_listed { lessons.push(entry) }
+  }
+
+  when = if until is none { "By the end" } else { "As of {clock(last_hour)}" }
+  lines = ["{when}, P{who} knows {counted(known.size, "fact")}."] + fact_table(lessons)
+  lies = entries.filter(entry => {
+    entry.line.verb == :lies and entry.line.hearers.has(who) and not known.has(entry.line.fact)
+  })
+
+  if lies.is_empty() { return lines }
+  lines + ["P{who} has been lied to about these, and doesn't know the truth:"] + fact_table(lies)
+}
+
+fn Model.reader(self) -> List<Text> {
+  showings = @page_order().filter(entry => entry.is_first_showing)
+  ["The reader is shown {counted(showings.size, "fact")}."] + fact_table(showings)
+}
+
+fn Model.trace(self, fact: Int) -> List<Text> {
+  entries = @story_order().filter(entry => entry.line.fact == fact)
+  showing = match first_showing(entries, fact) {
+    some(place) => "The reader is first shown it at {place}."
+    none => "The reader is never shown it."
+  }
+
+  [title(fact)] + aligned(entries.map(entry => trace_row(entry))) + [showing]
+}
+
+fn trace_row(entry: Entry) -> List<Text> {
+  line = entry.line
+  var what = source(line), remarks = List<Text>()
+  if line.verb != :witness and not line.hearers.is_empty() { what += " to {listed(line.hearers)}" }
+  if not entry.learners.is_empty() { remarks.push("new to {listed(entry.learners)}") }
+  if not entry.actor_lacks.is_empty() { remarks.push("premature") }
+  if not line.is_seen { remarks.push("hidden from the reader") }
+  if not remarks.is_empty() { what += " ({remarks.join("; ")})" }
+  [clock(entry.hour), line.place, what]
+}
+
+fn first_showing(entries: [Entry], fact: Int) -> Text? {
+  entries.first_where(entry => entry.is_first_showing and entry.line.fact == fact)?.line.place
+}
+
+fn fact_table(entries: [Entry]) -> List<Text> { aligned(entries.map(entry => fact_row(entry))) }
+
+fn fact_row(entry: Entry) -> List<Text> {
+  [clock(entry.hour), entry.line.place, source(entry.line), title(entry.line.fact)]
+}
+
+fn source(line: Line) -> Text {
+  match line.verb {
+    :witness => "witnessed by {listed(line.hearers)}"
+    :says => "told by P{line.actor}"
+    :lies => "lied about by P{line.actor}"
+    :deduces => "deduced by P{line.actor}"
+    :acts => "acted on by P{line.actor}"
+    :narrates => "narrated"
+  }
+}
+
+fn aligned(rows: [List<Text>]) -> List<Text> {
+  rows.map(row => {
+    var line = ""
+    for column, cell in row {
+      line += "  {cell.pad_end(rows.map(other => other[column].size).max() else 0)}"
+    }
+
+    Text(line.trim_end())
+  })
+}
+
+fn counted(count: Int, noun: Str) -> Text {
+  if count == 1 { "1 {noun}" } else { "{count} {noun}s" }
+}
+
+fn listed(some_people: [Int]) -> Text { some_people.map(who => "P{who}").join(", ") }
+
+fn quoted(some_facts: [Int]) -> Text { some_facts.map(fact => "\"f{fact}\"").join(", ") }
+
+fn knows_report(book: Book, who: Int, until: Int?) -> List<Text> {
+  time = if until is some(hour) { story_time.parse(clock(hour)) } else { none }
+  queries.knows(book, book.names.character("P{who}"), time)
+}
+
+test "check prints what the model does" (seed: u32) {
   var rng = random.new(seed)
   novel = random_novel(edit rng)
-  found = findings.find(manuscript.read(novel.files()))
-  expect found.map(finding => "{finding.place} {finding.kind.label}") == Model(novel).problems()
+  book = manuscript.read(novel.files())
+  expect findings.report(book, findings.find(book)) == Model(novel).check()
 }
 
-test "knows lists what the model does, in any order of chapters" (seed: u32) {
+test "knows prints what the model does, in any order of chapters" (seed: u32) {
   var rng = random.new(seed)
   novel = random_novel(edit rng)
   var files = novel.files()
   book = manuscript.read(files)
   rng.shuffle(edit files)
   reordered = manuscript.read(files)
-  hour = rng.below(hours)
+  until = if rng.chance(0.2) { none } else { some(rng.below(hours)) }
   for who in 0..people {
-    report = knows_report(book, who, hour)
-    learned = report[1..].filter(line => not line.contains("lied"))
-    expect learned.map(line => Text(line.last_bytes(2))).sorted()
-      == Model(novel).known(who, hour + 1, []).map(fact => "f{fact}").sorted()
-    expect knows_report(reordered, who, hour) == report
+    report = knows_report(book, who, until)
+    expect report == Model(novel).knows(who, until)
+    expect knows_report(reordered, who, until) == report
   }
+}
+
+test "trace and reader print what the model does" (seed: u32) {
+  var rng = random.new(seed)
+  novel = random_novel(edit rng)
+  book = manuscript.read(novel.files())
+  fact = rng.below(facts)
+  expect queries.history(book, book.names.fact("f{fact}")) == Model(novel).trace(fact)
+  expect queries.reader(book) == Model(novel).reader()
 }
 
 test "a damaged manuscript is checked or refused, with no crash or hang" (

@@ -39,6 +39,10 @@ type Writer {
 
 pub fn is_clue(fact: Int) -> Bool { fact % 2 == 0 }
 
+pub fn title(fact: Int) -> Text {
+  if fact < 3 { "f{fact}" } else { "f{fact}: Seen, at 9:0{fact}" }
+}
+
 pub fn clock(hour: Int) -> Text { "1931-10-03 0{hour}:00" }
 
 pub fn Novel.files(self) -> List<File> {
@@ -65,7 +69,7 @@ pub fn random_novel(edit rng: Rng) -> Novel {
 fn random_declarations(edit rng: Rng) -> List<Declaration> {
   var all = List.filled_by(people, who => Declaration { tag: "@character P{who}" })
   for fact in 0..facts {
-    all.push(Declaration { tag: if is_clue(fact) { "@clue f{fact}" } else { "@fact f{fact}" } })
+    all.push(Declaration { tag: "@{if is_clue(fact) { "clue" } else { "fact" }} {title(fact)}" })
   }
 
   for _ in 0..rng.below(8) {
@@ -114,8 +118,8 @@ fn Writer.write_scene(edit self) {
   if @rng.chance(0.3) { @write("## Later") }
   hour = @rng.below(hours)
   is_offstage = @rng.chance(0.2)
-  title = if @rng.chance(0.5) { " The library: again" } else { "" }
-  @write("@{if is_offstage { "offstage" } else { "scene" }} {clock(hour)}{title}")
+  setting = if @rng.chance(0.5) { " The library: again" } else { "" }
+  @write("@{if is_offstage { "offstage" } else { "scene" }} {clock(hour)}{setting}")
   @present.clear()
   var lines = List<Line>()
   for _ in 0..@rng.below(12) {
