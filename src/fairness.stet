@@ -49,6 +49,29 @@ pub spec fn is_unfair(story: Story, events: [Event], at: Int) -> Bool {
   }
 }
 
+// These are the clues that the best of readers lacks at this event, by a way to deduce its fact
+// that lacks no more than any other.
+pub spec fn lacks(story: Story, events: [Event], at: Int, missing: [Fact]) -> Bool {
+  event = events.get(at) else return false
+  if story.deductions.get(event.fact) is some(ways) and ways.size > 0 {
+    (any clues in ways {
+      missing == clues.filter(clue => not is_within_reach(story, events, at, clue))
+    })
+      and every clues in ways {
+        missing.size <= clues.count(clue => not is_within_reach(story, events, at, clue))
+      }
+  } else {
+    missing == [event.fact]
+  }
+}
+
+// It follows from what the first `done` events showed.
+pub spec fn is_within_reach(story: Story, events: [Event], done: Int, fact: Fact) -> Bool {
+  every facts: Set<Fact> {
+    if is_full_reading(story, events, done, facts) { facts.has(fact) }
+  }
+}
+
 pub spec fn is_clue_to(story: Story, clue: Fact, fact: Fact) -> Bool {
   story.deductions.get(fact) is some(ways) and any clues in ways { clues.has(clue) }
 }

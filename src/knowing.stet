@@ -47,6 +47,30 @@ pub spec fn is_premature(story: Story, scene: Scene, at: Int) -> Bool {
   }
 }
 
+// These are the facts that the event's actor needs and lacks. For a deduction, they come from a
+// way that lacks no more clues than any other.
+pub spec fn lacks(story: Story, scene: Scene, at: Int, missing: [Fact]) -> Bool {
+  event = scene.events.get(at) else return false
+  match event.action {
+    :say(who, _) | :lie(who, _) | :act(who) => if knows(story, scene, at, who, event.fact) {
+      missing.size == 0
+    } else {
+      missing == [event.fact]
+    }
+    :deduce(who) => if story.deductions.get(event.fact) is some(ways) and ways.size > 0 {
+      (any clues in ways {
+        missing == clues.filter(clue => not knows(story, scene, at, who, clue))
+      })
+        and every clues in ways {
+          missing.size <= clues.count(clue => not knows(story, scene, at, who, clue))
+        }
+    } else {
+      missing == [event.fact]
+    }
+    :witness(_) | :narrate => missing.size == 0
+  }
+}
+
 // They know the fact of the event at this position after it, and didn't before.
 pub spec fn learns(story: Story, scene: Scene, at: Int, who: Character) -> Bool {
   event = scene.events.get(at) else return false

@@ -27,9 +27,11 @@ fn Minds.knows(self, who: Character, fact: Fact) -> Bool {
 }
 
 spec fn is_right(story: Story, scene: Scene, at: Int, outcome: Outcome) -> Bool {
-  (outcome.missing.size > 0) == knowing.is_premature(story, scene, at) and every who: Character {
-    outcome.learners.has(who) == knowing.learns(story, scene, at, who)
-  }
+  (outcome.missing.size > 0) == knowing.is_premature(story, scene, at)
+    and knowing.lacks(story, scene, at, outcome.missing)
+    and every who: Character {
+      outcome.learners.has(who) == knowing.learns(story, scene, at, who)
+    }
 }
 
 spec fn are_right(story: Story, scene: Scene, outcomes: [Outcome]) -> Bool {

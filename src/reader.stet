@@ -13,6 +13,7 @@ spec fn is_right(story: Story, events: [Event], at: Int, reading: Reading) -> Bo
   reading.is_first_showing
       == (fairness.shows(event) and not fairness.was_shown(events, at, event.fact))
     and (reading.missing.size > 0) == fairness.is_unfair(story, events, at)
+    and (reading.missing.size == 0 or fairness.lacks(story, events, at, reading.missing))
 }
 
 // All that's been reached follows from the start.
@@ -45,6 +46,12 @@ pub fn follow(story: Story, events: [Event]) -> List<Reading> {
       prove every facts: Set<Fact> {
         if fairness.is_full_reading(story, events, at, facts) { is_subset(within_reach, facts) }
       }
+
+      prove every clue: Fact {
+        within_reach.has(clue) == fairness.is_within_reach(story, events, at, clue)
+      }
+
+      prove fairness.lacks(story, events, at, missing)
     }
 
     prove (missing.size > 0) == fairness.is_unfair(story, events, at)

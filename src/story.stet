@@ -43,6 +43,13 @@ pub fn Story.missing_clues(self, fact: Fact, has: fn(Fact) -> Bool) -> List<Fact
       every clue in clues { has(clue) }
     })
 
+  claim if @deductions.get(fact) is some(all) and all.size > 0 {
+    (any clues in all { result == clues.filter(clue => not has(clue)) })
+      and every clues in all { result.size <= clues.count(clue => not has(clue)) }
+  } else {
+    result == [fact]
+  }
+
   ways = @deductions.get(fact) else return [fact]
   nearest = ways.min_by(clues => clues.count(clue => not has(clue))) else return [fact]
   nearest.filter(clue => not has(clue))
