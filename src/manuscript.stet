@@ -1,7 +1,7 @@
 // Turns a manuscript's files into a story, or lists the mistakes in their tags.
 import ./names { Names }
 import ./story { Action, Character, Event, Fact, Place, Scene, Story }
-import ./tags { Deed, Tag }
+import ./tags { Deed, Tag, Tagged }
 
 pub data File { name: Text, text: Text }
 
@@ -29,37 +29,68 @@ type Misplaced =
 // The files are in page order. Each pass needs the one before it to be clean, so
 // that one slip isn't reported again at every tag that depends on it.
 pub fn read(files: [File]) -> Book {
-  var book = Book {}, mistakes = List<Mistake>()
-  tagged = files.map(file => find_tags(file, edit mistakes))
-  if not mistakes.is_empty() { fail Invalid { mistakes } }
+  tagged = find_tags(files)
 
   // Names are declared for the whole book, so that moving a chapter can't undeclare one.
-  for file_tags in tagged {
-    for (place, tag) in file_tags {
-      book.declare(tag, place) catch e { mistakes.push(Mistake { place, message: e.message }) }
-    }
-  }
-
-  if not mistakes.is_empty() { fail Invalid { mistakes } }
-
-  for file_tags in tagged {
-    // A scene never runs on into the next file, which may be a different one tomorrow.
-    var stage: Stage? = none
-    for (place, tag) in file_tags {
-      book.add(tag, place, edit stage) catch e {
-        message = match e {
-          names.BadName(bad) => bad.message
-          Misplaced(why) => explain(why)
-        }
-
-        mistakes.push(Mistake { place, message })
-      }
-    }
-  }
-
-  if mistakes.is_empty() { mistakes = undeclared_deductions(book.story) }
-  if not mistakes.is_empty() { fail Invalid { mistakes } }
+  var book = declare_names(tagged)
+  book.story = build_story(book.names, tagged)
+  refuse_any(undeclared_deductions(book.story))
   book
+}
+
+fn refuse_any(take mistakes: List<Mistake>) {
+  if not mistakes.is_empty() { fail Invalid { mistakes } }
+}
+
+fn find_tags(files: [File]) -> List<Tagged> {
+  var found = List<Tagged>(), mistakes = List<Mistake>()
+  for file in files {
+    text = file.text.replace("\r\n", "\n").replace("\r", "\n")
+    lines = text.lines()
+    for index, line in lines {
+      place = Place { file: file.name, line: index + 1 }
+      parsed = tags.parse(line) catch e {
+        mistakes.push(Mistake { place, message: e.message })
+        continue
+      }
+
+      if parsed is some(tag) { found.push((place, tag)) }
+    }
+
+    // A scene never runs on into the next file, which may be a different one tomorrow.
+    found.push((Place { file: file.name, line: lines.size }, :end_of_file))
+  }
+
+  refuse_any(mistakes)
+  found
+}
+
+fn declare_names(tagged: [Tagged]) -> Book {
+  var book = Book {}, mistakes = List<Mistake>()
+  for (place, tag) in tagged {
+    book.declare(tag, place) catch e { mistakes.push(Mistake { place, message: e.message }) }
+  }
+
+  refuse_any(mistakes)
+  book
+}
+
+fn build_story(known: Names, tagged: [Tagged]) -> Story {
+  var story = Story { deductions: Map(), scenes: [] }, mistakes = List<Mistake>()
+  var stage: Stage? = none
+  for (place, tag) in tagged {
+    add_tag(edit story, edit stage, known, tag, place) catch e {
+      message = match e {
+        names.BadName(bad) => bad.message
+        Misplaced(why) => explain(why)
+      }
+
+      mistakes.push(Mistake { place, message })
+    }
+  }
+
+  refuse_any(mistakes)
+  story
 }
 
 fn undeclared_deductions(story: Story) -> List<Mistake> {
@@ -69,21 +100,6 @@ fn undeclared_deductions(story: Story) -> List<Mistake> {
       place: event.place,
       message: "no @deduction leads to \"{event.fact}\"",
     })
-}
-
-fn find_tags(file: File, edit mistakes: List<Mistake>) -> List<(Place, Tag)> {
-  var found = List<(Place, Tag)>()
-  for index, line in file.text.replace("\r\n", "\n").replace("\r", "\n").lines() {
-    place = Place { file: file.name, line: index + 1 }
-    parsed = tags.parse(line) catch e {
-      mistakes.push(Mistake { place, message: e.message })
-      continue
-    }
-
-    if parsed is some(tag) { found.push((place, tag)) }
-  }
-
-  found
 }
 
 fn explain(why: Misplaced) -> Text {
@@ -106,35 +122,35 @@ fn Book.declare(edit self, tag: Tag, place: Place) {
   }
 }
 
-fn Book.add(edit self, tag: Tag, place: Place, edit stage: Stage?) {
+fn add_tag(edit story: Story, edit stage: Stage?, known: Names, tag: Tag, place: Place) {
   match tag {
     :character(_) | :fact(_, _, _) => {}
-    :heading => stage = none
+    :heading | :end_of_file => stage = none
     :deduction(name, clue_names) => {
-      fact = @names.fact(name)
-      clues = without_repeats(clue_names.map(clue => @names.fact(clue)))
+      fact = known.fact(name)
+      clues = without_repeats(clue_names.map(clue => known.fact(clue)))
       if clues.has(fact) { fail Misplaced.circular }
-      @story.deductions.get_or_insert(fact, []).push(clues)
+      story.deductions.get_or_insert(fact, []).push(clues)
     }
     :scene(time, is_offstage) => {
-      @story.scenes.push(Scene { time, events: [] })
+      story.scenes.push(Scene { time, events: [] })
       stage = Stage { is_offstage }
     }
     :present(people) => {
       edit open = stage else fail Misplaced.outside_scene
-      for name in people { open.present.push_unique(@names.character(name)) }
+      for name in people { open.present.push_unique(known.character(name)) }
     }
     :leaves(people) => {
       edit open = stage else fail Misplaced.outside_scene
-      leaving = open.find_all(@names, people)
+      leaving = open.find_all(known, people)
       open.present.retain(who => not leaving.has(who))
     }
     :event(deed, facts, is_hidden) => {
       open = stage else fail Misplaced.outside_scene
-      action = open.action_for(@names, deed)
-      edit scene = @story.scenes[@story.scenes.size - 1]
+      action = open.action_for(known, deed)
+      edit scene = story.scenes[story.scenes.size - 1]
       for name in facts {
-        fact = @names.fact(name)
+        fact = known.fact(name)
         scene.events.push(Event { action, fact, is_hidden: is_hidden or open.is_offstage, place })
       }
     }

@@ -1,9 +1,11 @@
 // Reads one line of a manuscript. Names aren't looked up here.
 import unicode
+import ./story { Place }
 import ./story_time { StoryTime }
 
 pub type Tag =
-  | heading  // A Markdown heading, which ends a scene.
+  | heading      // A Markdown heading, which ends a scene.
+  | end_of_file  // So does this. It's put after a file's last tag, and is never on a line.
   | character(name: Text)
   | fact(name: Text, description: Text, is_clue: Bool)
   | deduction(fact: Text, clues: List<Text>)
@@ -11,6 +13,8 @@ pub type Tag =
   | present(names: List<Text>)
   | leaves(names: List<Text>)
   | event(deed: Deed, facts: List<Text>, is_hidden: Bool)
+
+pub type Tagged = (Place, Tag)
 
 // Where a list of people is none, it means whoever is present.
 pub type Deed =
