@@ -1,5 +1,8 @@
 // Turns a manuscript's files into a story, or lists the mistakes in their tags.
+part proofs/manuscript
+
 import ./names { Names }
+import ./staging
 import ./story { Action, Character, Event, Fact, Place, Scene, Story }
 import ./tags { Deed, Tag, Tagged }
 
@@ -76,10 +79,18 @@ fn declare_names(tagged: [Tagged]) -> Book {
 }
 
 fn build_story(known: Names, tagged: [Tagged]) -> Story {
+  claim succeeds == every at in 0..tagged.size { staging.can_follow(known, tagged, at) }
+  claim if succeeds {
+    staging.are_scenes(known, tagged, tagged.size, result.scenes)
+  }
+
   var story = Story { deductions: Map(), scenes: [] }, mistakes = List<Mistake>()
   var stage: Stage? = none
-  for (place, tag) in tagged {
-    add_tag(edit story, edit stage, known, tag, place) catch e {
+  for at, (place, _) in tagged {
+    invariant mistakes.is_empty() == every done in 0..at { staging.can_follow(known, tagged, done) }
+    invariant if mistakes.is_empty() { is_up_to(known, tagged, at, story, stage) }
+
+    add_tag(edit story, edit stage, known, tagged, at) catch e {
       message = match e {
         names.BadName(bad) => bad.message
         Misplaced(why) => explain(why)
@@ -122,7 +133,17 @@ fn Book.declare(edit self, tag: Tag, place: Place) {
   }
 }
 
-fn add_tag(edit story: Story, edit stage: Stage?, known: Names, tag: Tag, place: Place) {
+fn add_tag(edit story: Story, edit stage: Stage?, known: Names, tagged: [Tagged], at: Size) {
+  proved require at < tagged.size
+  claim if is_up_to(known, tagged, at, old story, old stage) {
+    succeeds == staging.can_follow(known, tagged, at)
+  }
+
+  claim if succeeds and is_up_to(known, tagged, at, old story, old stage) {
+    is_up_to(known, tagged, at + 1, story, stage)
+  }
+
+  (place, tag) = tagged[at]
   match tag {
     :character(_) | :fact(_, _, _) => {}
     :heading | :end_of_file => stage = none
@@ -138,7 +159,7 @@ fn add_tag(edit story: Story, edit stage: Stage?, known: Names, tag: Tag, place:
     }
     :present(people) => {
       edit open = stage else fail Misplaced.outside_scene
-      for name in people { open.present.push_unique(known.character(name)) }
+      open.admit(known, people)
     }
     :leaves(people) => {
       edit open = stage else fail Misplaced.outside_scene
@@ -148,13 +169,34 @@ fn add_tag(edit story: Story, edit stage: Stage?, known: Names, tag: Tag, place:
     :event(deed, facts, is_hidden) => {
       open = stage else fail Misplaced.outside_scene
       action = open.action_for(known, deed)
-      edit scene = story.scenes[story.scenes.size - 1]
-      for name in facts {
-        fact = known.fact(name)
-        scene.events.push(Event { action, fact, is_hidden: is_hidden or open.is_offstage, place })
+      events = facts.map(name => Event {
+        action,
+        fact: known.fact(name),
+        is_hidden: is_hidden or open.is_offstage,
+        place,
+      })
+
+      prove if is_stage(known, tagged, at, stage) {
+        every nth, event in events {
+          staging.is_event(known, tagged, staging.Cue { at, nth }, event)
+        }
       }
+
+      story.scenes[story.scenes.size - 1].events.append(events)
     }
   }
+}
+
+fn Stage.admit(edit self, known: Names, people: [Text]) {
+  claim succeeds == every name in people { known.find_character(name) is not none }
+  claim @is_offstage == old @is_offstage
+  claim if succeeds {
+    every who: Character {
+      @present.has(who) == ((old @present).has(who) or staging.is_named(known, people, who))
+    }
+  }
+
+  for name in people { @present.push_unique(known.character(name)) }
 }
 
 fn Stage.action_for(self, known: Names, deed: Deed) -> Action {
@@ -185,12 +227,20 @@ fn Stage.audience(self, known: Names, speaker: Character, named: List<Text>?) ->
 }
 
 fn Stage.find(self, known: Names, name: Str) -> Character {
+  claim succeeds == @has_named(known, name)
+  claim if succeeds { known.find_character(name) == result }
+
   who = known.character(name)
   if not @present.has(who) { fail Misplaced.absent(who) }
   who
 }
 
 fn Stage.find_all(self, known: Names, people: [Text]) -> List<Character> {
+  claim succeeds == every name in people { @has_named(known, name) }
+  claim if succeeds {
+    every who: Character { result.has(who) == staging.is_named(known, people, who) }
+  }
+
   without_repeats(people.map(name => @find(known, name)))
 }
 

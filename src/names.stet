@@ -20,11 +20,25 @@ pub fn Names.declare_character(edit self, name: Str, place: Place) {
 
 pub fn Names.declare_fact(edit self, name: Str, place: Place) { declare(edit @facts, name, place) }
 
-pub fn Names.character(self, name: Str) -> Character {
-  Character(look_up(@characters, name, "@character"))
+pub fn Names.find_character(self, name: Str) -> Character? {
+  Character((try @characters.get(unicode.name_key(name))).name)
 }
 
-pub fn Names.fact(self, name: Str) -> Fact { Fact(look_up(@facts, name, "@fact or @clue")) }
+pub fn Names.find_fact(self, name: Str) -> Fact? {
+  Fact((try @facts.get(unicode.name_key(name))).name)
+}
+
+pub fn Names.character(self, name: Str) -> Character {
+  claim if @find_character(name) is some(who) { succeeds and result == who } else { fails }
+
+  @find_character(name) else fail BadName { message: "no @character declares \"{name}\"" }
+}
+
+pub fn Names.fact(self, name: Str) -> Fact {
+  claim if @find_fact(name) is some(fact) { succeeds and result == fact } else { fails }
+
+  @find_fact(name) else fail BadName { message: "no @fact or @clue declares \"{name}\"" }
+}
 
 fn declare(edit declared: Map<Text, Declared>, name: Str, place: Place) {
   key = unicode.name_key(name)
@@ -33,10 +47,4 @@ fn declare(edit declared: Map<Text, Declared>, name: Str, place: Place) {
   }
 
   declared[key] = Declared { name, place }
-}
-
-fn look_up(declared: Map<Text, Declared>, name: Str, declaring_tag: Str) -> Text {
-  found = declared.get(unicode.name_key(name))
-    else fail BadName { message: "no {declaring_tag} declares \"{name}\"" }
-  found.name
 }

@@ -1,0 +1,153 @@
+// What a manuscript's tags mean: who is present, who hears what, and which scene it happens in. The
+// claims in manuscript.stet hold the code to these definitions, which never run. The tags are
+// always the whole book's, in page order.
+import ./names { Names }
+import ./story { Action, Character, Event, Fact, Scene, Story }
+import ./story_time { StoryTime }
+import ./tags { Deed, Tagged }
+
+pub type Setting = between_scenes | on_page | offstage
+
+// Where the book is after its first `done` tags.
+pub spec fn setting(tags: [Tagged], done: Int) -> Setting {
+  decreases max(done, 0)
+
+  (_, tag) = tags.get(done - 1) else return :between_scenes
+  match tag {
+    :scene(_, is_offstage) => if is_offstage { :offstage } else { :on_page }
+    :heading | :end_of_file => :between_scenes
+    else => setting(tags, done - 1)
+  }
+}
+
+pub spec fn is_named(known: Names, people: [Text], who: Character) -> Bool {
+  any name in people { known.find_character(name) == who }
+}
+
+// After the first `done` tags, they've arrived in the scene that's open, and haven't left since.
+pub spec fn is_present(known: Names, tags: [Tagged], done: Int, who: Character) -> Bool {
+  decreases max(done, 0)
+
+  (_, tag) = tags.get(done - 1) else return false
+  match tag {
+    :scene(_, _) | :heading | :end_of_file => false
+    :present(people) => is_named(known, people, who) or is_present(known, tags, done - 1, who)
+    :leaves(people) => not is_named(known, people, who) and is_present(known, tags, done - 1, who)
+    else => is_present(known, tags, done - 1, who)
+  }
+}
+
+// The tag at this position reaches everyone that it names, and nobody else. If it has no such
+// list, it reaches everyone present but the speaker.
+pub spec fn reaches(
+  known: Names,
+  tags: [Tagged],
+  at: Int,
+  named: List<Text>?,
+  speaker: Character?,
+  hearers: [Character],
+) -> Bool {
+  every who: Character {
+    hearers.has(who) == match named {
+      some(people) => is_named(known, people, who)
+      none => is_present(known, tags, at, who) and speaker != who
+    }
+  }
+}
+
+pub spec fn is_action(known: Names, tags: [Tagged], at: Int, deed: Deed, action: Action) -> Bool {
+  match deed {
+    :witness(named) =>
+      action is :witness(hearers) and reaches(known, tags, at, named, none, hearers)
+    :says(name, named) => action is :say(who, hearers)
+      and known.find_character(name) == who
+      and reaches(known, tags, at, named, who, hearers)
+    :lies(name, named) => action is :lie(who, hearers)
+      and known.find_character(name) == who
+      and reaches(known, tags, at, named, who, hearers)
+    :deduces(name) => action is :deduce(who) and known.find_character(name) == who
+    :acts(name) => action is :act(who) and known.find_character(name) == who
+    :narrates => action is :narrate
+  }
+}
+
+// The nth of the facts that are named by the tag at this position.
+pub spec data Cue { at: Int, nth: Int }
+
+pub spec fn is_event(known: Names, tags: [Tagged], cue: Cue, event: Event) -> Bool {
+  tags.get(cue.at) is some((place, :event(deed, facts, is_hidden)))
+    and is_action(known, tags, cue.at, deed, event.action)
+    and facts.get(cue.nth) is some(name)
+    and known.find_fact(name) == event.fact
+    and event.is_hidden == (is_hidden or setting(tags, cue.at) == :offstage)
+    and event.place == place
+}
+
+pub spec data Outline { time: StoryTime, cues: List<Cue> }
+
+// Each scene tag among the first `done`, with the cues that come before the next one.
+pub spec fn outlines(tags: [Tagged], done: Int) -> [Outline] {
+  decreases max(done, 0)
+
+  (_, tag) = tags.get(done - 1) else return []
+  before = outlines(tags, done - 1)
+  match tag {
+    :scene(time, _) => before + [Outline { time, cues: [] }]
+    :event(_, facts, _) if before.last() is some(open) => {
+      cues = open.cues + range_list(0, facts.size).map(nth => Cue { at: done - 1, nth })
+      before.with_item_at(before.size - 1, Outline { time: open.time, cues })
+    }
+    else => before
+  }
+}
+
+pub spec fn is_scene(known: Names, tags: [Tagged], outline: Outline, scene: Scene) -> Bool {
+  scene.time == outline.time
+    and scene.events.size == outline.cues.size
+    and every at, cue in outline.cues { is_event(known, tags, cue, scene.events[at]) }
+}
+
+// The first `done` tags describe these scenes, with no event added, dropped or moved.
+pub spec fn are_scenes(known: Names, tags: [Tagged], done: Int, scenes: [Scene]) -> Bool {
+  scenes.size == outlines(tags, done).size and every index, outline in outlines(tags, done) {
+    is_scene(known, tags, outline, scenes[index])
+  }
+}
+
+pub spec fn is_here(known: Names, tags: [Tagged], at: Int, name: Text) -> Bool {
+  known.find_character(name) is some(who) and is_present(known, tags, at, who)
+}
+
+pub spec fn are_here(known: Names, tags: [Tagged], at: Int, people: [Text]) -> Bool {
+  every name in people { is_here(known, tags, at, name) }
+}
+
+pub spec fn is_possible(known: Names, tags: [Tagged], at: Int, deed: Deed) -> Bool {
+  match deed {
+    :witness(some(people)) => are_here(known, tags, at, people)
+    :witness(none) => any who: Character { is_present(known, tags, at, who) }
+    :says(name, some(people)) | :lies(name, some(people)) => is_here(known, tags, at, name)
+      and are_here(known, tags, at, people)
+      and every other in people { known.find_character(other) != known.find_character(name) }
+    :says(name, none) | :lies(name, none) | :deduces(name) | :acts(name) =>
+      is_here(known, tags, at, name)
+    :narrates => setting(tags, at) != :offstage
+  }
+}
+
+// The tag at this position names only what's declared, and makes sense where it stands.
+pub spec fn can_follow(known: Names, tags: [Tagged], at: Int) -> Bool {
+  (_, tag) = tags.get(at) else return false
+  is_in_scene = setting(tags, at) != :between_scenes
+  match tag {
+    :deduction(name, clues) => known.find_fact(name) is some(fact)
+      and every clue in clues { known.find_fact(clue) is some(other) and other != fact }
+    :present(people) => is_in_scene
+      and every name in people { known.find_character(name) is not none }
+    :leaves(people) => is_in_scene and are_here(known, tags, at, people)
+    :event(deed, facts, _) => is_in_scene
+      and is_possible(known, tags, at, deed)
+      and every name in facts { known.find_fact(name) is not none }
+    :heading | :end_of_file | :character(_) | :fact(_, _, _) | :scene(_, _) => true
+  }
+}
