@@ -1,6 +1,7 @@
 // What a manuscript's tags mean: who is present, who hears what, and which scene it happens in. The
 // claims in manuscript.stet hold the code to these definitions, which never run. The tags are
 // always the whole book's, in page order.
+import ./knowing
 import ./names { Names }
 import ./story { Action, Character, Event, Fact, Scene, Story }
 import ./story_time { StoryTime }
@@ -87,6 +88,7 @@ pub spec data Outline { time: StoryTime, cues: List<Cue> }
 
 // Each scene tag among the first `done`, with the cues that come before the next one.
 pub spec fn outlines(tags: [Tagged], done: Int) -> [Outline] {
+  claim setting(tags, done) == :between_scenes or result.size > 0
   decreases max(done, 0)
 
   (_, tag) = tags.get(done - 1) else return []
@@ -149,5 +151,42 @@ pub spec fn can_follow(known: Names, tags: [Tagged], at: Int) -> Bool {
       and is_possible(known, tags, at, deed)
       and every name in facts { known.find_fact(name) is not none }
     :heading | :end_of_file | :character(_) | :fact(_, _, _) | :scene(_, _) => true
+  }
+}
+
+// Nobody learns anything from a tag unless they're in the room at that line, and nobody at all
+// learns from a @lies, an @acts or a @narrates.
+pub proof fn only_the_present_learn(
+  known: Names,
+  tags: [Tagged],
+  story: Story,
+  index: Int,
+  at: Int,
+  who: Character,
+) {
+  require every position in 0..tags.size { can_follow(known, tags, position) }
+  require are_scenes(known, tags, tags.size, story.scenes)
+  require story.scenes.get(index) is some(scene) and knowing.learns(story, scene, at, who)
+
+  spec cue = outlines(tags, tags.size)[index].cues[at]
+  claim is_present(known, tags, cue.at, who)
+  claim tags[cue.at].1 is :event(:witness(_) | :says(_, _) | :deduces(_), _, _)
+}
+
+// Each fact of each event tag that can be followed is in one of the scenes.
+pub proof fn no_event_is_dropped(known: Names, tags: [Tagged], done: Int, cue: Cue) {
+  require 0 <= cue.at < done <= tags.size and can_follow(known, tags, cue.at)
+  require tags[cue.at].1 is :event(_, facts, _) and 0 <= cue.nth < facts.size
+  claim any outline in outlines(tags, done) { outline.cues.has(cue) }
+  decreases done
+
+  if cue.at < done - 1 {
+    no_event_is_dropped(known, tags, done - 1, cue)
+    prove every index, outline in outlines(tags, done - 1) {
+      if outline.cues.has(cue) { outlines(tags, done)[index].cues.has(cue) }
+    }
+  } else {
+    last = outlines(tags, done - 1).size - 1
+    prove outlines(tags, done)[last].cues[outlines(tags, done - 1)[last].cues.size + cue.nth] == cue
   }
 }
