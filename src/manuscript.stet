@@ -3,7 +3,7 @@ part proofs/manuscript
 
 import ./names { Names }
 import ./staging
-import ./story { Action, Character, Event, Fact, Place, Scene, Story }
+import ./story { Action, Character, Clues, Event, Fact, Place, Scene, Story }
 import ./tags { Deed, Tag, Tagged }
 
 pub data File { name: Text, text: Text }
@@ -69,8 +69,36 @@ fn find_tags(files: [File]) -> List<Tagged> {
 }
 
 fn declare_names(tagged: [Tagged]) -> Book {
+  claim if succeeds {
+    every name: Text {
+      result.names.find_character(name) == staging.character_named(tagged, tagged.size, name)
+    }
+  }
+
+  claim if succeeds {
+    every name: Text {
+      result.names.find_fact(name) == staging.fact_named(tagged, tagged.size, name)
+    }
+  }
+
+  claim if succeeds { staging.are_clues(tagged, tagged.size, result.clues) }
+
   var book = Book {}, mistakes = List<Mistake>()
-  for (place, tag) in tagged {
+  for at, (place, tag) in tagged {
+    invariant if mistakes.is_empty() {
+      every name: Text {
+        book.names.find_character(name) == staging.character_named(tagged, at, name)
+      }
+    }
+
+    invariant if mistakes.is_empty() {
+      every name: Text {
+        book.names.find_fact(name) == staging.fact_named(tagged, at, name)
+      }
+    }
+
+    invariant if mistakes.is_empty() { staging.are_clues(tagged, at, book.clues) }
+
     book.declare(tag, place) catch e { mistakes.push(Mistake { place, message: e.message }) }
   }
 
@@ -84,11 +112,16 @@ fn build_story(known: Names, tagged: [Tagged]) -> Story {
     staging.are_scenes(known, tagged, tagged.size, result.scenes)
   }
 
+  claim if succeeds {
+    staging.are_deductions(known, tagged, tagged.size, result.deductions)
+  }
+
   var story = Story { deductions: Map(), scenes: [] }, mistakes = List<Mistake>()
   var stage: Stage? = none
   for at, (place, _) in tagged {
     invariant mistakes.is_empty() == every done in 0..at { staging.can_follow(known, tagged, done) }
     invariant if mistakes.is_empty() { is_up_to(known, tagged, at, story, stage) }
+    invariant if mistakes.is_empty() { staging.are_deductions(known, tagged, at, story.deductions) }
 
     add_tag(edit story, edit stage, known, tagged, at) catch e {
       message = match e {
@@ -143,15 +176,22 @@ fn add_tag(edit story: Story, edit stage: Stage?, known: Names, tagged: [Tagged]
     is_up_to(known, tagged, at + 1, story, stage)
   }
 
+  claim if succeeds and staging.are_deductions(known, tagged, at, old story.deductions) {
+    staging.are_deductions(known, tagged, at + 1, story.deductions)
+  }
+
+  proof one_more_tag(known, tagged, at, story.deductions)
   (place, tag) = tagged[at]
   match tag {
     :character(_) | :fact(_, _, _) => {}
     :heading | :end_of_file => stage = none
     :deduction(name, clue_names) => {
       fact = known.fact(name)
-      clues = without_repeats(clue_names.map(clue => known.fact(clue)))
+      clues = find_facts(known, clue_names)
       if clues.has(fact) { fail Misplaced.circular }
+      spec way = clues
       story.deductions.get_or_insert(fact, []).push(clues)
+      proof one_more_way(known, tagged, at, fact, way, old story.deductions, story.deductions)
     }
     :scene(time, is_offstage) => {
       story.scenes.push(Scene { time, events: [] })
@@ -169,6 +209,7 @@ fn add_tag(edit story: Story, edit stage: Stage?, known: Names, tagged: [Tagged]
     :event(deed, facts, is_hidden) => {
       open = stage else fail Misplaced.outside_scene
       action = open.action_for(known, deed)
+      prove open.present.is_empty() or open.present.has(open.present[0])
       events = facts.map(name => Event {
         action,
         fact: known.fact(name),
@@ -242,6 +283,17 @@ fn Stage.find_all(self, known: Names, people: [Text]) -> List<Character> {
   }
 
   without_repeats(people.map(name => @find(known, name)))
+}
+
+fn find_facts(known: Names, named: [Text]) -> List<Fact> {
+  claim succeeds == every name in named { known.find_fact(name) is not none }
+  claim if succeeds {
+    result.all_distinct(fact => fact) and every fact: Fact {
+      result.has(fact) == any name in named { known.find_fact(name) == fact }
+    }
+  }
+
+  without_repeats(named.map(name => known.fact(name)))
 }
 
 fn without_repeats<T: Key + Copy>(items: [T]) -> List<T> { Set.of(items).keys() }

@@ -8,9 +8,22 @@ pub type Names { characters: Map<Text, Declared> = Map(), facts: Map<Text, Decla
 
 pub data BadName { message: Text }
 
+pub spec fn is_same_name(a: Str, b: Str) -> Bool { unicode.name_key(a) == unicode.name_key(b) }
+
 pub fn Names.new() -> Names { Names {} }
 
 pub fn Names.declare_character(edit self, name: Str, place: Place) {
+  claim every other: Text { @find_fact(other) == (old self).find_fact(other) }
+  claim if succeeds {
+    every other: Text {
+      if is_same_name(other, name) {
+        (old self).find_character(other) is none and @find_character(other) == Character(name)
+      } else {
+        @find_character(other) == (old self).find_character(other)
+      }
+    }
+  }
+
   if unicode.words(unicode.name_key(name)).has("to") {
     fail BadName { message: "a name can't have the word \"to\", which @says puts before listeners" }
   }
@@ -18,7 +31,20 @@ pub fn Names.declare_character(edit self, name: Str, place: Place) {
   declare(edit @characters, name, place)
 }
 
-pub fn Names.declare_fact(edit self, name: Str, place: Place) { declare(edit @facts, name, place) }
+pub fn Names.declare_fact(edit self, name: Str, place: Place) {
+  claim every other: Text { @find_character(other) == (old self).find_character(other) }
+  claim if succeeds {
+    every other: Text {
+      if is_same_name(other, name) {
+        (old self).find_fact(other) is none and @find_fact(other) == Fact(name)
+      } else {
+        @find_fact(other) == (old self).find_fact(other)
+      }
+    }
+  }
+
+  declare(edit @facts, name, place)
+}
 
 pub fn Names.find_character(self, name: Str) -> Character? {
   Character((try @characters.get(unicode.name_key(name))).name)

@@ -2,10 +2,70 @@
 // claims in manuscript.stet hold the code to these definitions, which never run. The tags are
 // always the whole book's, in page order.
 import ./knowing
-import ./names { Names }
-import ./story { Action, Character, Event, Fact, Scene, Story }
+import ./names { Names, is_same_name }
+import ./story { Action, Character, Clues, Event, Fact, Scene, Story }
 import ./story_time { StoryTime }
 import ./tags { Deed, Tagged }
+
+// A name stands for whatever the first `done` tags declare by that name, whatever its case.
+pub spec fn character_named(tags: [Tagged], done: Int, name: Str) -> Character? {
+  decreases max(done, 0)
+
+  (_, tag) = try tags.get(done - 1)
+  if tag is :character(declared) and is_same_name(name, declared) { return Character(declared) }
+  character_named(tags, done - 1, name)
+}
+
+pub spec fn fact_named(tags: [Tagged], done: Int, name: Str) -> Fact? {
+  decreases max(done, 0)
+
+  (_, tag) = try tags.get(done - 1)
+  if tag is :fact(declared, _, _) and is_same_name(name, declared) { return Fact(declared) }
+  fact_named(tags, done - 1, name)
+}
+
+// These are the facts that the first `done` tags declare by @clue.
+pub spec fn are_clues(tags: [Tagged], done: Int, clues: Set<Fact>) -> Bool {
+  every fact: Fact {
+    clues.has(fact) == any at, (_, tag) in tags {
+      at < done and tag is :fact(name, _, true) and Fact(name) == fact
+    }
+  }
+}
+
+// The positions of the @deduction tags for this fact, among the first `done`.
+pub spec fn deductions_of(known: Names, tags: [Tagged], done: Int, fact: Fact) -> [Int] {
+  range_list(0, done)
+    .filter(at => tags.get(at) is some((_, :deduction(name, _))) and known.find_fact(name) == fact)
+}
+
+// These are the clues that the tag at this position names, each once.
+pub spec fn is_way(known: Names, tags: [Tagged], at: Int, clues: [Fact]) -> Bool {
+  tags.get(at) is some((_, :deduction(_, named)))
+    and clues.all_distinct(clue => clue)
+    and every clue: Fact {
+      clues.has(clue) == any name in named { known.find_fact(name) == clue }
+    }
+}
+
+// Each fact can be deduced in just the ways that the first `done` tags declare.
+pub spec fn are_deductions(
+  known: Names,
+  tags: [Tagged],
+  done: Int,
+  deductions: Map<Fact, List<Clues>>,
+) -> Bool {
+  every fact: Fact {
+    are_ways(known, tags, deductions_of(known, tags, done, fact), deductions.get(fact))
+  }
+}
+
+pub spec fn are_ways(known: Names, tags: [Tagged], positions: [Int], found: List<Clues>?) -> Bool {
+  ways = found else return positions.size == 0
+  ways.size > 0
+    and ways.size == positions.size
+    and every nth, at in positions { is_way(known, tags, at, ways[nth]) }
+}
 
 pub type Setting = between_scenes | on_page | offstage
 
@@ -76,6 +136,7 @@ pub spec fn is_action(known: Names, tags: [Tagged], at: Int, deed: Deed, action:
 pub spec data Cue { at: Int, nth: Int }
 
 pub spec fn is_event(known: Names, tags: [Tagged], cue: Cue, event: Event) -> Bool {
+  opaque
   tags.get(cue.at) is some((place, :event(deed, facts, is_hidden)))
     and is_action(known, tags, cue.at, deed, event.action)
     and facts.get(cue.nth) is some(name)
