@@ -29,9 +29,20 @@ type Misplaced =
   | circular
   | narrated_offstage
 
+// Every tag can be followed, and the book has just what they describe.
+pub spec fn is_book_of(tagged: [Tagged], book: Book) -> Bool {
+  (every at in 0..tagged.size { staging.can_follow(book.names, tagged, at) })
+    and staging.are_scenes(book.names, tagged, tagged.size, book.story.scenes)
+    and staging.are_deductions(book.names, tagged, tagged.size, book.story.deductions)
+    and staging.are_clues(tagged, tagged.size, book.clues)
+}
+
 // The files are in page order. Each pass needs the one before it to be clean, so
 // that one slip isn't reported again at every tag that depends on it.
 pub fn read(files: [File]) -> Book {
+  // A book with a tag that can't be read or followed gets no verdict.
+  claim if succeeds { find_tags(files) returns all and is_book_of(all, result) }
+
   tagged = find_tags(files)
 
   // Names are declared for the whole book, so that moving a chapter can't undeclare one.
@@ -46,25 +57,58 @@ fn refuse_any(take mistakes: List<Mistake>) {
 }
 
 fn find_tags(files: [File]) -> List<Tagged> {
-  var found = List<Tagged>(), mistakes = List<Mistake>()
-  for file in files {
-    text = file.text.replace("\r\n", "\n").replace("\r", "\n")
-    lines = text.lines()
-    for index, line in lines {
-      place = Place { file: file.name, line: index + 1 }
-      parsed = tags.parse(line) catch e {
-        mistakes.push(Mistake { place, message: e.message })
-        continue
-      }
+  claim if succeeds {
+    every file in files {
+      has_tags(result, file.name, file.with_plain_breaks().lines())
+    }
+  }
 
-      if parsed is some(tag) { found.push((place, tag)) }
+  var found = List<Tagged>(), mistakes = List<Mistake>()
+  for at, file in files {
+    invariant if mistakes.is_empty() {
+      every done in files[..at] { has_tags(found, done.name, done.with_plain_breaks().lines()) }
     }
 
-    // A scene never runs on into the next file, which may be a different one tomorrow.
-    found.push((Place { file: file.name, line: lines.size }, :end_of_file))
+    found += tags_on(file.name, file.with_plain_breaks().lines(), edit mistakes)
   }
 
   refuse_any(mistakes)
+  found
+}
+
+fn File.with_plain_breaks(self) -> Text { @text.replace("\r\n", "\n").replace("\r", "\n") }
+
+// Each of these lines is prose, or else its tag is in the list.
+spec fn has_tags(tagged: [Tagged], file: Text, lines: [Str]) -> Bool {
+  every index, line in lines {
+    tags.parse(line) returns parsed
+      and (parsed is none or any (place, tag) in tagged {
+        parsed == tag and place.file == file and place.line == index + 1
+      })
+  }
+}
+
+fn tags_on(file: Text, lines: [Str], edit mistakes: List<Mistake>) -> List<Tagged> {
+  claim if mistakes.is_empty() { (old mistakes).is_empty() and has_tags(result, file, lines) }
+  claim result.last() is some((_, :end_of_file))
+
+  var found = List<Tagged>()
+  for index, line in lines {
+    invariant if mistakes.is_empty() {
+      (old mistakes).is_empty() and has_tags(found, file, lines[..index])
+    }
+
+    place = Place { file, line: index + 1 }
+    parsed = tags.parse(line) catch e {
+      mistakes.push(Mistake { place, message: e.message })
+      continue
+    }
+
+    if parsed is some(tag) { found.push((place, tag)) }
+  }
+
+  // A scene never runs on into the next file, which may be a different one tomorrow.
+  found.push((Place { file, line: lines.size }, :end_of_file))
   found
 }
 

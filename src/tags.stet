@@ -47,8 +47,15 @@ pub data BadTag { message: Text }
 
 // Returns none for prose.
 pub fn parse(line: Str) -> Tag? {
+  // A line that begins with @ is never taken for prose or a heading.
+  claim if succeeds and line.starts_with("@") {
+    result is some(tag) and tag is not :heading | :end_of_file
+  }
+
   // Files that were joined together may have a byte-order mark in the middle.
-  (_, text) = unicode.split_prefix_where(unicode.trim(line), is_invisible)
+  (_, text) = unicode.split_prefix_where(line, is_invisible)
+  prove not is_invisible('@')
+  prove if line.starts_with("@") { text == line }
   if is_heading(text) { return :heading }
   words = unicode.words(try text.strip_prefix("@"))
   if words is [first, second, ..] and keyword_of(first) == :hidden {
@@ -65,7 +72,7 @@ fn is_invisible(c: Char) -> Bool { c.is_space() or unicode.is_default_ignorable(
 
 fn is_heading(text: Str) -> Bool {
   (marks, title) = unicode.split_prefix_where(text, c => c == '#')
-  not marks.is_empty() and (title.is_empty() or title[0] is ' ' | '\t')
+  not marks.is_empty() and (unicode.trim(title).is_empty() or title[0] is ' ' | '\t')
 }
 
 fn keyword_of(word: Str) -> Keyword? { Keyword.from_name(word.lower_ascii()) }

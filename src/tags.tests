@@ -5,6 +5,7 @@ test "prose isn't a tag" {
 
 expect parse("## Chapter 2") == :heading
 expect parse("#\tChapter 2") == :heading
+expect parse(" #\u{a0}") == :heading
 expect parse("#") == :heading
 
 test "declarations" {
