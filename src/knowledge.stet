@@ -26,7 +26,7 @@ fn Minds.knows(self, who: Character, fact: Fact) -> Bool {
     or (@first_learned.get((who, fact)) is some(time) and time < @now)
 }
 
-spec fn is_right(story: Story, scene: Scene, at: Int, outcome: Outcome) -> Bool {
+pub spec fn is_right(story: Story, scene: Scene, at: Int, outcome: Outcome) -> Bool {
   (outcome.missing.size > 0) == knowing.is_premature(story, scene, at)
     and knowing.lacks(story, scene, at, outcome.missing)
     and every who: Character {

@@ -8,7 +8,7 @@ pub data Reading {
   missing: List<Fact>,  // If it's an unfair revelation, these are the clues that the reader lacks.
 }
 
-spec fn is_right(story: Story, events: [Event], at: Int, reading: Reading) -> Bool {
+pub spec fn is_right(story: Story, events: [Event], at: Int, reading: Reading) -> Bool {
   event = events.get(at) else return false
   reading.is_first_showing
       == (fairness.shows(event) and not fairness.was_shown(events, at, event.fact))

@@ -33,7 +33,14 @@ pub data Story {
   scenes: List<Scene>,                 // These are in page order.
 }
 
-pub fn Story.events(self) -> List<Event> { @scenes.flat_map(scene => scene.events) }
+// Every event, in page order.
+pub spec fn Story.pages(self) -> [Event] { @scenes.flat_map(scene => scene.events) }
+
+pub fn Story.events(self) -> List<Event> {
+  claim result == @pages()
+
+  @scenes.flat_map(scene => scene.events)
+}
 
 // Returns what stands between someone and deducing `fact`, by the way that they're closest to
 // completing. It's empty if they can deduce it, and the fact itself if nobody ever could.
