@@ -4,6 +4,7 @@ import ./payoffs
 import ./story { Character, Fact, Place }
 import ./story_time { StoryTime }
 import ./timeline { Step }
+import ./verdict
 
 pub table Kind | label: Str {
   premature    | "premature knowledge"
@@ -18,12 +19,26 @@ type Lessons = Map<(Character, Fact), (StoryTime, Place)>
 
 // The findings are in page order.
 pub fn find(book: Book) -> List<Finding> {
+  claim verdict.are_reported(book, verdict.problems(book, book.story.pages().size), result)
+
   steps = timeline.in_page_order(book.story)
   lessons = first_lessons(steps)
   showings = first_showings(steps)
   unused_clues = book.clues.difference(payoffs.used_facts(book.story, book.story.events()))
+  prove every fact: Fact {
+    unused_clues.has(fact) == (book.clues.has(fact) and not verdict.is_used(book.story, fact))
+  }
+
   var findings = List<Finding>()
-  for step in steps {
+  for nth, step in steps {
+    invariant verdict.are_reported(book, verdict.problems(book, nth), findings)
+
+    prove timeline.is_step(book.story, nth, step)
+    prove book.story.pages().get(nth) == step.event
+    prove verdict.has_problem(book, nth, :premature) == not step.outcome.missing.is_empty()
+    prove verdict.has_problem(book, nth, :unfair) == not step.reading.missing.is_empty()
+    prove verdict.has_problem(book, nth, :unused)
+      == (step.reading.is_first_showing and unused_clues.has(step.event.fact))
     if not step.outcome.missing.is_empty() { findings.push(premature(step, lessons)) }
     if not step.reading.missing.is_empty() { findings.push(unfair(step, showings)) }
     if step.reading.is_first_showing and unused_clues.has(step.event.fact) {

@@ -1,0 +1,69 @@
+// What `check` has to report. The claims in findings.stet and main.stet hold the code to these
+// definitions, which never run. An event is known by its position in the whole book.
+import ./fairness
+import ./findings { Finding, Kind }
+import ./knowing
+import ./manuscript { Book }
+import ./story { Fact, Story }
+import ./timeline
+
+pub spec fn is_premature(story: Story, nth: Int) -> Bool {
+  spot = timeline.spots(story.scenes, story.scenes.size).get(nth) else return false
+  knowing.is_premature(story, story.scenes[spot.index], spot.at)
+}
+
+// A chain of declared deductions leads from it to one of the story's conclusions.
+pub spec fn is_used(story: Story, fact: Fact) -> Bool {
+  every facts: Set<Fact> {
+    if fairness.has_all_support(story, story.pages(), facts) { facts.has(fact) }
+  }
+}
+
+// It's the reader's first sight of a clue that's never used.
+pub spec fn plants_unused_clue(book: Book, nth: Int) -> Bool {
+  event = book.story.pages().get(nth) else return false
+  fairness.shows(event)
+    and not fairness.was_shown(book.story.pages(), nth, event.fact)
+    and book.clues.has(event.fact)
+    and not is_used(book.story, event.fact)
+}
+
+pub spec fn has_problem(book: Book, nth: Int, kind: Kind) -> Bool {
+  opaque
+
+  match kind {
+    :premature => is_premature(book.story, nth)
+    :unfair => fairness.is_unfair(book.story, book.story.pages(), nth)
+    :unused => plants_unused_clue(book, nth)
+  }
+}
+
+pub spec data Problem { nth: Int, kind: Kind }
+
+// Each problem with the first `done` events, once, in page order.
+pub spec fn problems(book: Book, done: Int) -> [Problem] {
+  claim every problem in result {
+    0 <= problem.nth < done and has_problem(book, problem.nth, problem.kind)
+  }
+
+  decreases max(done, 0)
+
+  if done <= 0 { return [] }
+  problems(book, done - 1)
+    + problem_at(book, done - 1, :premature)
+    + problem_at(book, done - 1, :unfair)
+    + problem_at(book, done - 1, :unused)
+}
+
+pub spec fn problem_at(book: Book, nth: Int, kind: Kind) -> [Problem] {
+  if has_problem(book, nth, kind) { [Problem { nth, kind }] } else { [] }
+}
+
+// There's one finding for each problem, of the same kind and at its event's line, and no others.
+pub spec fn are_reported(book: Book, due: [Problem], found: [Finding]) -> Bool {
+  found.size == due.size and every at, problem in due {
+    found[at].kind == problem.kind
+      and book.story.pages().get(problem.nth) is some(event)
+      and found[at].place == event.place
+  }
+}
