@@ -50,10 +50,17 @@ pub fn find(book: Book) -> List<Finding> {
 }
 
 pub fn report(book: Book, findings: [Finding]) -> List<Text> {
+  // Each finding gets its line, and the only others are its notes and the total.
+  claim every finding in findings { result.has(headline(finding)) }
+  claim result.size == findings.sum(finding => 1 + finding.notes.size) + 1
+
   var lines = List<Text>()
-  for finding in findings {
-    lines.push("{finding.place}: {finding.kind.label}: {finding.message}")
-    for note in finding.notes { lines.push("  {note}") }
+  for at, finding in findings {
+    invariant every done in findings[..at] { lines.has(headline(done)) }
+    invariant lines.size == findings[..at].sum(done => 1 + done.notes.size)
+
+    lines.push(headline(finding))
+    lines += finding.notes.map(note => "  {note}")
   }
 
   problems = if findings.is_empty() {
@@ -64,6 +71,8 @@ pub fn report(book: Book, findings: [Finding]) -> List<Text> {
 
   lines + ["{problems} in {book.story.scenes.size.with_noun("scene", "scenes")}."]
 }
+
+fn headline(finding: Finding) -> Text { "{finding.place}: {finding.kind.label}: {finding.message}" }
 
 fn first_lessons(steps: [Step]) -> Lessons {
   var lessons: Lessons = Map()

@@ -9,6 +9,7 @@ import ./manuscript { Book }
 import ./names
 import ./queries
 import ./story_time { StoryTime }
+import ./verdict
 
 const program = "whoknew"
 const found_problems: u8 = 1
@@ -40,16 +41,21 @@ fn read_book(files: [cli.File]) -> Book {
   }))
 }
 
+fn check(book: Book) -> Report {
+  claim result.lines == findings.report(book, findings.find(book))
+  claim result.exit_code
+    == if verdict.problems(book, book.story.pages().size).size == 0 { 0 } else { 1 }
+
+  found = findings.find(book)
+  Report {
+    lines: findings.report(book, found),
+    exit_code: if found.is_empty() { 0 } else { found_problems },
+  }
+}
+
 fn run(command: Command) -> Report {
   match command {
-    :check(files) => {
-      book = read_book(files)
-      found = findings.find(book)
-      Report {
-        lines: findings.report(book, found),
-        exit_code: if found.is_empty() { 0 } else { found_problems },
-      }
-    }
+    :check(files) => check(read_book(files))
     :knows(name, files, until) => {
       book = read_book(files)
       Report { lines: queries.knows(book, book.names.character(name), until.at) }

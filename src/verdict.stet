@@ -67,3 +67,51 @@ pub spec fn are_reported(book: Book, due: [Problem], found: [Finding]) -> Bool {
       and found[at].place == event.place
   }
 }
+
+// In a book with no problems, nobody in any scene knows too much, every revelation is fair, and
+// every clue that the reader sees is used.
+pub proof fn no_problem_hides(book: Book) {
+  spec events = book.story.pages()
+
+  require problems(book, events.size).size == 0
+
+  claim every scene in book.story.scenes {
+    every at in 0..scene.events.size { not knowing.is_premature(book.story, scene, at) }
+  }
+
+  claim every nth in 0..events.size { not fairness.is_unfair(book.story, events, nth) }
+  claim every clue in book.clues {
+    if fairness.was_shown(events, events.size, clue) { is_used(book.story, clue) }
+  }
+
+  none_so_far(book, events.size)
+  timeline.spots_line_up(book.story.scenes, book.story.scenes.size)
+  prove every nth, spot in timeline.spots(book.story.scenes, book.story.scenes.size) {
+    not has_problem(book, nth, :premature)
+      and not knowing.is_premature(book.story, book.story.scenes[spot.index], spot.at)
+  }
+
+  prove every index, scene in book.story.scenes {
+    every at in 0..scene.events.size {
+      timeline.spots(book.story.scenes, book.story.scenes.size).has(timeline.Spot { index, at })
+        and not knowing.is_premature(book.story, scene, at)
+    }
+  }
+
+  prove every nth in 0..events.size { not has_problem(book, nth, :unfair) }
+}
+
+proof fn none_so_far(book: Book, done: Int) {
+  require problems(book, done).size == 0
+  claim every nth in 0..done {
+    every kind: Kind { not has_problem(book, nth, kind) }
+  }
+
+  claim every clue in book.clues {
+    if fairness.was_shown(book.story.pages(), done, clue) { is_used(book.story, clue) }
+  }
+
+  decreases max(done, 0)
+
+  if done > 0 { none_so_far(book, done - 1) }
+}
