@@ -74,10 +74,47 @@ pub fn report(book: Book, findings: [Finding]) -> List<Text> {
 
 fn headline(finding: Finding) -> Text { "{finding.place}: {finding.kind.label}: {finding.message}" }
 
+// It's the time and place of a step that teaches them the fact, and no such step is earlier in the
+// story. It's none only if there's no such step.
+spec fn is_first_lesson(
+  steps: [Step],
+  who: Character,
+  fact: Fact,
+  lesson: (StoryTime, Place)?,
+) -> Bool {
+  (time, place) = lesson else return every step in steps { not step.teaches(who, fact) }
+  (any step in steps {
+    step.teaches(who, fact) and step.time == time and step.event.place == place
+  })
+    and every step in steps {
+      if step.teaches(who, fact) { time <= step.time }
+    }
+}
+
 fn first_lessons(steps: [Step]) -> Lessons {
+  claim every who: Character {
+    every fact: Fact { is_first_lesson(steps, who, fact, result.get((who, fact))) }
+  }
+
   var lessons: Lessons = Map()
-  for step in steps {
-    for who in step.outcome.learners {
+  for at, step in steps {
+    invariant every who: Character {
+      every fact: Fact {
+        is_first_lesson(steps[..at], who, fact, lessons.get((who, fact)))
+      }
+    }
+
+    for nth, who in step.outcome.learners {
+      invariant every other: Character {
+        every fact: Fact {
+          if fact == step.event.fact and step.outcome.learners[..nth].has(other) {
+            is_first_lesson(steps[..at + 1], other, fact, lessons.get((other, fact)))
+          } else {
+            is_first_lesson(steps[..at], other, fact, lessons.get((other, fact)))
+          }
+        }
+      }
+
       key = (who, step.event.fact)
       if lessons.get(key) is some((time, _)) and time <= step.time { continue }
       lessons[key] = (step.time, step.event.place)
@@ -88,6 +125,16 @@ fn first_lessons(steps: [Step]) -> Lessons {
 }
 
 fn first_showings(steps: [Step]) -> Map<Fact, Place> {
+  claim every step in steps {
+    if step.reading.is_first_showing { result.has(step.event.fact) }
+  }
+
+  claim every fact, place in result {
+    any step in steps {
+      step.reading.is_first_showing and step.event.fact == fact and step.event.place == place
+    }
+  }
+
   firsts = steps.filter(step => step.reading.is_first_showing)
   Map.of(firsts, step => (step.event.fact, step.event.place))
 }

@@ -3,10 +3,14 @@ part proofs/timeline
 
 import ./knowledge { Outcome }
 import ./reader { Reading }
-import ./story { Event, Scene, Story }
+import ./story { Character, Event, Fact, Scene, Story }
 import ./story_time { StoryTime }
 
 pub data Step { time: StoryTime, event: Event, outcome: Outcome, reading: Reading }
+
+pub spec fn Step.teaches(self, who: Character, fact: Fact) -> Bool {
+  @event.fact == fact and @outcome.learners.has(who)
+}
 
 // The event at this position in the scene with this index.
 pub spec data Spot { index: Int, at: Int }
