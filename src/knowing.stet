@@ -157,3 +157,83 @@ pub proof fn lies_never_teach(story: Story, scene: Scene, done: Int, who: Charac
 spec fn could_inform(action: Action, who: Character) -> Bool {
   (action is :witness(people) | :say(_, people) and people.has(who)) or action == :deduce(who)
 }
+
+// They know it once the scenes at `until` are over, or if that's none, at the end of the story.
+pub spec fn knows_by(story: Story, until: StoryTime?, who: Character, fact: Fact) -> Bool {
+  any scene in story.scenes {
+    is_by(scene.time, until) and knows(story, scene, scene.events.size, who, fact)
+  }
+}
+
+pub spec fn is_by(time: StoryTime, until: StoryTime?) -> Bool {
+  if until is some(last) { time <= last } else { true }
+}
+
+// Some event up to that time is where they learn it.
+pub spec fn learns_by(story: Story, until: StoryTime?, who: Character, fact: Fact) -> Bool {
+  any scene in story.scenes {
+    is_by(scene.time, until)
+      and any at, event in scene.events { event.fact == fact and learns(story, scene, at, who) }
+  }
+}
+
+// All that someone knows was learned at some event, and nothing that's learned is forgotten.
+pub proof fn known_is_learned(story: Story, until: StoryTime?, who: Character, fact: Fact) {
+  claim knows_by(story, until, who, fact) == learns_by(story, until, who, fact)
+
+  prove every scene in story.scenes {
+    if is_by(scene.time, until) and knows(story, scene, scene.events.size, who, fact) {
+      learns_by(story, until, who, fact)
+    }
+  } by {
+    has_a_source(story, until, scene, scene.events.size, who, fact)
+  }
+
+  prove every scene in story.scenes {
+    every at, event in scene.events {
+      if event.fact == fact and learns(story, scene, at, who) {
+        knows(story, scene, scene.events.size, who, fact)
+      }
+    }
+  } by {
+    never_forgets(story, scene, scene.events.size, who, fact)
+  }
+}
+
+proof fn has_a_source(
+  story: Story,
+  until: StoryTime?,
+  scene: Scene,
+  done: Int,
+  who: Character,
+  fact: Fact,
+) {
+  require story.scenes.has(scene) and is_by(scene.time, until)
+  claim if knows(story, scene, done, who, fact) { learns_by(story, until, who, fact) }
+  decreases (Int(scene.time), max(done, 0))
+
+  if done <= 0 {
+    prove every earlier in story.scenes {
+      if earlier.time < scene.time and knows(story, earlier, earlier.events.size, who, fact) {
+        learns_by(story, until, who, fact)
+      }
+    } by {
+      has_a_source(story, until, earlier, earlier.events.size, who, fact)
+    }
+  } else {
+    has_a_source(story, until, scene, done - 1, who, fact)
+    prove if knows(story, scene, done, who, fact) and not knows(story, scene, done - 1, who, fact) {
+      learns(story, scene, done - 1, who)
+    }
+  }
+}
+
+proof fn never_forgets(story: Story, scene: Scene, done: Int, who: Character, fact: Fact) {
+  claim every at in 0..done {
+    if knows(story, scene, at + 1, who, fact) { knows(story, scene, done, who, fact) }
+  }
+
+  decreases max(done, 0)
+
+  if done > 0 { never_forgets(story, scene, done - 1, who, fact) }
+}

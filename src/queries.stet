@@ -1,15 +1,55 @@
 // Answers an author's questions about one character, one fact or the reader.
+part proofs/queries
+
 import unicode
+import ./knowing
 import ./manuscript { Book }
-import ./story { Action, Character, Fact }
+import ./story { Action, Character, Event, Fact, Story }
 import ./story_time { StoryTime }
 import ./timeline { Step }
 
-// Lists what someone knows once the scenes at `until` are over, or at the end of the story.
-pub fn knows(book: Book, who: Character, until: StoryTime?) -> List<Text> {
+data Memory {
+  lessons: Map<Fact, Step>,  // What they know, and where they learned it.
+  lies: List<Step>,          // The lies that they've heard about facts that they don't know.
+}
+
+spec fn is_lie_to(event: Event, who: Character) -> Bool {
+  event.action is :lie(_, listeners) and listeners.has(who)
+}
+
+fn recall(story: Story, who: Character, until: StoryTime?) -> Memory {
+  claim every fact: Fact {
+    result.lessons.has(fact) == knowing.knows_by(story, until, who, fact)
+  }
+
+  claim every fact, step in result.lessons {
+    step.teaches(who, fact) and knowing.is_by(step.time, until)
+  }
+
+  claim every event: Event {
+    (any step in result.lies { step.event == event })
+      == (is_lie_to(event, who)
+        and not knowing.knows_by(story, until, who, event.fact)
+        and happens_by(story, until, event))
+  }
+
   var lessons = Map<Fact, Step>(), lies = List<Step>()
-  for step in timeline.in_story_order(book.story) {
-    if until is some(time) and step.time > time { break }
+  steps = timeline.in_story_order(story)
+  for at, step in steps {
+    invariant every fact: Fact {
+      lessons.has(fact) == is_taught(steps[..at], until, who, fact)
+    }
+
+    invariant every fact, lesson in lessons {
+      lesson.teaches(who, fact) and knowing.is_by(lesson.time, until)
+    }
+
+    invariant every event: Event {
+      (any lie in lies { lie.event == event })
+        == (is_lie_to(event, who) and has_event(steps[..at], until, event))
+    }
+
+    if until is some(time) and step.time > time { continue }
     if step.outcome.learners.has(who) and not lessons.has(step.event.fact) {
       lessons[step.event.fact] = step
     }
@@ -17,10 +57,21 @@ pub fn knows(book: Book, who: Character, until: StoryTime?) -> List<Text> {
     if step.event.action is :lie(_, listeners) and listeners.has(who) { lies.push(step) }
   }
 
+  proof steps_tell_all(story, steps, until, who)
+  lies.retain(step => not lessons.has(step.event.fact))
+  Memory { lessons, lies }
+}
+
+spec fn happens_by(story: Story, until: StoryTime?, event: Event) -> Bool {
+  any scene in story.scenes { knowing.is_by(scene.time, until) and scene.events.has(event) }
+}
+
+// Lists what someone knows once the scenes at `until` are over, or at the end of the story.
+pub fn knows(book: Book, who: Character, until: StoryTime?) -> List<Text> {
+  Memory { lessons, lies } = recall(book.story, who, until)
   when = if until is some(time) { "As of {time}" } else { "By the end" }
   var lines: List<Text> = ["{when}, {who} knows {lessons.size.with_noun("fact", "facts")}."]
   lines += columns(lessons.values().map(step => fact_row(book, step)))
-  lies.retain(step => not lessons.has(step.event.fact))
   if not lies.is_empty() {
     lines.push("{who} has been lied to about these, and doesn't know the truth:")
     lines += columns(lies.map(step => fact_row(book, step)))

@@ -60,6 +60,26 @@ pub proof fn spots_line_up(scenes: [Scene], done: Int) {
   if done > 0 { spots_line_up(scenes, done - 1) }
 }
 
+pub spec fn is_step_of(story: Story, scene: Scene, at: Int, step: Step) -> Bool {
+  step.time == scene.time
+    and scene.events.get(at) == step.event
+    and knowledge.is_right(story, scene, at, step.outcome)
+}
+
+// In whatever order they are, each step is one of the story's events, and each event has a step.
+pub spec fn covers(story: Story, steps: [Step]) -> Bool {
+  (every step in steps {
+    any scene in story.scenes {
+      any at in 0..scene.events.size { is_step_of(story, scene, at, step) }
+    }
+  })
+    and every scene in story.scenes {
+      every at in 0..scene.events.size {
+        any step in steps { is_step_of(story, scene, at, step) }
+      }
+    }
+}
+
 pub fn in_page_order(story: Story) -> List<Step> {
   claim are_steps(story, result)
 
@@ -90,9 +110,12 @@ pub fn in_page_order(story: Story) -> List<Step> {
 // of the answer.
 pub fn in_story_order(story: Story) -> List<Step> {
   claim is_permutation(result, in_page_order(story))
+  claim covers(story, result)
   claim every later in 0..result.size {
     every earlier in 0..later { result[earlier].time <= result[later].time }
   }
 
-  in_page_order(story).sorted_by(step => (step.time, step.event.place.file[..]))
+  steps = in_page_order(story)
+  proof steps_cover(story, steps)
+  steps.sorted_by(step => (step.time, step.event.place.file[..]))
 }

@@ -1,4 +1,4 @@
-// A lemma for the steps that prove `in_page_order` right.
+// Lemmas for the steps that prove the timeline right.
 part of timeline
 
 proof fn spots_grow(scenes: [Scene], done: Int, later: Int) {
@@ -7,4 +7,25 @@ proof fn spots_grow(scenes: [Scene], done: Int, later: Int) {
   decreases later
 
   if done < later { spots_grow(scenes, done, later - 1) }
+}
+
+proof fn steps_cover(story: Story, steps: [Step]) {
+  require are_steps(story, steps)
+  claim covers(story, steps)
+
+  all = spots(story.scenes, story.scenes.size)
+  spots_line_up(story.scenes, story.scenes.size)
+  prove every nth, spot in all {
+    is_step_of(story, story.scenes[spot.index], spot.at, steps[nth])
+  }
+
+  prove every nth, step in steps {
+    is_step_of(story, story.scenes[all[nth].index], all[nth].at, step)
+  }
+
+  prove every index, scene in story.scenes {
+    every at in 0..scene.events.size {
+      all.has(Spot { index, at }) and any step in steps { is_step_of(story, scene, at, step) }
+    }
+  }
 }
