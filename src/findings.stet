@@ -98,6 +98,7 @@ fn first_lessons(steps: [Step]) -> Lessons {
 
   var lessons: Lessons = Map()
   for at, step in steps {
+    // The map is right for the steps so far. The next loop adds this one, a learner at a time.
     invariant every who: Character {
       every fact: Fact {
         is_first_lesson(steps[..at], who, fact, lessons.get((who, fact)))

@@ -188,16 +188,6 @@ pub proof fn known_is_learned(story: Story, until: StoryTime?, who: Character, f
   } by {
     has_a_source(story, until, scene, scene.events.size, who, fact)
   }
-
-  prove every scene in story.scenes {
-    every at, event in scene.events {
-      if event.fact == fact and learns(story, scene, at, who) {
-        knows(story, scene, scene.events.size, who, fact)
-      }
-    }
-  } by {
-    never_forgets(story, scene, scene.events.size, who, fact)
-  }
 }
 
 proof fn has_a_source(
@@ -222,18 +212,5 @@ proof fn has_a_source(
     }
   } else {
     has_a_source(story, until, scene, done - 1, who, fact)
-    prove if knows(story, scene, done, who, fact) and not knows(story, scene, done - 1, who, fact) {
-      learns(story, scene, done - 1, who)
-    }
   }
-}
-
-proof fn never_forgets(story: Story, scene: Scene, done: Int, who: Character, fact: Fact) {
-  claim every at in 0..done {
-    if knows(story, scene, at + 1, who, fact) { knows(story, scene, done, who, fact) }
-  }
-
-  decreases max(done, 0)
-
-  if done > 0 { never_forgets(story, scene, done - 1, who, fact) }
 }

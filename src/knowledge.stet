@@ -81,6 +81,7 @@ fn follow_scene(story: Story, first_learned: FirstLearned, scene: Scene) -> Foll
 
   var minds = Minds { now: scene.time, first_learned }, outcomes = List<Outcome>()
   for at, event in scene.events {
+    // The minds have gained just what the scene has taught so far.
     invariant are_lessons(story, scene, at, minds.learned_in_scene)
     invariant outcomes.size == at
       and every done, outcome in outcomes { is_right(story, scene, done, outcome) }

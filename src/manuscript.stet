@@ -94,10 +94,6 @@ fn tags_on(file: Text, lines: [Str], edit mistakes: List<Mistake>) -> List<Tagge
 
   var found = List<Tagged>()
   for index, line in lines {
-    invariant if mistakes.is_empty() {
-      (old mistakes).is_empty() and has_tags(found, file, lines[..index])
-    }
-
     place = Place { file, line: index + 1 }
     parsed = tags.parse(line) catch e {
       mistakes.push(Mistake { place, message: e.message })

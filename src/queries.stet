@@ -40,10 +40,6 @@ fn recall(story: Story, who: Character, until: StoryTime?) -> Memory {
       lessons.has(fact) == is_taught(steps[..at], until, who, fact)
     }
 
-    invariant every fact, lesson in lessons {
-      lesson.teaches(who, fact) and knowing.is_by(lesson.time, until)
-    }
-
     invariant every event: Event {
       (any lie in lies { lie.event == event })
         == (is_lie_to(event, who) and has_event(steps[..at], until, event))

@@ -243,9 +243,6 @@ pub proof fn no_event_is_dropped(known: Names, tags: [Tagged], done: Int, cue: C
 
   if cue.at < done - 1 {
     no_event_is_dropped(known, tags, done - 1, cue)
-    prove every index, outline in outlines(tags, done - 1) {
-      if outline.cues.has(cue) { outlines(tags, done)[index].cues.has(cue) }
-    }
   } else {
     last = outlines(tags, done - 1).size - 1
     prove outlines(tags, done)[last].cues[outlines(tags, done - 1)[last].cues.size + cue.nth] == cue

@@ -54,7 +54,6 @@ pub fn parse(line: Str) -> Tag? {
 
   // Files that were joined together may have a byte-order mark in the middle.
   (_, text) = unicode.split_prefix_where(line, is_invisible)
-  prove not is_invisible('@')
   prove if line.starts_with("@") { text == line }
   if is_heading(text) { return :heading }
   words = unicode.words(try text.strip_prefix("@"))

@@ -93,11 +93,6 @@ pub fn in_page_order(story: Story) -> List<Step> {
     scene = story.scenes[index]
     proof spots_grow(story.scenes, index + 1, story.scenes.size)
     for at, outcome in outcomes {
-      invariant steps.size == spots(story.scenes, index).size + at
-      invariant every nth, step in steps { is_step(story, nth, step) }
-
-      prove spots(story.scenes, index + 1)[steps.size] == Spot { index, at }
-      prove spots(story.scenes, story.scenes.size)[steps.size] == Spot { index, at }
       reading = readings[steps.size]
       steps.push(Step { time: scene.time, event: scene.events[at], outcome, reading })
     }

@@ -90,15 +90,6 @@ pub proof fn no_problem_hides(book: Book) {
     not has_problem(book, nth, :premature)
       and not knowing.is_premature(book.story, book.story.scenes[spot.index], spot.at)
   }
-
-  prove every index, scene in book.story.scenes {
-    every at in 0..scene.events.size {
-      timeline.spots(book.story.scenes, book.story.scenes.size).has(timeline.Spot { index, at })
-        and not knowing.is_premature(book.story, scene, at)
-    }
-  }
-
-  prove every nth in 0..events.size { not has_problem(book, nth, :unfair) }
 }
 
 proof fn none_so_far(book: Book, done: Int) {

@@ -28,14 +28,6 @@ proof fn one_more_tag(known: Names, tagged: [Tagged], at: Int, deductions: Map<F
       and staging.are_deductions(known, tagged, at, deductions) {
     staging.are_deductions(known, tagged, at + 1, deductions)
   }
-
-  prove every fact: Fact {
-    tagged[at].1 is :deduction(_, _)
-      or identical(
-        staging.deductions_of(known, tagged, at + 1, fact),
-        staging.deductions_of(known, tagged, at, fact),
-      )
-  }
 }
 
 // It adds one way to deduce its own fact.

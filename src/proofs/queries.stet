@@ -19,7 +19,5 @@ proof fn steps_tell_all(story: Story, steps: [Step], until: StoryTime?, who: Cha
     is_taught(steps, until, who, fact) == knowing.knows_by(story, until, who, fact)
   } by {
     knowing.known_is_learned(story, until, who, fact)
-    prove if is_taught(steps, until, who, fact) { knowing.learns_by(story, until, who, fact) }
-    prove if knowing.learns_by(story, until, who, fact) { is_taught(steps, until, who, fact) }
   }
 }

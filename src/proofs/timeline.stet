@@ -15,13 +15,6 @@ proof fn steps_cover(story: Story, steps: [Step]) {
 
   all = spots(story.scenes, story.scenes.size)
   spots_line_up(story.scenes, story.scenes.size)
-  prove every nth, spot in all {
-    is_step_of(story, story.scenes[spot.index], spot.at, steps[nth])
-  }
-
-  prove every nth, step in steps {
-    is_step_of(story, story.scenes[all[nth].index], all[nth].at, step)
-  }
 
   prove every index, scene in story.scenes {
     every at in 0..scene.events.size {
