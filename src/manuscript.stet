@@ -42,6 +42,9 @@ pub spec fn is_book_of(tagged: [Tagged], book: Book) -> Bool {
 pub fn read(files: [File]) -> Book {
   // A book with a tag that can't be read or followed gets no verdict.
   claim if succeeds { find_tags(files) returns all and is_book_of(all, result) }
+  claim if succeeds and find_tags(files) returns all {
+    declare_names(all) returns declared and identical(result.names, declared.names)
+  }
 
   tagged = find_tags(files)
 
