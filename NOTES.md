@@ -40,10 +40,12 @@
 - A clue that the reader is never shown isn't planted, so it's never reported as unused.
 - A name is declared once in the whole book. A character's can't have the word "to" in it, whatever
   its case.
-- A heading is a line that begins with #s, and then a space or a tab or nothing more. A line of `---`
-  or `===` is prose, even under a title, so it doesn't end a scene.
+- A heading is a line that begins with #s, and then a space or a tab or nothing more. A line of
+  `---` or `===` is prose, even under a title, so it doesn't end a scene.
 - These tags are refused: a `@deduces` with no `@deduction`, a fact as its own clue, a speaker as
   their own listener, a `@witness` with nobody present, and `@narrates` in an `@offstage` scene.
 - Mistakes in tags are reported a kind at a time, starting with malformed lines, so mending some may
   bring up others.
-- `knows` lists a lie only while the character doesn't know the truth.
+- If someone learns a fact in two simultaneous scenes, a note from `check` names the one that's
+  printed first. `knows` and `trace` put such scenes in the order of their files' names.
+- `knows` lists a lie only if the character heard it, and only while they don't know the truth.

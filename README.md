@@ -70,19 +70,50 @@ A whole scene counts as happening at its time, so split a long one if another cu
 with the same time are simultaneous, and neither can use what's learned in the other.
 
 ## What's proved, and what's tested
-These are proved for every story, once its tags have been read into scenes and events. The
-definitions are in src/knowing.stet and src/fairness.stet.
+The proofs start from a book's list of tags. They hold for every book, in any run that finishes.
 
+**What the tags mean** (defined in src/staging.stet)
+- If a line begins with `@`, its tag is in the list or the book is refused.
+- A book that's accepted has just the names, clues and deductions that it declares, and just the
+  scenes and events that its tags describe, in their order and hidden as they say.
+- Someone is present from their `@present` until their `@leaves` or the end of the scene. An event
+  reaches everyone in its list, or with no list, everyone present but the speaker. Nobody learns
+  anything while they're out of the room.
+- A book is refused for an undeclared name, someone who's absent, a scene's tag outside any scene,
+  a speaker as their own listener, a fact as its own clue, a `@witness` with nobody present, or
+  `@narrates` offstage. The pass that looks for these refuses nothing else.
+
+**Who knows what** (src/knowing.stet)
 - A character learns a fact exactly when they first witness it, are told it, or make a declared
   deduction from what they already know. Someone who only hears lies about it never knows it.
 - Putting the same scenes and deductions in another order never changes what anyone knows.
-- An event is marked as premature exactly when its actor lacks the knowledge for it.
-- A revelation is marked as unfair exactly when no declared way to deduce it is open to the reader,
-  from what earlier pages showed and all that follows from that. A lie shows the reader nothing.
-- A fact counts as used exactly when a chain of declared deductions leads from it to something that
-  is deduced, or said on the page.
+- `knows` finds exactly the facts that someone knows by the time given, and exactly the lies that
+  they've heard by then about the other facts.
 
-Reading the tags, including who is present and who hears what, is only tested. So is turning those
-results into reports, including which clues and lines they name, and `--at`. The tests compare
-`check` and `knows` with a plain model on random manuscripts, shuffle the chapters, and run each
-command on a book of 5,000 scenes.
+**What `check` reports** (src/verdict.stet and src/fairness.stet)
+- It finds each problem once, in page order, with the right kind and line, and finds nothing else.
+  Each gets a line in the report, and the report's exit code is 1 if there are any, and otherwise 0.
+- An event is premature exactly when its actor lacks the knowledge for it.
+- A revelation is unfair exactly when no declared way to deduce it is open to the reader, from what
+  earlier pages showed and all that follows from that. A lie shows the reader nothing.
+- A clue that the reader is shown is unused exactly when no chain of declared deductions leads from
+  it to something that is deduced, or said on the page.
+- The clues that a character or the reader is found to lack are those of a way that lacks the
+  fewest. The lines looked up for the notes are where each fact is first learned or first shown.
+
+**These are only tested:**
+- Splitting files into lines, reading a line's words into a tag, and times. So is finding a tag
+  after spaces or invisible characters, and which spellings count as the same name.
+- That the list keeps the tags in page order, with each file's end marked and nothing added, and so
+  that reordering files gives the same scenes.
+- Refusing a malformed tag, a `@deduces` with no `@deduction`, and a name that's declared twice or
+  has "to" in it, and that these checks refuse nothing else.
+- All wording and layout, including putting the right clues and lines into a finding's message, the
+  order of what `knows` lists, and how ties are broken.
+- What `trace` and `reader` pick from the proved results.
+- The command line, reading the files, and printing a report and exiting with its code.
+
+The tests compare every line of all four commands' reports with a plain model (src/model.tests), on
+random manuscripts that use every form of tag, in shuffled files. They also try each kind of
+refusal, and run each command on a book of 5,000 scenes. No rule is left to a check at run time.
+That the program never crashes or hangs isn't proved, and is tested on damaged manuscripts.
