@@ -185,6 +185,24 @@ test "a manuscript that can't be read gets no verdict" with scenarios {
   })
 }
 
+test "a tag after a word processor's line break is followed" with scenarios {
+  chapter = "@scene 1931-10-03 21:00\u{2028}@present Ann\nShe blushed.\u{2028}@acts Ann: will"
+  with_chapter(chapter, () => expect_output("check cast one", 1, """
+    one:2: premature knowledge: Ann acts on "will" at 1931-10-03 21:00 without knowing it
+      Ann never learns "will"
+    1 problem in 1 scene.
+    """))
+}
+
+test "a chapter in UTF-16 with no byte-order mark isn't taken for prose" with scenarios {
+  with_chapter("", () => {
+    var wide = List<u8>()
+    for byte in "# One\n{fair_chapter}".bytes { wide.put_le16(byte) }
+    write_file("one", wide)
+    expect run_command("check cast one").exit_code == 2
+  })
+}
+
 test "the command line is checked" with scenarios {
   with_chapter("", () => {
     expect run_command("check").exit_code == 2
