@@ -1,3 +1,5 @@
+import unicode
+
 const cast = "@character Ann\n@character Bob\n@character Cy\n@clue boots\n@fact killer\n"
 const opening = "@scene 1931-10-03 21:00\n@present Ann, Bob\n"
 
@@ -74,6 +76,17 @@ test "a byte-order mark and CR LF are accepted" {
 test "a lone CR or an invisible character doesn't turn a tag into prose" {
   text = "Rain.\r@scene 1931-10-03 21:00\r\n\u{feff}@narrates boots\n\u{200b} @narrates killer"
   expect events(text).map(event => event.place.line) == [3, 4]
+}
+
+test "no character that leaves no mark on the page can hide a tag" {
+  for code in 0..=0x10ffff {
+    c = Char.of(u32(code)) else continue
+    is_unseen = unicode.is_default_ignorable(c)
+      or unicode.category(c) is :control | :space_separator | :line_separator | :paragraph_separator
+    if is_unseen {
+      expect (code, events("{opening}{c}@narrates boots").size) == (code, 1)
+    }
+  }
 }
 
 test "a scene ends at a heading or with its file, and the next one starts empty" {

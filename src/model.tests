@@ -303,8 +303,8 @@ test "a damaged manuscript is checked or refused, with no crash or hang" (
 ) {
   var rng = random.new(seed)
   whole = random_novel(edit rng).files().map(file => file.text).join("\n")
-  at = Int(position) % whole.size
-  text = whole[..at] + inserted + whole[min(at + rng.below(4), whole.size)..]
+  before = whole.first_bytes(Int(position) % whole.size)
+  text = before + inserted + whole.last_bytes(whole.size - before.size - rng.below(4))
   _ = tasks.isolated(limits: tasks.Limits { cpu: :total(1s), memory: 1 << 28 }, () => {
     book = manuscript.read([File { name: "book", text }]) catch _ { return 0 }
     findings.find(book).size

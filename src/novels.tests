@@ -9,6 +9,9 @@ pub const people = 4
 pub const facts = 6
 pub const hours = 4
 
+// Besides LF and CR, these are all that Unicode says must break a line.
+const soft_breaks: List<Text> = ["\u{b}", "\u{c}", "\u{85}", "\u{2028}", "\u{2029}"]
+
 pub type Verb = witness | says | lies | deduces | acts | narrates
 
 pub data Rule { fact: Int, clues: List<Int> }
@@ -20,7 +23,8 @@ pub data Scene { hour: Int, lines: List<Line> }
 
 pub data Chapter {
   name: Text,
-  text: List<Text> = [],
+  line_ending: Text = "\n",
+  text: List<Text> = [],  // Each item is a numbered line, which may have soft breaks in it.
   rules: List<Rule> = [],
   scenes: List<Scene> = [],
 }
@@ -46,7 +50,10 @@ pub fn title(fact: Int) -> Text {
 pub fn clock(hour: Int) -> Text { "1931-10-03 0{hour}:00" }
 
 pub fn Novel.files(self) -> List<File> {
-  @chapters.map(chapter => File { name: chapter.name, text: chapter.text.join("\n") })
+  @chapters.map(chapter => File {
+    name: chapter.name,
+    text: chapter.text.join(chapter.line_ending),
+  })
 }
 
 pub fn random_novel(edit rng: Rng) -> Novel {
@@ -56,7 +63,8 @@ pub fn random_novel(edit rng: Rng) -> Novel {
   var chapters = List<Chapter>()
   last = rng.below(5)
   for index in 0..=last {
-    writer.chapter = Chapter { name: "ch{index}" }
+    line_ending: Text = ["\n", "\r\n", "\r"][rng.below(3)]
+    writer.chapter = Chapter { name: "ch{index}", line_ending }
     for _ in 0..rng.below(4) { writer.write_scene() }
     while index == last and not writer.undeclared.is_empty() { writer.declare() }
     chapters.push(writer.chapter)
@@ -89,16 +97,19 @@ fn random_declarations(edit rng: Rng) -> List<Declaration> {
 // Declarations and prose may come before any line, even in the middle of a scene.
 fn Writer.write(edit self, line: Str) {
   if @rng.chance(0.3) { @declare() }
-  if @rng.chance(0.2) {
-    @chapter.text.push(@rng.choice(["", "#1 suspect", "\\@leaves P0"]) else "")
-  }
+  if @rng.chance(0.2) { @put(["", "#1 suspect", "\\@leaves P0"][@rng.below(3)]) }
+  @put(line)
+}
 
-  @chapter.text.push(line)
+fn Writer.put(edit self, line: Str) {
+  if @chapter.text.is_empty() or @rng.chance(0.8) { return @chapter.text.push(line) }
+  soft_break = soft_breaks[@rng.below(soft_breaks.size)]
+  @chapter.text[@chapter.text.size - 1] += soft_break + line
 }
 
 fn Writer.declare(edit self) {
   declaration = @undeclared.pop() else return
-  @chapter.text.push(declaration.tag)
+  @put(declaration.tag)
   if declaration.rule is some(rule) { @chapter.rules.push(rule) }
 }
 
