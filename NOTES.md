@@ -40,6 +40,8 @@
 - A clue that the reader is never shown isn't planted, so it's never reported as unused.
 - A name is declared once in the whole book. A character's can't have the word "to" in it, whatever
   its case.
+- A word processor's line, paragraph or page break starts a new line, so a tag may follow it. Line
+  numbers count only LF, CR LF and CR, as a text editor's do.
 - A heading is a line that begins with #s, and then a space or a tab or nothing more. A line of
   `---` or `===` is prose, even under a title, so it doesn't end a scene.
 - These tags are refused: a `@deduces` with no `@deduction`, a fact as its own clue, a speaker as

@@ -1,12 +1,15 @@
 // Turns a manuscript's files into a story, or lists the mistakes in their tags.
 part proofs/manuscript
 
+import unicode
 import ./names { Names }
 import ./staging
 import ./story { Action, Character, Clues, Event, Fact, Place, Scene, Story }
 import ./tags { Deed, Tag, Tagged }
 
 pub data File { name: Text, text: Text }
+
+data Line { number: Int, text: Text }
 
 pub data Book {
   story: Story = Story { deductions: Map(), scenes: [] },
@@ -61,44 +64,56 @@ fn refuse_any(take mistakes: List<Mistake>) {
 
 fn find_tags(files: [File]) -> List<Tagged> {
   claim if succeeds {
-    every file in files {
-      has_tags(result, file.name, file.with_plain_breaks().lines())
-    }
+    every file in files { has_tags(result, file.name, file.lines()) }
   }
 
   var found = List<Tagged>(), mistakes = List<Mistake>()
   for at, file in files {
     invariant if mistakes.is_empty() {
-      every done in files[..at] { has_tags(found, done.name, done.with_plain_breaks().lines()) }
+      every done in files[..at] { has_tags(found, done.name, done.lines()) }
     }
 
-    found += tags_on(file.name, file.with_plain_breaks().lines(), edit mistakes)
+    found += tags_on(file.name, file.lines(), edit mistakes)
   }
 
   refuse_any(mistakes)
   found
 }
 
-fn File.with_plain_breaks(self) -> Text { @text.replace("\r\n", "\n").replace("\r", "\n") }
+// A soft break starts a line too, but with the same number, since editors only count LF and CR.
+fn File.lines(self) -> List<Line> {
+  var lines = List<Line>()
+  with_plain_breaks = @text.replace("\r\n", "\n").replace("\r", "\n")
+  for index, numbered in with_plain_breaks.lines() {
+    for text in unicode.split_where(numbered, is_soft_break) {
+      lines.push(Line { number: index + 1, text })
+    }
+  }
+
+  lines
+}
+
+// Word processors put these at the end of a line, a paragraph or a page.
+fn is_soft_break(c: Char) -> Bool { c is '\u{b}' | '\u{c}' | '\u{85}' | '\u{2028}' | '\u{2029}' }
 
 // Each of these lines is prose, or else its tag is in the list.
-spec fn has_tags(tagged: [Tagged], file: Text, lines: [Str]) -> Bool {
-  every index, line in lines {
-    tags.parse(line) returns parsed
+spec fn has_tags(tagged: [Tagged], file: Text, lines: [Line]) -> Bool {
+  every line in lines {
+    tags.parse(line.text) returns parsed
       and (parsed is none or any (place, tag) in tagged {
-        parsed == tag and place.file == file and place.line == index + 1
+        parsed == tag and place.file == file and place.line == line.number
       })
   }
 }
 
-fn tags_on(file: Text, lines: [Str], edit mistakes: List<Mistake>) -> List<Tagged> {
+fn tags_on(file: Text, lines: [Line], edit mistakes: List<Mistake>) -> List<Tagged> {
   claim if mistakes.is_empty() { (old mistakes).is_empty() and has_tags(result, file, lines) }
   claim result.last() is some((_, :end_of_file))
 
   var found = List<Tagged>()
-  for index, line in lines {
-    place = Place { file, line: index + 1 }
-    parsed = tags.parse(line) catch e {
+  for line in lines {
+    place = Place { file, line: line.number }
+    parsed = tags.parse(line.text) catch e {
       mistakes.push(Mistake { place, message: e.message })
       continue
     }
@@ -107,7 +122,7 @@ fn tags_on(file: Text, lines: [Str], edit mistakes: List<Mistake>) -> List<Tagge
   }
 
   // A scene never runs on into the next file, which may be a different one tomorrow.
-  found.push((Place { file, line: lines.size }, :end_of_file))
+  found.push((Place { file, line: lines.last()?.number else 0 }, :end_of_file))
   found
 }
 

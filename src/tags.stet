@@ -67,7 +67,10 @@ pub fn parse(line: Str) -> Tag? {
   parse_words(words.first() else "", words[min(1, words.size)..])
 }
 
-fn is_invisible(c: Char) -> Bool { c.is_space() or unicode.is_default_ignorable(c) }
+fn is_invisible(c: Char) -> Bool {
+  is_control = c is '\u{0}'..='\u{1f}' | '\u{7f}'..='\u{9f}'
+  is_control or c.is_space() or unicode.is_default_ignorable(c)
+}
 
 fn is_heading(text: Str) -> Bool {
   (marks, title) = unicode.split_prefix_where(text, c => c == '#')
