@@ -203,6 +203,24 @@ test "a chapter in UTF-16 with no byte-order mark isn't taken for prose" with sc
   })
 }
 
+test "a scene at 11:00 PM isn't put in the morning" with scenarios {
+  chapter = """
+    @scene 1931-10-03 11:00 PM The murder
+    @present Ann
+    @witness killer
+    @scene 1931-10-03 14:00 Lunch
+    @present Ann
+    @acts Ann: killer
+    """
+  with_chapter(
+    chapter,
+    () => expect_refusal(
+      "check cast one",
+      "one:1: error: use the 24-hour clock, as in 21:00 for 9 pm. If that's the title, reword it",
+    ),
+  )
+}
+
 test "the command line is checked" with scenarios {
   with_chapter("", () => {
     expect run_command("check").exit_code == 2
