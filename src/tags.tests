@@ -23,6 +23,35 @@ test "scenes" {
   expect parse("@leaves Bob") == :leaves(["Bob"])
 }
 
+test "a time on the 12-hour clock is read as it's meant, or else refused" {
+  hour = each(0..24)
+  mark = each("Xm", "XM", "x.m.", "X.M.", "x.m", "x. m.", "(xm)", "XM,", "xm:")
+    .replace("x", if hour < 12 { "a" } else { "p" })
+    .replace("X", if hour < 12 { "A" } else { "P" })
+  on_dial = (hour + 11) % 12 + 1
+  keyword = each("scene", "offstage")
+  line = "@{keyword} 1931-10-03 {on_dial.zero_pad(2)}:30 {mark}{each("", " The library")}"
+  meant = story_time.parse("1931-10-03 {hour.zero_pad(2)}:30") else panic("it's a valid time")
+  if on_dial == hour {
+    expect parse(line) == :scene(meant, keyword == "offstage")
+  } else {
+    expect parse(line) fails BadTag { .. }
+  }
+}
+
+test "a title that only looks like am or pm is accepted" {
+  rest = each(
+    "21:00 pm",
+    "21:00 Am I guilty?",
+    "12:00 Amelia's room",
+    "12:00 A murder",
+    "09:00 PM's office",
+    "09:00 PM’s office",
+    "09:00 Before the PM",
+  )
+  expect parse("@scene 1931-10-03 {rest}") is some(:scene(_, false))
+}
+
 test "events" {
   expect parse("@witness a, b") == :event(:witness(none), ["a", "b"], false)
   expect parse("@witness Ann: a") == :event(:witness(some(["Ann"])), ["a"], false)
