@@ -53,7 +53,7 @@ order, and everyone that they name has to be present. Any tag that takes a fact 
 
 | Tag | Meaning |
 |-|-|
-| `@scene 1931-10-03 21:00 The library` | Starts a scene at this story time. The title is optional. |
+| `@scene 1931-10-03 21:00 The library` | Starts a scene at this story time, on the 24-hour clock. The title is optional. |
 | `@offstage 1931-10-03 23:00 The murder` | Starts a scene that the reader never sees. Use it for backstory too. |
 | `@present Vera, Ash` and `@leaves Ash` | These people are here from this line on, or no longer are. |
 | `@witness wet boots` | Everyone present learns it. With `@witness Vera: wet boots`, only Vera does. |

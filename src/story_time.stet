@@ -13,12 +13,13 @@ pub StoryTime is Shown, FromText {
 
   fn text(self) -> Text {
     date = time.Date.from_day_number(first_day + Int(self) / minutes_per_day)
-    minutes = Int(self) % minutes_per_day
-    "{date} {(minutes / 60).zero_pad(2)}:{(minutes % 60).zero_pad(2)}"
+    "{date} {@hour().zero_pad(2)}:{(Int(self) % 60).zero_pad(2)}"
   }
 
   fn read(text: Str) -> StoryTime? { parse(text) }
 }
+
+pub fn StoryTime.hour(self) -> Int { Int(self) % minutes_per_day / 60 }
 
 // Reads a time such as "1931-10-03 21:00".
 pub fn parse(text: Str) -> StoryTime? {

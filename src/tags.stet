@@ -118,7 +118,30 @@ fn parse_body(keyword: Keyword, body: Str) -> Tag? {
 fn event(deed: Deed, facts: Str) -> Tag? { :event(deed, try names(facts), false) }
 
 fn leading_time(body: Str) -> StoryTime? {
-  story_time.parse(body.split(' ').list().first_items(2).join(" "))
+  words = body.split(' ').list()
+  time = try story_time.parse(words.first_items(2).join(" "))
+  if changes_hour(words[2..].join(" "), time.hour()) {
+    fail BadTag {
+      message: "use the 24-hour clock, as in 21:00 for 9 pm. If that's the title, reword it",
+    }
+  }
+
+  time
+}
+
+// The title begins with an am or a pm that would make this a different hour.
+fn changes_hour(title: Str, hour: Int) -> Bool {
+  lower = title.lower_ascii()
+  words = unicode.split_where(lower, is_between_words).filter(word => not word.is_empty())
+  match words {
+    ["am", ..] | ["a", "m", ..] => hour == 12
+    ["pm", ..] | ["p", "m", ..] => hour < 12
+    else => false
+  }
+}
+
+fn is_between_words(c: Char) -> Bool {
+  c.is_space() or (unicode.is_punctuation_or_symbol(c) and c is not '\'' | '’')
 }
 
 fn speaker_and_listeners(text: Str) -> (Text, List<Text>?)? {
