@@ -221,6 +221,18 @@ test "a scene at 11:00 PM isn't put in the morning" with scenarios {
   )
 }
 
+test "a chapter with an underlined title can't borrow the scene before it" with scenarios {
+  with_ann = "One\n===\n@scene 1931-10-03 09:00\n@present Ann\n\n"
+  with_bob = "Two\n===\n@scene 1931-10-03 21:00\n@present Bob\n\n"
+  untimed = "Three\n=====\n@witness will\n\n"
+  with_chapter(each(with_ann + with_bob, with_bob + with_ann) + untimed, () => {
+    expect_refusal(
+      "knows Ann cast one",
+      "one:13: error: this tag needs a @scene above it. A heading or a file's end closes a scene",
+    )
+  })
+}
+
 test "the command line is checked" with scenarios {
   with_chapter("", () => {
     expect run_command("check").exit_code == 2
