@@ -97,6 +97,33 @@ test "a scene ends at a heading or with its file, and the next one starts empty"
     == ["ch1:4: Ann isn't present"]
 }
 
+test "every form of Markdown heading ends a scene" {
+  (indent, marks, trailing) = (each("", "   "), each(1, 2, 3, 6), each("", " \t"))
+  heading = each(
+    "{"#".repeat(marks)} Two",
+    "{"#".repeat(marks)} Two ##",
+    "Two\n{indent}{"=".repeat(marks)}",
+    "Two\n{indent}{"-".repeat(marks)}",
+    "Two:\nThe inquest\n{indent}{"=".repeat(marks)}",
+  )
+  text = "{opening}{each("", "\n")}{indent}{heading}{trailing}\n@witness boots"
+  expect mistakes([text]) == ["ch1:{text.lines().size}: {explain(:outside_scene)}"]
+}
+
+test "a rule or a dash that underlines no title doesn't end a scene" {
+  prose = each(
+    "---",
+    "Rain.\n\n---",
+    "Rain.\n\u{a0}\n===",
+    "Rain.\n@narrates killer\n---",
+    "Rain.\n- - -",
+    "Rain.\n***",
+    "Rain.\n-=-",
+    "Rain.\n--- and more rain",
+  )
+  expect mistakes(["{opening}{prose}\n@witness boots"]).is_empty()
+}
+
 test "every tag that can't be followed is reported" {
   text = opening + """
     @present Bbo
