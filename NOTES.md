@@ -42,8 +42,8 @@
   its case.
 - A word processor's line, paragraph or page break starts a new line, so a tag may follow it. Line
   numbers count only LF, CR LF and CR, as a text editor's do.
-- A heading is a line that begins with #s, and then a space or a tab or nothing more. A line of
-  `---` or `===` is prose, even under a title, so it doesn't end a scene.
+- A heading is a line that begins with #s, and then a space or a tab or nothing more, or a row of
+  `=` or `-` just under a line of prose. After a blank line or a tag, such a row doesn't end a scene.
 - These tags are refused: a `@deduces` with no `@deduction`, a fact as its own clue, a speaker as
   their own listener, a `@witness` with nobody present, and `@narrates` in an `@offstage` scene.
 - A scene is refused if its title begins with an am or a pm that would change its hour, as in

@@ -111,7 +111,7 @@ fn tags_on(file: Text, lines: [Line], edit mistakes: List<Mistake>) -> List<Tagg
   claim result.last() is some((_, :end_of_file))
 
   var found = List<Tagged>()
-  for line in lines {
+  for at, line in lines {
     place = Place { file, line: line.number }
     parsed = tags.parse(line.text) catch e {
       mistakes.push(Mistake { place, message: e.message })
@@ -119,6 +119,7 @@ fn tags_on(file: Text, lines: [Line], edit mistakes: List<Mistake>) -> List<Tagg
     }
 
     if parsed is some(tag) { found.push((place, tag)) }
+    if at > 0 and tags.underlines(line.text, lines[at - 1].text) { found.push((place, :heading)) }
   }
 
   // A scene never runs on into the next file, which may be a different one tomorrow.

@@ -77,6 +77,14 @@ fn is_heading(text: Str) -> Bool {
   not marks.is_empty() and (unicode.trim(title).is_empty() or title[0] is ' ' | '\t')
 }
 
+// Markdown's other form of heading is a line of prose with a row of = or - just under it.
+pub fn underlines(line: Str, above: Str) -> Bool {
+  marks = unicode.trim_where(line, is_invisible)
+  title = unicode.trim_where(above, is_invisible)
+  is_row = marks.bytes.all(mark => mark == '=') or marks.bytes.all(mark => mark == '-')
+  is_row and not marks.is_empty() and not title.is_empty() and not title.starts_with("@")
+}
+
 fn keyword_of(word: Str) -> Keyword? { Keyword.from_name(word.lower_ascii()) }
 
 fn expected(keyword: Keyword) -> BadTag {
