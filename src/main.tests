@@ -97,6 +97,20 @@ test "an unused clue is reported once, where the reader first sees it" with scen
     """))
 }
 
+test "a clue isn't used just because it leads back to itself" with scenarios {
+  chapter = """
+    @deduction boots: killer
+    @scene 1931-10-03 21:00
+    @present Ann, Bob
+    @witness Ann: boots
+    @says Ann: boots
+    """
+  with_chapter(chapter, () => expect_output("check cast one", 1, """
+    one:4: unused clue: "boots" is planted here, and nothing is ever deduced from it
+    1 problem in 1 scene.
+    """))
+}
+
 const flashback = """
   @scene 1931-10-01 09:00
   @present Ann, Bob
