@@ -81,6 +81,29 @@ pub spec fn concludes(event: Event) -> Bool {
   event.action is :deduce(_) or (event.action is :say(_, _) and shows(event))
 }
 
+// These facts include those that the clue is a clue to, those that they are clues to, and so on.
+pub spec fn has_all_leads(story: Story, clue: Fact, facts: Set<Fact>) -> Bool {
+  every from: Fact {
+    every fact: Fact {
+      if (from == clue or facts.has(from)) and is_clue_to(story, from, fact) { facts.has(fact) }
+    }
+  }
+}
+
+// A chain of declared deductions leads from the clue to the fact.
+pub spec fn leads_to(story: Story, clue: Fact, fact: Fact) -> Bool {
+  every facts: Set<Fact> {
+    if has_all_leads(story, clue, facts) { facts.has(fact) }
+  }
+}
+
+// It leads to one of the story's conclusions, other than itself.
+pub spec fn is_used(story: Story, events: [Event], clue: Fact) -> Bool {
+  any event in events {
+    concludes(event) and event.fact != clue and leads_to(story, clue, event.fact)
+  }
+}
+
 // These facts include the clues to each conclusion, the clues to those, and so on.
 pub spec fn has_all_support(story: Story, events: [Event], facts: Set<Fact>) -> Bool {
   every clue: Fact {

@@ -1,4 +1,5 @@
 // Finds a book's problems, and words them for its authors.
+import ./fairness
 import ./manuscript { Book }
 import ./payoffs
 import ./story { Character, Fact, Place }
@@ -26,7 +27,8 @@ pub fn find(book: Book) -> List<Finding> {
   showings = first_showings(steps)
   unused_clues = book.clues.difference(payoffs.used_facts(book.story, book.story.events()))
   prove every fact: Fact {
-    unused_clues.has(fact) == (book.clues.has(fact) and not verdict.is_used(book.story, fact))
+    unused_clues.has(fact)
+      == (book.clues.has(fact) and not fairness.is_used(book.story, book.story.pages(), fact))
   }
 
   var findings = List<Finding>()

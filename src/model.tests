@@ -49,14 +49,17 @@ fn Model.within_reach(self, shown: Set<Int>) -> Set<Int> {
   reached
 }
 
-fn Model.is_used(self, fact: Int, steps_left: Int) -> Bool {
+fn Model.leads_to(self, clue: Int, fact: Int, steps_left: Int) -> Bool {
   steps_left > 0 and @rules.any(rule => {
-    is_concluded = @scenes.any(scene => scene.lines.any(line => {
-      line.fact == rule.fact and (line.verb == :deduces or (line.verb == :says and line.is_seen))
-    }))
-
-    rule.clues.has(fact) and (is_concluded or @is_used(rule.fact, steps_left - 1))
+    rule.clues.has(clue) and (rule.fact == fact or @leads_to(rule.fact, fact, steps_left - 1))
   })
+}
+
+fn Model.is_used(self, clue: Int) -> Bool {
+  @scenes.any(scene => scene.lines.any(line => {
+    is_concluded = line.verb == :deduces or (line.verb == :says and line.is_seen)
+    is_concluded and line.fact != clue and @leads_to(clue, line.fact, facts)
+  }))
 }
 
 // The clues that are lacking from the first of the nearest ways to deduce a fact.
@@ -128,7 +131,7 @@ fn Model.check(self) -> List<Text> {
     line = entry.line
     if not entry.actor_lacks.is_empty() { lines += premature(entry, entries) }
     if not entry.reader_lacks.is_empty() { lines += unfair(entry, entries) }
-    if entry.is_first_showing and is_clue(line.fact) and not @is_used(line.fact, facts) {
+    if entry.is_first_showing and is_clue(line.fact) and not @is_used(line.fact) {
       lines.push(
         "{line.place}: unused clue: \"f{line.fact}\" is planted here, and nothing is ever deduced from it"
       )

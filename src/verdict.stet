@@ -4,19 +4,12 @@ import ./fairness
 import ./findings { Finding, Kind }
 import ./knowing
 import ./manuscript { Book }
-import ./story { Fact, Story }
+import ./story { Story }
 import ./timeline
 
 pub spec fn is_premature(story: Story, nth: Int) -> Bool {
   spot = timeline.spots(story.scenes, story.scenes.size).get(nth) else return false
   knowing.is_premature(story, story.scenes[spot.index], spot.at)
-}
-
-// A chain of declared deductions leads from it to one of the story's conclusions.
-pub spec fn is_used(story: Story, fact: Fact) -> Bool {
-  every facts: Set<Fact> {
-    if fairness.has_all_support(story, story.pages(), facts) { facts.has(fact) }
-  }
 }
 
 // It's the reader's first sight of a clue that's never used.
@@ -25,7 +18,7 @@ pub spec fn plants_unused_clue(book: Book, nth: Int) -> Bool {
   fairness.shows(event)
     and not fairness.was_shown(book.story.pages(), nth, event.fact)
     and book.clues.has(event.fact)
-    and not is_used(book.story, event.fact)
+    and not fairness.is_used(book.story, book.story.pages(), event.fact)
 }
 
 pub spec fn has_problem(book: Book, nth: Int, kind: Kind) -> Bool {
@@ -81,7 +74,7 @@ pub proof fn no_problem_hides(book: Book) {
 
   claim every nth in 0..events.size { not fairness.is_unfair(book.story, events, nth) }
   claim every clue in book.clues {
-    if fairness.was_shown(events, events.size, clue) { is_used(book.story, clue) }
+    if fairness.was_shown(events, events.size, clue) { fairness.is_used(book.story, events, clue) }
   }
 
   none_so_far(book, events.size)
@@ -99,7 +92,9 @@ proof fn none_so_far(book: Book, done: Int) {
   }
 
   claim every clue in book.clues {
-    if fairness.was_shown(book.story.pages(), done, clue) { is_used(book.story, clue) }
+    if fairness.was_shown(book.story.pages(), done, clue) {
+      fairness.is_used(book.story, book.story.pages(), clue)
+    }
   }
 
   decreases max(done, 0)
