@@ -13,9 +13,9 @@
   shown it, or could have worked it out by declared deductions from what they were shown.
 - **If a fact can be deduced in several ways, which one counts?** Any. The reader's way needn't be
   the detective's.
-- **When is a clue used?** When a chain of declared deductions leads from it to a fact that someone
-  deduces, or says on the page. So a clue that the reader needs is never called unused, even if the
-  detective got there another way.
+- **When is a clue used?** When a chain of declared deductions leads from it to another fact that
+  someone deduces, or says on the page. So a clue that the reader needs for that fact is never
+  called unused, even if the detective got there another way.
 
 ## Rules that must always hold
 1. A character learns a fact only by witnessing it, being told it, or making a declared deduction

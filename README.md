@@ -97,7 +97,7 @@ The proofs start from a book's list of tags. They hold for every book, in any ru
 - A revelation is unfair exactly when no declared way to deduce it is open to the reader, from what
   earlier pages showed and all that follows from that. A lie shows the reader nothing.
 - A clue that the reader is shown is unused exactly when no chain of declared deductions leads from
-  it to something that is deduced, or said on the page.
+  it to another fact that is deduced, or said on the page.
 - The clues that a character or the reader is found to lack are those of a way that lacks the
   fewest. The lines looked up for the notes are where each fact is first learned or first shown.
 

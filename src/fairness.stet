@@ -104,18 +104,6 @@ pub spec fn is_used(story: Story, events: [Event], clue: Fact) -> Bool {
   }
 }
 
-// These facts include the clues to each conclusion, the clues to those, and so on.
-pub spec fn has_all_support(story: Story, events: [Event], facts: Set<Fact>) -> Bool {
-  every clue: Fact {
-    (every event in events {
-      if concludes(event) and is_clue_to(story, clue, event.fact) { facts.has(clue) }
-    })
-      and every fact: Fact {
-        if facts.has(fact) and is_clue_to(story, clue, fact) { facts.has(clue) }
-      }
-  }
-}
-
 pub spec fn is_subset(part: Set<Fact>, whole: Set<Fact>) -> Bool {
   every fact: Fact {
     if part.has(fact) { whole.has(fact) }

@@ -1,5 +1,4 @@
 // Finds a book's problems, and words them for its authors.
-import ./fairness
 import ./manuscript { Book }
 import ./payoffs
 import ./story { Character, Fact, Place }
@@ -25,11 +24,7 @@ pub fn find(book: Book) -> List<Finding> {
   steps = timeline.in_page_order(book.story)
   lessons = first_lessons(steps)
   showings = first_showings(steps)
-  unused_clues = book.clues.difference(payoffs.used_facts(book.story, book.story.events()))
-  prove every fact: Fact {
-    unused_clues.has(fact)
-      == (book.clues.has(fact) and not fairness.is_used(book.story, book.story.pages(), fact))
-  }
+  unused_clues = payoffs.unused_clues(book.story, book.story.events(), book.clues)
 
   var findings = List<Finding>()
   for nth, step in steps {

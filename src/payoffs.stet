@@ -1,59 +1,102 @@
-// Finds the facts that the story's conclusions rest on. A clue that's among them has been used.
-import ./fairness { concludes, has_all_support, is_clue_to, is_subset }
+// Finds the clues that none of the story's conclusions rests on.
+import ./fairness { has_all_leads, is_clue_to, leads_to }
 import ./story { Event, Fact, Story }
 
-spec fn has_only_support(story: Story, events: [Event], used: Set<Fact>) -> Bool {
-  every facts: Set<Fact> {
-    if has_all_support(story, events, facts) { is_subset(used, facts) }
+// For each clue, the facts that it's a clue to.
+type Leads = Map<Fact, List<Fact>>
+
+spec fn has_lead(leads: Leads, clue: Fact, fact: Fact) -> Bool {
+  leads.get(clue) is some(facts) and facts.has(fact)
+}
+
+spec fn are_leads(story: Story, leads: Leads) -> Bool {
+  every clue: Fact {
+    every fact: Fact { has_lead(leads, clue, fact) == is_clue_to(story, clue, fact) }
   }
 }
 
-// This goes back through every declared deduction, and not just those that characters make, since
-// the reader may need any of them. Otherwise a clue could be called unused, though cutting it would
+// This goes through every declared deduction, and not just those that characters make, since the
+// reader may need any of them. Otherwise a clue could be called unused, though cutting it would
 // make a revelation unfair.
-pub fn used_facts(story: Story, events: [Event]) -> Set<Fact> {
-  claim has_all_support(story, events, result) and has_only_support(story, events, result)
-
-  var used = Set<Fact>()
-  for at, event in events {
-    invariant has_only_support(story, events, used)
-    invariant every clue: Fact {
-      every done in events[..at] {
-        if concludes(done) and is_clue_to(story, clue, done.fact) { used.has(clue) }
-      }
-    }
-
-    if is_payoff(event) { used.extend(clues_to(story, event.fact)) }
+pub fn unused_clues(story: Story, events: [Event], clues: Set<Fact>) -> Set<Fact> {
+  claim every clue: Fact {
+    result.has(clue) == (clues.has(clue) and not fairness.is_used(story, events, clue))
   }
 
-  spec direct = used
-  var pending = used.keys()
-  while pending.pop() is some(fact) {
-    invariant is_subset(direct, used) and has_only_support(story, events, used)
-    invariant every waiting in pending { used.has(waiting) }
-    invariant every other: Fact {
-      every clue: Fact {
-        if used.has(other) and is_clue_to(story, clue, other) {
-          pending.has(other) or used.has(clue)
-        }
-      }
+  leads = find_leads(story)
+  conclusions = Set.of(events.filter(event => is_payoff(event)).map(event => event.fact))
+  var unused = Set<Fact>()
+  for clue in clues {
+    invariant every done: Fact {
+      unused.has(done)
+        == (clues.has(done) and not _rest.has(done) and not fairness.is_used(story, events, done))
     }
 
-    fresh = clues_to(story, fact).filter(clue => not used.has(clue))
-    used.extend(fresh)
-    pending.extend(fresh)
+    if not reaches_another(story, leads, clue, conclusions) { unused.add(clue) }
   }
 
-  used
+  unused
 }
 
 fn is_payoff(event: Event) -> Bool {
   event.action is :deduce(_) or (event.action is :say(_, _) and not event.is_hidden)
 }
 
-fn clues_to(story: Story, fact: Fact) -> List<Fact> {
-  claim every clue: Fact { result.has(clue) == is_clue_to(story, clue, fact) }
+fn find_leads(story: Story) -> Leads {
+  claim are_leads(story, result)
 
-  ways = story.deductions.get(fact) else return []
-  ways.flat_map(clues => clues)
+  var leads: Leads = Map()
+  for fact, ways in story.deductions {
+    invariant every clue: Fact {
+      every other: Fact {
+        has_lead(leads, clue, other) == (not _rest.has(other) and is_clue_to(story, clue, other))
+      }
+    }
+
+    add_leads(edit leads, ways.flat_map(clues => clues), fact)
+  }
+
+  leads
+}
+
+fn add_leads(edit leads: Leads, clues: [Fact], fact: Fact) {
+  claim every clue: Fact {
+    every other: Fact {
+      has_lead(leads, clue, other)
+        == (has_lead(old leads, clue, other) or (other == fact and clues.has(clue)))
+    }
+  }
+
+  for clue in clues { leads.get_or_insert(clue, []).push(fact) }
+}
+
+// Deductions may form a loop, and a clue that only leads back to itself hasn't been used.
+fn reaches_another(story: Story, leads: Leads, clue: Fact, conclusions: Set<Fact>) -> Bool {
+  proved require are_leads(story, leads)
+  claim result == any fact in conclusions { fact != clue and leads_to(story, clue, fact) }
+
+  var reached = Set<Fact>(), pending: List<Fact> = [clue]
+  while pending.pop() is some(from) {
+    invariant every fact in reached {
+      leads_to(story, clue, fact) and (fact == clue or not conclusions.has(fact))
+    }
+
+    invariant every waiting in pending { waiting == clue or reached.has(waiting) }
+    invariant every other: Fact {
+      every fact: Fact {
+        if (other == clue or reached.has(other)) and is_clue_to(story, other, fact) {
+          pending.has(other) or reached.has(fact)
+        }
+      }
+    }
+
+    next = leads.get(from) else continue
+    fresh = next.filter(fact => not reached.has(fact))
+    if fresh.any(fact => fact != clue and conclusions.has(fact)) { return true }
+    reached.extend(fresh)
+    pending.extend(fresh)
+  }
+
+  prove has_all_leads(story, clue, reached)
+  false
 }

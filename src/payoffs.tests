@@ -2,7 +2,11 @@ import ./samples { event, mystery }
 import ./story { Action }
 
 fn used(only: Event) -> Text {
-  used_facts(mystery([]), [only]).map(fact => "{fact}").sorted().join(" ")
+  facts = Set.of<Fact>(["boots", "diary", "killer", "motive", "will"])
+  facts.difference(unused_clues(mystery([]), [only], facts))
+    .map(fact => "{fact}")
+    .sorted()
+    .join(" ")
 }
 
 test "a deduction uses all that could lead to it, even off the page" {
@@ -19,4 +23,13 @@ test "an announcement uses its clues, if the reader hears it" {
 test "nothing else uses a clue" {
   action: Action = each(:witness(["Ann"]), :lie("Ann", []), :act("Ann"), :narrate)
   expect used(event(action, "killer")) == ""
+}
+
+test "a conclusion in a loop of deductions uses the rest of the loop, and not itself" {
+  var circular = mystery([])
+  circular.deductions["will"] = [["motive"]]
+  clues = Set.of<Fact>(["motive", "will"])
+  concluded = event(each(:deduce("Ann"), :say("Ann", [])), "will")
+  expect unused_clues(circular, [concluded], clues).keys() == [Fact("will")]
+  expect unused_clues(circular, [concluded, event(:deduce("Ann"), "killer")], clues).is_empty()
 }
