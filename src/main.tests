@@ -143,6 +143,12 @@ test "knows lists a character's facts up to a time, and the lies that still stan
   })
 }
 
+test "a name can be pasted from the manuscript with its no-break space" with scenarios {
+  with_chapter("@character Mme\u{a0}Roux", () => {
+    expect_output("knows 'Mme\u{a0}Roux' one", 0, "By the end, Mme Roux knows 0 facts.")
+  })
+}
+
 test "knows leaves out a lie that was told to someone else" with scenarios {
   chapter = """
     @character Cy
