@@ -37,7 +37,7 @@ output couldn't be written. It only reads the files that you name.
 ## Tagging a manuscript
 Files are UTF-8 text or Markdown. A line that begins with `@` is a tag, and the rest is prose. If a
 line of prose has to begin with `@`, write `\@`. Names may have spaces, but no commas or colons, and
-their case doesn't matter.
+their case and spacing don't matter.
 
 Declarations can go anywhere, in any file:
 

@@ -1,4 +1,4 @@
-// The characters and facts that a manuscript declares. Names are looked up whatever their case.
+// The characters and facts that a manuscript declares. A name's case and spacing don't matter.
 import unicode
 import ./story { Character, Fact, Place }
 
@@ -8,7 +8,9 @@ pub type Names { characters: Map<Text, Declared> = Map(), facts: Map<Text, Decla
 
 pub data BadName { message: Text }
 
-pub spec fn is_same_name(a: Str, b: Str) -> Bool { unicode.name_key(a) == unicode.name_key(b) }
+pub spec fn is_same_name(a: Str, b: Str) -> Bool { key_of(a) == key_of(b) }
+
+fn key_of(name: Str) -> Text { unicode.name_key(unicode.words(name).join(" ")) }
 
 pub fn Names.new() -> Names { Names {} }
 
@@ -24,7 +26,7 @@ pub fn Names.declare_character(edit self, name: Str, place: Place) {
     }
   }
 
-  if unicode.words(unicode.name_key(name)).has("to") {
+  if unicode.words(key_of(name)).has("to") {
     fail BadName { message: "a name can't have the word \"to\", which @says puts before listeners" }
   }
 
@@ -47,12 +49,10 @@ pub fn Names.declare_fact(edit self, name: Str, place: Place) {
 }
 
 pub fn Names.find_character(self, name: Str) -> Character? {
-  Character((try @characters.get(unicode.name_key(name))).name)
+  Character((try @characters.get(key_of(name))).name)
 }
 
-pub fn Names.find_fact(self, name: Str) -> Fact? {
-  Fact((try @facts.get(unicode.name_key(name))).name)
-}
+pub fn Names.find_fact(self, name: Str) -> Fact? { Fact((try @facts.get(key_of(name))).name) }
 
 pub fn Names.character(self, name: Str) -> Character {
   claim if @find_character(name) is some(who) { succeeds and result == who } else { fails }
@@ -67,7 +67,7 @@ pub fn Names.fact(self, name: Str) -> Fact {
 }
 
 fn declare(edit declared: Map<Text, Declared>, name: Str, place: Place) {
-  key = unicode.name_key(name)
+  key = key_of(name)
   if declared.get(key) is some(first) {
     fail BadName { message: "\"{name}\" is already declared, at {first.place}" }
   }
