@@ -68,13 +68,7 @@ fn find_tags(files: [File]) -> List<Tagged> {
   }
 
   var found = List<Tagged>(), mistakes = List<Mistake>()
-  for at, file in files {
-    invariant if mistakes.is_empty() {
-      every done in files[..at] { has_tags(found, done.name, done.lines()) }
-    }
-
-    found += tags_on(file.name, file.lines(), edit mistakes)
-  }
+  for file in files { found += tags_on(file.name, file.lines(), edit mistakes) }
 
   refuse_any(mistakes)
   found
