@@ -16,6 +16,24 @@
 - **When is a clue used?** When a chain of declared deductions leads from it to another fact that
   someone deduces, or says on the page. So a clue that the reader needs for that fact is never
   called unused, even if the detective got there another way.
+- **Must a used clue really be needed?** No. It passes even if its way of deducing needs another
+  clue that never appears, if it's only shown after the solution, or if the fact that it leads to
+  is just witnessed and repeated. A stricter rule would report these, and spare clues with them.
+- **How early must the reader see a clue?** Any time before the revelation, even in the same tag.
+  So a detective may produce a secret clue while naming the killer: `@says Vera: new will, ash did
+  it` is fair, and the other order isn't. The alternative is to ask for an earlier scene.
+- **Can the narrator be unfair?** No. Witnessing or narrating a solution is never unfair, so a book
+  may open with the crime, or end with the narrator naming a killer on no clues. A later `@says` of
+  it passes too. A later `@deduces` needs clues that the reader can reach, even if that's only by
+  reasoning back from the solution. The alternative is to judge `@narrates` as `@says` is judged.
+- **Should a tag in the middle of a line be refused?** It's prose today, with no warning: after `>`,
+  `-` or `<!--`, or in a scene's title if an editor has joined the lines. A tag on its own line
+  counts even inside a comment. Refusing them would also stop authors from commenting out a tag.
+- **Should a scene end at a plain title, or at a break such as `* * *`?** It doesn't, since a plain
+  title looks like prose. If the next `@scene` is forgotten, its tags join the scene above, and
+  then moving that chapter does change who knows what. A file or a heading for each chapter is safe.
+- **Should a file that's named twice be refused?** It's read twice, and its problems are listed
+  twice, unless it declares a name.
 
 ## Rules that must always hold
 1. A character learns a fact only by witnessing it, being told it, or making a declared deduction
@@ -26,20 +44,19 @@
    without its clues. Nobody else is.
 5. The reader has only what earlier pages showed. A revelation is reported exactly when that isn't
    enough to work it out.
-6. A clue that the reader is shown, and that leads to none of the story's conclusions, is reported.
+6. A clue that the reader is shown, and that leads to no conclusion but itself, is reported.
 7. A line that begins with @ is never skipped. If it can't be followed, the book gets no verdict.
 
 ## Other rules that a user would notice
 - A deduction without its clues teaches the character nothing, so their later uses of the fact are
   reported too. It's reported even if they already knew the fact some other way.
 - An unfair revelation still shows the reader its fact, so later deductions may build on it.
-- Witnessing or narrating a solution is never unfair, so a book may open with the crime. A later
-  deduction of it on the page still needs its clues shown.
+- A tag's facts happen in the order listed, and one that's listed twice happens twice.
 - When a fact can be deduced in several ways, a report names the missing clues of the way that lacks
   the fewest. Of ways that lack as many, it takes the one that's declared first.
 - A clue that the reader is never shown isn't planted, so it's never reported as unused.
 - A name is declared once in the whole book. A character's can't have the word "to" in it, whatever
-  its case.
+  its case. The "to" before listeners has to be in lower case.
 - A word processor's line, paragraph or page break starts a new line, so a tag may follow it. Line
   numbers count only LF, CR LF and CR, as a text editor's do.
 - A heading is a line that begins with #s, and then a space or a tab or nothing more, or a row of

@@ -8,11 +8,12 @@ order, so flashbacks work. It reports:
   deduces one without its clues.
 - **unfair revelations:** a fact is deduced on the page, or a fact that has a `@deduction` is first
   said there, and the earlier pages aren't enough for the reader to work it out.
-- **unused clues:** the reader is shown a clue that leads to nothing that anyone deduces, or says on
-  the page.
+- **unused clues:** the reader is shown a clue that leads to nothing else that anyone deduces, or
+  says on the page.
 
 ## Running it
 Build it with `stet build -o tmp/whoknew`. Give each command the book's files in page order.
+Take care with `ch*.md`, which puts ch10.md before ch2.md.
 The story in example/ has one problem of each kind:
 
     $ cd example
@@ -32,7 +33,7 @@ time are over), all that happens to one fact, and what the reader is shown:
     $ ../tmp/whoknew reader cast.md ch1.md ch2.md
 
 It exits with 1 if `check` found problems, 2 if a tag, a file or an argument is wrong, and 3 if the
-output couldn't be written. It only reads the files that you name.
+output couldn't be written, or 141 for a closed pipe. It only reads the files that you name.
 
 ## Tagging a manuscript
 Files are UTF-8 text or Markdown. A line that begins with `@` is a tag, and the rest is prose. If a
@@ -86,7 +87,8 @@ The proofs start from a book's list of tags. They hold for every book, in any ru
 **Who knows what** (src/knowing.stet)
 - A character learns a fact exactly when they first witness it, are told it, or make a declared
   deduction from what they already know. Someone who only hears lies about it never knows it.
-- Putting the same scenes and deductions in another order never changes what anyone knows.
+- Putting the same scenes and deductions in another order never changes what anyone knows. That
+  covers moving a chapter if it begins with its own `@scene`.
 - `knows` finds exactly the facts that someone knows by the time given, and exactly the lies that
   they've heard by then about the other facts.
 
@@ -103,11 +105,11 @@ The proofs start from a book's list of tags. They hold for every book, in any ru
 
 **These are only tested:**
 - Splitting files into lines, reading a line's words into a tag, and times. So is finding a tag
-  after spaces or invisible characters, and which spellings count as the same name.
+  after spaces or invisible characters, finding headings, and which spellings count as the same name.
 - That the list keeps the tags in page order, with each file's end marked and nothing added, and so
   that reordering files gives the same scenes.
-- Refusing a malformed tag, a `@deduces` with no `@deduction`, and a name that's declared twice or
-  has "to" in it, and that these checks refuse nothing else.
+- Refusing a malformed tag, a time that needs its am or pm, a `@deduces` with no `@deduction`, and a
+  name that's declared twice or has "to" in it, and that these checks refuse nothing else.
 - All wording and layout, including putting the right clues and lines into a finding's message, the
   order of what `knows` lists, and how ties are broken.
 - What `trace` and `reader` pick from the proved results.
