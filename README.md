@@ -87,8 +87,8 @@ The proofs start from a book's list of tags. They hold for every book, in any ru
 **Who knows what** (src/knowing.stet)
 - A character learns a fact exactly when they first witness it, are told it, or make a declared
   deduction from what they already know. Someone who only hears lies about it never knows it.
-- Putting the same scenes and deductions in another order never changes what anyone knows. That
-  covers moving a chapter if it begins with its own `@scene`.
+- Putting the same scenes and deductions in another order never changes what anyone knows. Start
+  each chapter with its own `@scene`, so that moving it moves only whole scenes.
 - `knows` finds exactly the facts that someone knows by the time given, and exactly the lies that
   they've heard by then about the other facts.
 
@@ -105,7 +105,7 @@ The proofs start from a book's list of tags. They hold for every book, in any ru
 
 **These are only tested:**
 - Splitting files into lines, reading a line's words into a tag, and times. So is finding a tag
-  after spaces or invisible characters, finding headings, and which spellings count as the same name.
+  after spaces or invisible characters, finding headings, and which spellings are the same name.
 - That the list keeps the tags in page order, with each file's end marked and nothing added, and so
   that reordering files gives the same scenes.
 - Refusing a malformed tag, a time that needs its am or pm, a `@deduces` with no `@deduction`, and a
