@@ -24,7 +24,7 @@ pub fn find(book: Book) -> List<Finding> {
   steps = timeline.in_page_order(book.story)
   lessons = first_lessons(steps)
   showings = first_showings(steps)
-  unused_clues = payoffs.unused_clues(book.story, book.story.events(), book.clues)
+  unused_clues = payoffs.unused_clues(book.story, book.story.events(), book.story.clues)
 
   var findings = List<Finding>()
   for nth, step in steps {

@@ -12,10 +12,9 @@ pub data File { name: Text, text: Text }
 data Line { number: Int, text: Text }
 
 pub data Book {
-  story: Story = Story { deductions: Map(), scenes: [] },
+  story: Story = Story { deductions: Map(), clues: Set(), scenes: [] },
   names: Names = Names.new(),
   descriptions: Map<Fact, Text> = Map(),
-  clues: Set<Fact> = Set(),
 }
 
 pub data Mistake { place: Place, message: Text }
@@ -37,7 +36,7 @@ pub spec fn is_book_of(tagged: [Tagged], book: Book) -> Bool {
   (every at in 0..tagged.size { staging.can_follow(book.names, tagged, at) })
     and staging.are_scenes(book.names, tagged, tagged.size, book.story.scenes)
     and staging.are_deductions(book.names, tagged, tagged.size, book.story.deductions)
-    and staging.are_clues(tagged, tagged.size, book.clues)
+    and staging.are_clues(tagged, tagged.size, book.story.clues)
 }
 
 // The files are in page order. Each pass needs the one before it to be clean, so
@@ -53,7 +52,7 @@ pub fn read(files: [File]) -> Book {
 
   // Names are declared for the whole book, so that moving a chapter can't undeclare one.
   var book = declare_names(tagged)
-  book.story = build_story(book.names, tagged)
+  book.story = build_story(book.names, book.story.clues, tagged)
   refuse_any(undeclared_deductions(book.story))
   book
 }
@@ -134,7 +133,7 @@ fn declare_names(tagged: [Tagged]) -> Book {
     }
   }
 
-  claim if succeeds { staging.are_clues(tagged, tagged.size, result.clues) }
+  claim if succeeds { staging.are_clues(tagged, tagged.size, result.story.clues) }
 
   var book = Book {}, mistakes = List<Mistake>()
   for at, (place, tag) in tagged {
@@ -150,7 +149,7 @@ fn declare_names(tagged: [Tagged]) -> Book {
       }
     }
 
-    invariant if mistakes.is_empty() { staging.are_clues(tagged, at, book.clues) }
+    invariant if mistakes.is_empty() { staging.are_clues(tagged, at, book.story.clues) }
 
     book.declare(tag, place) catch e { mistakes.push(Mistake { place, message: e.message }) }
   }
@@ -159,7 +158,7 @@ fn declare_names(tagged: [Tagged]) -> Book {
   book
 }
 
-fn build_story(known: Names, tagged: [Tagged]) -> Story {
+fn build_story(known: Names, take clues: Set<Fact>, tagged: [Tagged]) -> Story {
   claim succeeds == every at in 0..tagged.size { staging.can_follow(known, tagged, at) }
   claim if succeeds {
     staging.are_scenes(known, tagged, tagged.size, result.scenes)
@@ -169,7 +168,7 @@ fn build_story(known: Names, tagged: [Tagged]) -> Story {
     staging.are_deductions(known, tagged, tagged.size, result.deductions)
   }
 
-  var story = Story { deductions: Map(), scenes: [] }, mistakes = List<Mistake>()
+  var story = Story { deductions: Map(), clues, scenes: [] }, mistakes = List<Mistake>()
   var stage: Stage? = none
   for at, (place, _) in tagged {
     invariant mistakes.is_empty() == every done in 0..at { staging.can_follow(known, tagged, done) }
@@ -215,7 +214,7 @@ fn Book.declare(edit self, tag: Tag, place: Place) {
   if tag is :fact(name, description, is_clue) {
     @names.declare_fact(name, place)
     @descriptions[Fact(name)] = description
-    if is_clue { @clues.add(Fact(name)) }
+    if is_clue { @story.clues.add(Fact(name)) }
   }
 }
 

@@ -9,10 +9,10 @@ pub fn event(action: Action, fact: Fact) -> Event {
 pub fn scene(minute: Int, events: [Event]) -> Scene { Scene { time: StoryTime(minute), events } }
 
 // The killer follows from the boots and the motive, or from the diary. The motive follows from the
-// will.
+// will. Those that follow from nothing are the clues.
 pub fn mystery(scenes: [Scene]) -> Story {
   var deductions = Map<Fact, List<Clues>>()
   deductions["killer"] = [["boots", "motive"], ["diary"]]
   deductions["motive"] = [["will"]]
-  Story { deductions, scenes }
+  Story { deductions, clues: Set.of<Fact>(["boots", "diary", "will"]), scenes }
 }

@@ -30,6 +30,7 @@ pub type Clues = List<Fact>
 
 pub data Story {
   deductions: Map<Fact, List<Clues>>,  // The ways to deduce each fact. Any one of them will do.
+  clues: Set<Fact>,                    // The facts that are declared by @clue.
   scenes: List<Scene>,                 // These are in page order.
 }
 

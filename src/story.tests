@@ -1,6 +1,11 @@
 // Returns what someone who has just these facts lacks, given these ways to deduce the killer.
 fn lacked(ways: [Clues], known: [Fact]) -> Text {
-  story = Story { deductions: Map.of_pairs([(Fact("killer"), copy ways)]), scenes: [] }
+  story = Story {
+    deductions: Map.of_pairs([(Fact("killer"), copy ways)]),
+    clues: Set(),
+    scenes: [],
+  }
+
   story.missing_clues("killer", clue => known.has(clue)).map(clue => "{clue}").join(" ")
 }
 

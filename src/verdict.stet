@@ -17,7 +17,7 @@ pub spec fn plants_unused_clue(book: Book, nth: Int) -> Bool {
   event = book.story.pages().get(nth) else return false
   fairness.shows(event)
     and not fairness.was_shown(book.story.pages(), nth, event.fact)
-    and book.clues.has(event.fact)
+    and book.story.clues.has(event.fact)
     and not fairness.is_used(book.story, book.story.pages(), event.fact)
 }
 
@@ -73,7 +73,7 @@ pub proof fn no_problem_hides(book: Book) {
   }
 
   claim every nth in 0..events.size { not fairness.is_unfair(book.story, events, nth) }
-  claim every clue in book.clues {
+  claim every clue in book.story.clues {
     if fairness.was_shown(events, events.size, clue) { fairness.is_used(book.story, events, clue) }
   }
 
@@ -91,7 +91,7 @@ proof fn none_so_far(book: Book, done: Int) {
     every kind: Kind { not has_problem(book, nth, kind) }
   }
 
-  claim every clue in book.clues {
+  claim every clue in book.story.clues {
     if fairness.was_shown(book.story.pages(), done, clue) {
       fairness.is_used(book.story, book.story.pages(), clue)
     }
