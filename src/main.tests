@@ -82,6 +82,94 @@ test "a solution is unfair if its clues are printed later, or never" with scenar
     """))
 }
 
+const marsh_end = """
+  @character Vera
+  @character Ash
+  @character Mrs Pike
+  @clue wet boots
+  @clue new will
+  @clue torn ticket
+  @fact in the boathouse
+  @fact ash did it
+  """
+
+const by_every_clue = "@deduction ash did it: wet boots, new will, torn ticket, in the boathouse"
+
+fn expect_verdict(deductions: Str, one: Str, two: Str, exit_code: u8, stdout: Str) {
+  with_chapter("", () => {
+    write_file("cast.md", "{marsh_end}\n{deductions}")
+    write_file("ch1.md", one)
+    write_file("ch2.md", two)
+    expect_output("check cast.md ch1.md ch2.md", exit_code, stdout)
+  })
+}
+
+test "a detective can't pull a clue out of her pocket as she explains" with scenarios {
+  study = """
+    @scene 1931-10-04 09:00 The study
+    @present Vera
+    @hidden witness new will, torn ticket, in the boathouse, wet boots
+    @present Mrs Pike
+    @says Vera: wet boots
+    """
+  gathering = """
+    @scene 1931-10-04 18:00 The gathering
+    @present Vera, Ash, Mrs Pike
+    @says Vera to Ash: new will
+    @says Vera: in the boathouse, new will
+    @deduces Vera: ash did it
+    @says Vera: torn ticket, ash did it
+    """
+  expect_verdict(by_every_clue, study, gathering, 1, """
+    ch2.md:5: unfair revelation: "ash did it" relies on "new will", "torn ticket", which the reader hasn't seen
+      the reader only has "new will" from Vera in this scene, at ch2.md:3
+      the reader isn't shown "torn ticket" until ch2.md:6
+    1 problem in 2 scenes.
+    """)
+}
+
+test "her clue counts once it's seen, said by someone else or within reach" with scenarios {
+  deductions = "{by_every_clue}\n@fact lawyer called\n@deduction new will: lawyer called"
+  study = """
+    @scene 1931-10-04 09:00 The study
+    @present Vera
+    @hidden witness new will, torn ticket, in the boathouse, wet boots
+    @witness lawyer called
+    """
+  gathering = """
+    @scene 1931-10-04 18:00 The gathering
+    @present Vera, Ash, Mrs Pike
+    @says Vera: wet boots, new will, torn ticket, in the boathouse
+    "Sopping, they were," said Mrs Pike.
+    @says Mrs Pike: wet boots
+    Vera laid the ticket on the table.
+    @witness torn ticket
+    @deduces Vera: ash did it
+    """
+  expect_verdict(deductions, study, gathering, 0, "No problems in 2 scenes.")
+}
+
+test "her clues count for someone else, and don't make their way her nearest" with scenarios {
+  deductions = "@deduction ash did it: wet boots, new will\n@deduction ash did it: torn ticket"
+  study = """
+    @offstage 1931-10-04 09:00 The study
+    @present Vera
+    @witness wet boots, new will
+    @deduces Vera: ash did it
+    """
+  gathering = """
+    @scene 1931-10-04 18:00 The gathering
+    @present Vera, Mrs Pike
+    @says Vera: wet boots, new will, ash did it
+    @deduces Mrs Pike: ash did it
+    """
+  expect_verdict(deductions, study, gathering, 1, """
+    ch2.md:3: unfair revelation: "ash did it" relies on "torn ticket", which the reader hasn't seen
+      the reader is never shown "torn ticket"
+    1 problem in 2 scenes.
+    """)
+}
+
 test "an unused clue is reported once, where the reader first sees it" with scenarios {
   chapter = """
     @fact red herring
