@@ -1,6 +1,7 @@
 // What it means to play fair with the reader. The claims in reader.stet and payoffs.stet hold the
 // code to these definitions, which never run. The events are always in page order.
-import ./story { Event, Fact, Story }
+import ./story { Character, Event, Fact, Story }
+import ./timeline
 
 pub spec fn shows(event: Event) -> Bool {
   not event.is_hidden and event.action is not :lie(_, _) and event.action is not :act(_)
@@ -9,6 +10,33 @@ pub spec fn shows(event: Event) -> Bool {
 // One of the first `done` events showed it to the reader.
 pub spec fn was_shown(events: [Event], done: Int, fact: Fact) -> Bool {
   any at, event in events { at < done and event.fact == fact and shows(event) }
+}
+
+// The index of the scene that has the event at this position.
+pub spec fn scene_of(story: Story, at: Int) -> Int? {
+  timeline.spots(story.scenes, story.scenes.size).get(at)?.index
+}
+
+// Whoever deduces or says the event at this position.
+pub spec fn revealer(story: Story, at: Int) -> Character? {
+  event = try story.pages().get(at)
+  if event.action is :deduce(who) | :say(who, _) { who } else { none }
+}
+
+// The nth event is a clue that the revealer at this position says, in that same scene.
+pub spec fn is_own_word(story: Story, at: Int, nth: Int) -> Bool {
+  event = story.pages().get(nth) else return false
+  story.clues.has(event.fact)
+    and event.action is :say(speaker, _)
+    and revealer(story, at) == speaker
+    and scene_of(story, nth) == scene_of(story, at)
+}
+
+// The fact counts as seen when the revelation at this position is judged.
+pub spec fn counts(story: Story, at: Int, fact: Fact) -> Bool {
+  any nth, event in story.pages() {
+    nth < at and event.fact == fact and shows(event) and not is_own_word(story, at, nth)
+  }
 }
 
 pub spec fn follows_from(story: Story, facts: Set<Fact>, fact: Fact) -> Bool {
@@ -24,51 +52,52 @@ pub spec fn is_complete(story: Story, facts: Set<Fact>) -> Bool {
   }
 }
 
-// A reader might have these facts after `done` events, if they made every deduction open to them.
-pub spec fn is_full_reading(story: Story, events: [Event], done: Int, facts: Set<Fact>) -> Bool {
+// A reader might have these facts at this revelation, if they made every deduction from what
+// counts.
+pub spec fn is_full_reading(story: Story, at: Int, facts: Set<Fact>) -> Bool {
   is_complete(story, facts) and every fact: Fact {
-    if was_shown(events, done, fact) { facts.has(fact) }
+    if counts(story, at, fact) { facts.has(fact) }
   }
 }
 
 // It's a deduction on the page, or the reader's first word of something that has to be deduced.
-pub spec fn is_revelation(story: Story, events: [Event], at: Int) -> Bool {
-  event = events.get(at) else return false
+pub spec fn is_revelation(story: Story, at: Int) -> Bool {
+  event = story.pages().get(at) else return false
   is_announcement = event.action is :say(_, _)
     and story.deductions.has(event.fact)
-    and not was_shown(events, at, event.fact)
+    and not was_shown(story.pages(), at, event.fact)
   not event.is_hidden and (event.action is :deduce(_) or is_announcement)
 }
 
-// A reader could have taken in every earlier page, deduced all that follows, and still not have
-// the clues to this revelation.
-pub spec fn is_unfair(story: Story, events: [Event], at: Int) -> Bool {
-  event = events.get(at) else return false
-  is_revelation(story, events, at) and any facts: Set<Fact> {
-    is_full_reading(story, events, at, facts) and not follows_from(story, facts, event.fact)
+// A reader could have taken in all that counts from the earlier pages, deduced all that follows,
+// and still not have the clues to this revelation.
+pub spec fn is_unfair(story: Story, at: Int) -> Bool {
+  event = story.pages().get(at) else return false
+  is_revelation(story, at) and any facts: Set<Fact> {
+    is_full_reading(story, at, facts) and not follows_from(story, facts, event.fact)
   }
 }
 
 // These are the clues that the best of readers lacks at this event, by a way to deduce its fact
 // that lacks no more than any other.
-pub spec fn lacks(story: Story, events: [Event], at: Int, missing: [Fact]) -> Bool {
-  event = events.get(at) else return false
+pub spec fn lacks(story: Story, at: Int, missing: [Fact]) -> Bool {
+  event = story.pages().get(at) else return false
   if story.deductions.get(event.fact) is some(ways) and ways.size > 0 {
     (any clues in ways {
-      missing == clues.filter(clue => not is_within_reach(story, events, at, clue))
+      missing == clues.filter(clue => not is_within_reach(story, at, clue))
     })
       and every clues in ways {
-        missing.size <= clues.count(clue => not is_within_reach(story, events, at, clue))
+        missing.size <= clues.count(clue => not is_within_reach(story, at, clue))
       }
   } else {
     missing == [event.fact]
   }
 }
 
-// It follows from what the first `done` events showed.
-pub spec fn is_within_reach(story: Story, events: [Event], done: Int, fact: Fact) -> Bool {
+// It follows from what counts for the revelation at this position.
+pub spec fn is_within_reach(story: Story, at: Int, fact: Fact) -> Bool {
   every facts: Set<Fact> {
-    if is_full_reading(story, events, done, facts) { facts.has(fact) }
+    if is_full_reading(story, at, facts) { facts.has(fact) }
   }
 }
 

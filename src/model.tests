@@ -74,6 +74,20 @@ fn Model.lacked(self, fact: Int, known: Set<Int>) -> List<Int> {
   []
 }
 
+// Of the facts that have been shown, those that count when this person makes a revelation. The
+// lines are those of the scene so far.
+fn counted_for(revealer: Int, shown_before_scene: Set<Int>, lines: [Line]) -> Set<Int> {
+  var seen = copy shown_before_scene
+  for line in lines {
+    is_own_word = line.verb == :says and line.actor == revealer and is_clue(line.fact)
+    if shows(line) and not is_own_word { seen.add(line.fact) }
+  }
+
+  seen
+}
+
+fn shows(line: Line) -> Bool { line.is_seen and line.verb is not :lies | :acts }
+
 // A line, and all that came of it.
 data Entry {
   line: Line,
@@ -81,12 +95,14 @@ data Entry {
   learners: List<Int>,
   actor_lacks: List<Int>,
   reader_lacks: List<Int>,
+  shown_before: Set<Int>,
   is_first_showing: Bool,
 }
 
 fn Model.page_order(self) -> List<Entry> {
   var entries = List<Entry>(), shown = Set<Int>()
   for scene in @scenes {
+    shown_before_scene = copy shown
     for at, line in scene.lines {
       learners = (line.hearers + [line.actor].filter(who => not line.hearers.has(who)))
         .filter(who => not @known(who, scene.hour, scene.lines[..at]).has(line.fact))
@@ -98,22 +114,25 @@ fn Model.page_order(self) -> List<Entry> {
         :witness | :narrates => []
       }
 
-      is_shown = line.is_seen and line.verb is not :lies | :acts
+      is_shown = shows(line)
       is_first_showing = is_shown and not shown.has(line.fact)
       var reader_lacks = List<Int>()
       if (line.verb == :deduces and is_shown) or (line.verb == :says and is_first_showing) {
-        reader_lacks = @lacked(line.fact, @within_reach(shown))
+        seen = counted_for(line.actor, shown_before_scene, scene.lines[..at])
+        reader_lacks = @lacked(line.fact, @within_reach(seen))
       }
 
-      if is_shown { shown.add(line.fact) }
       entries.push(Entry {
         line,
         hour: scene.hour,
         learners,
         actor_lacks,
         reader_lacks,
+        shown_before: shown,
         is_first_showing,
       })
+
+      if is_shown { shown.add(line.fact) }
     }
   }
 
@@ -168,6 +187,8 @@ fn premature(entry: Entry, entries: [Entry]) -> List<Text> {
 
 fn unfair(entry: Entry, entries: [Entry]) -> List<Text> {
   notes = entry.reader_lacks.map(fact => match first_showing(entries, fact) {
+    some(place) if entry.shown_before.has(fact) =>
+      "  the reader only has \"f{fact}\" from P{entry.line.actor} in this scene, at {place}"
     some(place) => "  the reader isn't shown \"f{fact}\" until {place}"
     none => "  the reader is never shown \"f{fact}\""
   })

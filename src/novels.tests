@@ -35,7 +35,7 @@ data Declaration { tag: Text, rule: Rule? = none }
 
 type Writer {
   rng: Rng,
-  deducible: List<Int>,
+  rules: List<Rule>,
   undeclared: List<Declaration>,
   chapter: Chapter = Chapter { name: "" },
   present: List<Int> = [],
@@ -58,8 +58,8 @@ pub fn Novel.files(self) -> List<File> {
 
 pub fn random_novel(edit rng: Rng) -> Novel {
   undeclared = random_declarations(edit rng)
-  deducible = undeclared.filter_map(declaration => declaration.rule?.fact)
-  var writer = Writer { rng: random.new(rng.next()), deducible, undeclared }
+  rules = undeclared.filter_map(declaration => declaration.rule)
+  var writer = Writer { rng: random.new(rng.next()), rules, undeclared }
   var chapters = List<Chapter>()
   last = rng.below(5)
   for index in 0..=last {
@@ -140,7 +140,8 @@ fn Writer.write_scene(edit self) {
       for who in arriving { @present.push_unique(who) }
     }
 
-    lines += @write_event(is_offstage)
+    is_explanation = not @rules.is_empty() and @rng.chance(0.3)
+    lines += if is_explanation { @write_explanation(is_offstage) } else { @write_any(is_offstage) }
     if @rng.chance(0.25) {
       leaving = @some_of(@present)
       @write("@leaves {@spell("Pp", leaving)}")
@@ -151,12 +152,39 @@ fn Writer.write_scene(edit self) {
   @chapter.scenes.push(Scene { hour, lines })
 }
 
-fn Writer.write_event(edit self, is_offstage: Bool) -> List<Line> {
+fn Writer.someone(edit self) -> Int { @present[@rng.below(@present.size)] }
+
+// A detective goes through the clues of a deduction, with some help, and then reveals its fact.
+fn Writer.write_explanation(edit self, is_offstage: Bool) -> List<Line> {
+  rule = copy @rules[@rng.below(@rules.size)]
+  detective = @someone()
+  var lines = List<Line>()
+  for clue in rule.clues {
+    speaker = if @rng.chance(0.7) { detective } else { @someone() }
+    lines += @write_event(:says, speaker, [clue], is_offstage)
+  }
+
+  verb: Verb = if @rng.chance(0.5) { :deduces } else { :says }
+  lines + @write_event(verb, detective, [rule.fact], is_offstage)
+}
+
+fn Writer.write_any(edit self, is_offstage: Bool) -> List<Line> {
   verb = Verb.all[@rng.below(if is_offstage { 5 } else { 6 })]
-  choices = if verb == :deduces { @deducible } else { List.filled_by(facts, fact => fact) }
+  deducible = @rules.map(rule => rule.fact)
+  choices = if verb == :deduces { deducible } else { List.filled_by(facts, fact => fact) }
   if choices.is_empty() { return [] }  // A @deduces would be refused.
   about = @some_of(choices)
-  actor = @present[@rng.below(@present.size)]
+  actor = @someone()
+  @write_event(verb, actor, about, is_offstage)
+}
+
+fn Writer.write_event(
+  edit self,
+  verb: Verb,
+  actor: Int,
+  about: [Int],
+  is_offstage: Bool,
+) -> List<Line> {
   name = @spell("Pp", [actor])
   in_earshot = @present.filter(who => verb == :witness or who != actor)
   is_private = @rng.chance(0.5) and not in_earshot.is_empty()

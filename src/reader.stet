@@ -8,12 +8,13 @@ pub data Reading {
   missing: List<Fact>,  // If it's an unfair revelation, these are the clues that the reader lacks.
 }
 
-pub spec fn is_right(story: Story, events: [Event], at: Int, reading: Reading) -> Bool {
+pub spec fn is_right(story: Story, at: Int, reading: Reading) -> Bool {
+  events = story.pages()
   event = events.get(at) else return false
   reading.is_first_showing
       == (fairness.shows(event) and not fairness.was_shown(events, at, event.fact))
-    and (reading.missing.size > 0) == fairness.is_unfair(story, events, at)
-    and (reading.missing.size == 0 or fairness.lacks(story, events, at, reading.missing))
+    and (reading.missing.size > 0) == fairness.is_unfair(story, at)
+    and (reading.missing.size == 0 or fairness.lacks(story, at, reading.missing))
 }
 
 // All that's been reached follows from the start.
@@ -23,15 +24,16 @@ spec fn is_forced(story: Story, start: Set<Fact>, reached: Set<Fact>) -> Bool {
   }
 }
 
-// Returns a reading for each of the events, which are in page order.
-pub fn follow(story: Story, events: [Event]) -> List<Reading> {
-  claim result.size == events.size
-  claim every at, reading in result { is_right(story, events, at, reading) }
+// Returns a reading for each of the story's events, in page order.
+pub fn follow(story: Story) -> List<Reading> {
+  claim result.size == story.pages().size
+  claim every at, reading in result { is_right(story, at, reading) }
 
+  events = story.events()
   var shown = Set<Fact>(), within_reach = Set<Fact>(), readings = List<Reading>()
   for at, event in events {
     invariant readings.size == at
-    invariant every done, reading in readings { is_right(story, events, done, reading) }
+    invariant every done, reading in readings { is_right(story, done, reading) }
     invariant every fact: Fact { shown.has(fact) == fairness.was_shown(events, at, fact) }
     invariant is_subset(shown, within_reach)
     invariant is_forced(story, shown, within_reach)
@@ -41,20 +43,20 @@ pub fn follow(story: Story, events: [Event]) -> List<Reading> {
     if is_revelation(story, event, is_first_showing) {
       work_out(story, edit within_reach)
       missing = story.missing_clues(event.fact, clue => within_reach.has(clue))
-      prove fairness.is_full_reading(story, events, at, within_reach)
+      prove fairness.is_full_reading(story, at, within_reach)
       prove missing.is_empty() == fairness.follows_from(story, within_reach, event.fact)
       prove every facts: Set<Fact> {
-        if fairness.is_full_reading(story, events, at, facts) { is_subset(within_reach, facts) }
+        if fairness.is_full_reading(story, at, facts) { is_subset(within_reach, facts) }
       }
 
       prove every clue: Fact {
-        within_reach.has(clue) == fairness.is_within_reach(story, events, at, clue)
+        within_reach.has(clue) == fairness.is_within_reach(story, at, clue)
       }
 
-      prove fairness.lacks(story, events, at, missing)
+      prove fairness.lacks(story, at, missing)
     }
 
-    prove (missing.size > 0) == fairness.is_unfair(story, events, at)
+    prove (missing.size > 0) == fairness.is_unfair(story, at)
     if is_first_showing {
       shown.add(event.fact)
       within_reach.add(event.fact)

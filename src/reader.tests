@@ -1,12 +1,15 @@
-import ./samples { event, mystery }
+import ./samples { event, mystery, scene }
+import ./story { Action, Character }
 
 fn hidden(seen: Event) -> Event { Event { ..seen, is_hidden: true } }
 
 fn sight(fact: Fact) -> Event { event(:witness(["Ann"]), fact) }
 
-// Returns the clues that the reader lacks at the last event.
+// Returns the clues that the reader lacks at the last event, if each has a scene to itself.
 fn lacked(events: [Event]) -> Text {
-  follow(mystery([]), events)[events.size - 1].missing.map(fact => "{fact}").join(" ")
+  follow(mystery(events.map(only => scene(1, [only]))))[events.size - 1].missing
+    .map(fact => "{fact}")
+    .join(" ")
 }
 
 test "a solution is fair once its clues have been shown, in any way" {
@@ -40,8 +43,43 @@ test "a reader may watch the crime, and is still owed the detective's clues" {
   expect lacked([sight("motive"), event(:deduce("Ann"), "motive")]) == "will"
 }
 
+// What someone does to one of the sample's facts.
+data Move { verb: Verb, is_by_ann: Bool, fact: u8, is_hidden: Bool }
+
+type Verb = witness | say | lie | deduce | act | narrate
+
+fn made(move: Move) -> Event {
+  who: Character = if move.is_by_ann { "Ann" } else { "Bob" }
+  action: Action = match move.verb {
+    :witness => :witness([who])
+    :say => :say(who, [])
+    :lie => :lie(who, [])
+    :deduce => :deduce(who)
+    :act => :act(who)
+    :narrate => :narrate
+  }
+
+  facts: List<Fact> = ["boots", "diary", "will", "motive", "killer"]
+  Event { ..event(action, facts[Int(move.fact) % facts.size]), is_hidden: move.is_hidden }
+}
+
+test "listing her clues never changes the verdict on a detective's solution" (
+  earlier: List<Move>,
+  gathering: List<Move>,
+  interrupted_at: u8,
+) {
+  before = scene(1, earlier.map(move => made(move)))
+  talk = gathering.map(move => made(move))
+  at = Int(interrupted_at) % (talk.size + 1)
+  listed = mystery([]).clues.keys().map(clue => event(:say("Ann", ["Bob"]), clue))
+  solution = [event(:deduce("Ann"), "killer")]
+  terse = follow(mystery([before, scene(1, talk + solution)]))
+  wordy = follow(mystery([before, scene(1, talk[..at] + listed + talk[at..] + solution)]))
+  expect wordy.last()?.missing == terse.last()?.missing
+}
+
 test "facts that only follow from each other are out of reach" {
-  var circular = mystery([])
+  var circular = mystery([scene(1, [event(:deduce("Ann"), "motive")])])
   circular.deductions["will"] = [["motive"]]
-  expect follow(circular, [event(:deduce("Ann"), "motive")])[0].missing == [Fact("will")]
+  expect follow(circular)[0].missing == [Fact("will")]
 }

@@ -37,7 +37,7 @@ pub spec fn is_step(story: Story, nth: Int, step: Step) -> Bool {
     and scene.events.get(spot.at) == step.event
     and story.pages().get(nth) == step.event
     and knowledge.is_right(story, scene, spot.at, step.outcome)
-    and reader.is_right(story, story.pages(), nth, step.reading)
+    and reader.is_right(story, nth, step.reading)
 }
 
 pub spec fn are_steps(story: Story, steps: [Step]) -> Bool {
@@ -84,7 +84,7 @@ pub fn in_page_order(story: Story) -> List<Step> {
   claim are_steps(story, result)
 
   proof spots_line_up(story.scenes, story.scenes.size)
-  readings = reader.follow(story, story.events())
+  readings = reader.follow(story)
   var steps = List<Step>()
   for index, outcomes in knowledge.follow(story) {
     invariant steps.size == spots(story.scenes, index).size

@@ -26,7 +26,7 @@ pub spec fn has_problem(book: Book, nth: Int, kind: Kind) -> Bool {
 
   match kind {
     :premature => is_premature(book.story, nth)
-    :unfair => fairness.is_unfair(book.story, book.story.pages(), nth)
+    :unfair => fairness.is_unfair(book.story, nth)
     :unused => plants_unused_clue(book, nth)
   }
 }
@@ -72,7 +72,7 @@ pub proof fn no_problem_hides(book: Book) {
     every at in 0..scene.events.size { not knowing.is_premature(book.story, scene, at) }
   }
 
-  claim every nth in 0..events.size { not fairness.is_unfair(book.story, events, nth) }
+  claim every nth in 0..events.size { not fairness.is_unfair(book.story, nth) }
   claim every clue in book.story.clues {
     if fairness.was_shown(events, events.size, clue) { fairness.is_used(book.story, events, clue) }
   }
