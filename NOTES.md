@@ -19,9 +19,6 @@
 - **Must a used clue really be needed?** No. It passes even if its way of deducing needs another
   clue that never appears, if it's only shown after the solution, or if the fact that it leads to
   is just witnessed and repeated. A stricter rule would report these, and spare clues with them.
-- **How early must the reader see a clue?** Any time before the revelation, even in the same tag.
-  So a detective may produce a secret clue while naming the killer: `@says Vera: new will, ash did
-  it` is fair, and the other order isn't. The alternative is to ask for an earlier scene.
 - **Can the narrator be unfair?** No. Witnessing or narrating a solution is never unfair, so a book
   may open with the crime, or end with the narrator naming a killer on no clues. A later `@says` of
   it passes too. A later `@deduces` needs clues that the reader can reach, even if that's only by
@@ -42,15 +39,19 @@
 3. Reordering chapters without changing story times never changes what any character knows.
 4. Whoever says, lies about or acts on a fact too early is reported, and so is whoever deduces one
    without its clues. Nobody else is.
-5. The reader has only what earlier pages showed. A revelation is reported exactly when that isn't
-   enough to work it out.
+5. A revelation is reported exactly when the reader can't work it out from earlier pages, leaving
+   aside clues that only the revealer has told them, in that scene.
 6. A clue that the reader is shown, and that leads to no conclusion but itself, is reported.
 7. A line that begins with @ is never skipped. If it can't be followed, the book gets no verdict.
 
 ## Other rules that a user would notice
 - A deduction without its clues teaches the character nothing, so their later uses of the fact are
   reported too. It's reported even if they already knew the fact some other way.
-- An unfair revelation still shows the reader its fact, so later deductions may build on it.
+- An unfair revelation still shows the reader its fact, so later deductions may build on it. If
+  it's a `@clue` that was only said, the speaker's own have to wait for another scene.
+- A fact that counts may come any time before the revelation, even earlier in the same tag.
+- For a clue that the reader only has from the revealer, the note gives its first showing. A fact
+  that merely follows from such a clue gets the note for one that hasn't been shown.
 - A tag's facts happen in the order listed, and one that's listed twice happens twice.
 - When a fact can be deduced in several ways, a report names the missing clues of the way that lacks
   the fewest. Of ways that lack as many, it takes the one that's declared first.

@@ -7,7 +7,8 @@ order, so flashbacks work. It reports:
 - **premature knowledge:** someone says, lies about or acts on a fact before they know it, or
   deduces one without its clues.
 - **unfair revelations:** a fact is deduced on the page, or a fact that has a `@deduction` is first
-  said there, and the earlier pages aren't enough for the reader to work it out.
+  said there, and the earlier pages aren't enough for the reader to work it out. A `@clue` doesn't
+  count if the reader has only heard it from whoever makes the revelation, in that same scene.
 - **unused clues:** the reader is shown a clue that leads to nothing else that anyone deduces, or
   says on the page.
 
@@ -67,6 +68,11 @@ order, and everyone that they name has to be present. Any tag that takes a fact 
 
 The reader is shown whatever is witnessed, said, deduced or narrated on the page.
 
+A detective can't pull a clue out of her pocket as she explains. If only her own `@says` in that
+scene has shown a `@clue`, it doesn't count for what she reveals there. It does once it's witnessed,
+narrated, deduced or said by anyone else on the page, or if the reader can work it out from what
+counts. It also counts for anyone else's revelation, and in later scenes. A `@fact` always counts.
+
 A whole scene counts as happening at its time, so split a long one if another cuts into it. Scenes
 with the same time are simultaneous, and neither can use what's learned in the other.
 
@@ -97,11 +103,13 @@ The proofs start from a book's list of tags. They hold for every book, in any ru
   Each gets a line in the report, and the report's exit code is 1 if there are any, and otherwise 0.
 - An event is premature exactly when its actor lacks the knowledge for it.
 - A revelation is unfair exactly when no declared way to deduce it is open to the reader, from what
-  earlier pages showed and all that follows from that. A lie shows the reader nothing.
+  earlier pages showed and all that follows from that, leaving aside clues that only the revealer
+  has said, in that scene. A lie shows the reader nothing.
 - A clue that the reader is shown is unused exactly when no chain of declared deductions leads from
   it to another fact that is deduced, or said on the page.
 - The clues that a character or the reader is found to lack are those of a way that lacks the
   fewest. The lines looked up for the notes are where each fact is first learned or first shown.
+  One that the reader lacks is marked as the revealer's word exactly when it was shown earlier.
 
 **These are only tested:**
 - Splitting files into lines, reading a line's words into a tag, and times. So is finding a tag

@@ -158,11 +158,18 @@ fn premature(step: Step, lessons: Lessons) -> Finding {
 }
 
 fn unfair(step: Step, showings: Map<Fact, Place>) -> Finding {
+  revealer = match step.event.action {
+    :say(who, _) | :deduce(who) => who
+    :witness(_) | :narrate | :lie(_, _) | :act(_) => panic("a revelation is said or deduced")
+  }
+
   Finding {
     kind: :unfair,
     place: step.event.place,
     message: "\"{step.event.fact}\" relies on {quoted(step.reading.missing)}, which the reader hasn't seen",
     notes: step.reading.missing.map(fact => match showings.get(fact) {
+      some(place) if step.reading.only_said.has(fact) =>
+        "the reader only has \"{fact}\" from {revealer} in this scene, at {place}"
       some(place) => "the reader isn't shown \"{fact}\" until {place}"
       none => "the reader is never shown \"{fact}\""
     }),

@@ -43,6 +43,36 @@ test "a reader may watch the crime, and is still owed the detective's clues" {
   expect lacked([sight("motive"), event(:deduce("Ann"), "motive")]) == "will"
 }
 
+// Returns a reading of Ann's solution, which follows these events in their scene.
+fn solution_after(events: [Event]) -> Reading {
+  follow(mystery([scene(1, events + [event(:deduce("Ann"), "killer")])]))[events.size]
+}
+
+test "only a showing on the page backs up a revealer's word, before it or after" {
+  word = event(:say("Ann", ["Bob"]), "diary")
+  action: Action = each(
+    :witness(["Ann"]),
+    :narrate,
+    :deduce("Ann"),
+    :say("Bob", []),
+    :say("Ann", []),
+    :lie("Bob", []),
+    :act("Bob"),
+  )
+  other = Event { ..event(action, "diary"), is_hidden: each(false, true) }
+  is_backed = not other.is_hidden and action is not :say("Ann", _) | :lie(_, _) | :act(_)
+  reading = solution_after(if each(false, true) { [word, other] } else { [other, word] })
+  expect reading.missing == if is_backed { [] } else { [Fact("diary")] }
+  expect reading.only_said == reading.missing
+}
+
+test "what follows from a revealer's word doesn't count, though it did for someone else" {
+  events = [sight("boots"), event(:say("Ann", []), "will"), event(:say("Bob", []), "killer")]
+  reading = solution_after(events)
+  expect reading.missing == [Fact("motive")]
+  expect reading.only_said.is_empty()
+}
+
 // What someone does to one of the sample's facts.
 data Move { verb: Verb, is_by_ann: Bool, fact: u8, is_hidden: Bool }
 

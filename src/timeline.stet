@@ -60,6 +60,14 @@ pub proof fn spots_line_up(scenes: [Scene], done: Int) {
   if done > 0 { spots_line_up(scenes, done - 1) }
 }
 
+pub proof fn spots_grow(scenes: [Scene], done: Int, later: Int) {
+  require 0 <= done <= later <= scenes.size
+  claim spots(scenes, done).is_prefix_of(spots(scenes, later))
+  decreases later
+
+  if done < later { spots_grow(scenes, done, later - 1) }
+}
+
 pub spec fn is_step_of(story: Story, scene: Scene, at: Int, step: Step) -> Bool {
   step.time == scene.time
     and scene.events.get(at) == step.event

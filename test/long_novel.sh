@@ -27,3 +27,17 @@ test "$(head -n 1 out)" = "By the end, P0 knows 5,000 facts."
 test "$(head -n 1 out)" = "The reader is shown 5,000 facts."
 "$PROGRAM" trace f2000 book.md > out
 grep -q "deduced by P0 (new to P0)" out
+
+# At one gathering, a witness's word starts that chain, and 2,000 revelations rest on its end. The
+# last is the witness's own.
+awk 'BEGIN {
+  print "@character Vera\n@character Pike\n@clue f0"
+  for (i = 2000; i > 0; i--) print "@fact f" i "\n@deduction f" i ": f" (i - 1)
+  for (i = 1; i <= 2000; i++) print "@fact s" i "\n@deduction s" i ": f2000"
+  print "@scene 1931-10-04 18:00\n@present Vera, Pike\n@hidden witness f0, f2000\n@says Pike: f0"
+  for (i = 1; i <= 2000; i++) print "@deduces " (i < 2000 ? "Vera" : "Pike") ": s" i
+}' > gathering.md
+
+"$PROGRAM" check gathering.md > out || test $? = 1
+grep -qF 'unfair revelation: "s2000" relies on "f2000"' out
+test "$(tail -n 1 out)" = "1 problem in 1 scene."

@@ -1,13 +1,5 @@
-// Lemmas for the steps that prove the timeline right.
+// A lemma for the steps that prove the timeline right.
 part of timeline
-
-proof fn spots_grow(scenes: [Scene], done: Int, later: Int) {
-  require 0 <= done <= later <= scenes.size
-  claim spots(scenes, done).is_prefix_of(spots(scenes, later))
-  decreases later
-
-  if done < later { spots_grow(scenes, done, later - 1) }
-}
 
 proof fn steps_cover(story: Story, steps: [Step]) {
   require are_steps(story, steps)
