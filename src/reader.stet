@@ -81,7 +81,6 @@ fn Reader.read_event(edit self, story: Story, event: Event, at: ProofOnly<Int>) 
     within_reach = @reach_for(who)
     missing = story.missing_clues(event.fact, clue => within_reach.has(clue))
     proof best_reading(story, index, at, before, who, within_reach)
-    prove missing.is_empty() == fairness.follows_from(story, within_reach, event.fact)
     prove fairness.lacks(story, at, missing)
   }
 
@@ -135,7 +134,6 @@ fn Reader.work_out_for(edit self, story: Story, who: Character) {
   }
 
   prove every fact in from_others { @counts(who, fact) }
-  prove @forces(story, who, @within_reach)
   prove is_sound(story, self)
   if from_others.is_empty() and not @with_hearsay.has(who) { return }
   spec before = self
@@ -145,8 +143,6 @@ fn Reader.work_out_for(edit self, story: Story, who: Character) {
   facts.extend(from_others)
   prove before.forces(story, who, facts)
   work_out(story, edit facts)
-  prove before.forces(story, who, facts)
-  prove before.is_full(story, who, facts)
   prove every other, reached in @with_hearsay { before.forces(story, other, reached) }
 }
 

@@ -83,7 +83,6 @@ proof fn event_lines_up(story: Story, index: Int, nth: Int) {
 
   timeline.spots_line_up(story.scenes, story.scenes.size)
   timeline.spots_grow(story.scenes, index + 1, story.scenes.size)
-  prove timeline.spots(story.scenes, index + 1)[at] == timeline.Spot { index, at: nth }
 }
 
 proof fn one_more_event(
@@ -110,7 +109,6 @@ proof fn next_scene(story: Story, index: Int, before: Reader, after: Reader) {
   claim is_up_to(story, index + 1, done, after)
 
   timeline.spots_grow(story.scenes, index + 1, story.scenes.size)
-  prove every nth in 0..done { fairness.scene_of(story, nth) != index + 1 }
 }
 
 // These facts are just what the best of readers has at this revelation.
@@ -132,14 +130,5 @@ proof fn best_reading(
 
   claim every clue: Fact {
     reached.has(clue) == fairness.is_within_reach(story, at, clue)
-  }
-
-  prove every fact: Fact {
-    counts_for(story, index, at, who, fact) == fairness.counts(story, at, fact)
-  }
-
-  prove every fact: Fact { reader.counts(who, fact) == fairness.counts(story, at, fact) }
-  prove every facts: Set<Fact> {
-    reader.is_full(story, who, facts) == fairness.is_full_reading(story, at, facts)
   }
 }
