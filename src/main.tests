@@ -302,6 +302,38 @@ test "a tag after a word processor's line break is followed" with scenarios {
     """))
 }
 
+test "a tag inside a line isn't lost" with scenarios {
+  advice = "is inside a line. Give the tag its own line, or write \\@ if it's prose"
+  with_chapter("# One\n@scene 1931-10-04 09:00 Hall @present Bob @acts Bob: will\n", () => {
+    expect_refusal("check cast one", "one:2: error: @present {advice}")
+    write_file(
+      "one",
+      "@scene 1931-10-04 09:00 Hall\n@present Bob\nThe letter ran:\n<!-- @Witness will -->\n",
+    )
+    expect_refusal("knows Bob cast one", "one:4: error: @Witness {advice}")
+  })
+}
+
+test "an address or an escaped tag is prose, and a tag on its own line counts in a comment"
+    with scenarios {
+  chapter = """
+    @scene 1931-10-04 09:00 Hall
+    @present Bob
+    Write to bob@witness now, or to @witnesses anonymous.
+    > \\@witness will
+    **
+    ~ ~ ~
+    <!--
+    @acts Bob: will
+    -->
+    """
+  with_chapter(chapter, () => expect_output("check cast one", 1, """
+    one:8: premature knowledge: Bob acts on "will" at 1931-10-04 09:00 without knowing it
+      Bob never learns "will"
+    1 problem in 1 scene.
+    """))
+}
+
 test "a chapter in UTF-16 with no byte-order mark isn't taken for prose" with scenarios {
   with_chapter("", () => {
     var wide = List<u8>()
