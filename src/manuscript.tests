@@ -1,4 +1,6 @@
+import random
 import unicode
+import ./novels
 
 const cast = "@character Ann\n@character Bob\n@character Cy\n@clue boots\n@fact killer\n"
 const opening = "@scene 1931-10-03 21:00\n@present Ann, Bob\n"
@@ -87,6 +89,18 @@ test "no character that leaves no mark on the page can hide a tag" {
       expect (code, events("{opening}{c}@narrates boots").size) == (code, 1)
     }
   }
+}
+
+test "a book whose tag is joined onto the line above is refused at that line" (seed: u32) {
+  var rng = random.new(seed)
+  var lines = novels.random_novel(edit rng).chapters.flat_map(chapter => chapter.text)
+  lines.insert(0, "# One")
+  tagged = List.filled_by(lines.size, at => at).filter(at => lines[at].starts_with("@"))
+  at = rng.choice(tagged) else return
+  tag = lines.remove(at)
+  is_blank = unicode.split_where(lines[at - 1], is_soft_break).last() == ""
+  lines[at - 1] += if is_blank { "> {tag}" } else { " {tag}" }
+  expect mistakes([lines.join("\n")]).map(mistake => Text(mistake.cut(' ').0)) == ["ch1:{at}:"]
 }
 
 test "a scene ends at a heading or with its file, and the next one starts empty" {

@@ -66,6 +66,53 @@ test "spacing and a keyword's case don't matter" {
   expect parse("\u{a0} @Present\tVera \u{a0} Lane ,Bob ") == :present(["Vera Lane", "Bob"])
 }
 
+test "every tag's word is refused inside every kind of line, unless it's switched off" {
+  word = each(Keyword.all).name
+  spelled: Text = each(word, word.upper_ascii(), word[..1].upper_ascii() + word[1..])
+  before = each(
+    "> ",
+    "-",
+    "<!--",
+    "# One ",
+    "She left. ",
+    "a@b @",
+    "\\@says ",
+    "@clue will: ",
+    "\u{feff}@offstage 1931-10-03 21:00\t",
+  )
+  after = each("", " ", "\tAnn: will", "\u{a0}will -->")
+  expect parse("{before}@{spelled}{after}") fails BadTag { .. }
+  _ = parse("{before}\\@{spelled}{after}")
+}
+
+test "only a letter, a digit or a backslash before it makes a tag prose" {
+  for code in 0..=0x10ffff {
+    c = Char.of(u32(code)) else continue
+    label = unicode.category(c).label
+    is_prose = label.starts_with("L") or label == "Nd" or c == '\\'
+    expect (code, is_refused("Rain.{c}@acts Ann: will")) == (code, not is_prose)
+  }
+}
+
+test "a letter is still a letter with its accent written after it" {
+  expect parse("Write to rene\u{301}@witness now") is none
+  expect parse("Write to सीता@witness now") is none
+}
+
+test "a tag's word has to end at a space or with its line" {
+  for code in 0..=0xffff {
+    c = Char.of(u32(code)) else continue
+    expect (code, is_refused("Rain. @acts{c}Ann: will")) == (code, c.is_space())
+  }
+
+  expect parse(each("Meet @ scene two", "Ask @ann now", "Ask @act now", "Signed, @")) is none
+}
+
+fn is_refused(line: Str) -> Bool {
+  _ = parse(line) catch _ { return true }
+  false
+}
+
 test "an unknown tag is refused" {
   expect parse("@witnes a") fails BadTag {
     message: "@witnes isn't a tag. If this line is prose, begin it with \\@",
