@@ -23,9 +23,6 @@
   may open with the crime, or end with the narrator naming a killer on no clues. A later `@says` of
   it passes too. A later `@deduces` needs clues that the reader can reach, even if that's only by
   reasoning back from the solution. The alternative is to judge `@narrates` as `@says` is judged.
-- **Should a tag in the middle of a line be refused?** It's prose today, with no warning: after `>`,
-  `-` or `<!--`, or in a scene's title if an editor has joined the lines. A tag on its own line
-  counts even inside a comment. Refusing them would also stop authors from commenting out a tag.
 - **Should a scene end at a plain title, or at a break such as `* * *`?** It doesn't, since a plain
   title looks like prose. If the next `@scene` is forgotten, its tags join the scene above, and
   then moving that chapter does change who knows what. A file or a heading for each chapter is safe.
@@ -43,6 +40,7 @@
    aside clues that only the revealer has told them, in that scene.
 6. A clue that the reader is shown, and that leads to no conclusion but itself, is reported.
 7. A line that begins with @ is never skipped. If it can't be followed, the book gets no verdict.
+8. A tag is followed or refused, wherever it stands in its line, unless its author switched it off.
 
 ## Other rules that a user would notice
 - A deduction without its clues teaches the character nothing, so their later uses of the fact are
@@ -60,6 +58,9 @@
   its case. The "to" before listeners has to be in lower case.
 - A word processor's line, paragraph or page break starts a new line, so a tag may follow it. Line
   numbers count only LF, CR LF and CR, as a text editor's do.
+- A tag inside a line is refused in a title or a description too, and only a line's first is named.
+  Any script's letters and digits make an `@` prose, accents and all, and any space ends its word.
+  `@ acts`, with a space after the `@`, is a tag only where it begins a line.
 - A heading is a line that begins with #s, and then a space or a tab or nothing more, or a row of
   `=` or `-` just under a line of prose. After a blank line or a tag, such a row doesn't end a scene.
 - These tags are refused: a `@deduces` with no `@deduction`, a fact as its own clue, a speaker as

@@ -37,9 +37,13 @@ It exits with 1 if `check` found problems, 2 if a tag, a file or an argument is 
 output couldn't be written, or 141 for a closed pipe. It only reads the files that you name.
 
 ## Tagging a manuscript
-Files are UTF-8 text or Markdown. A line that begins with `@` is a tag, and the rest is prose. If a
-line of prose has to begin with `@`, write `\@`. Names may have spaces, but no commas or colons, and
-their case and spacing don't matter.
+Files are UTF-8 text or Markdown. A line that begins with `@` is a tag, and the rest is prose. Names
+may have spaces, but no commas or colons, and their case and spacing don't matter.
+
+Give each tag its own line. A book is refused if an `@` further along a line is followed by a tag's
+word, in any case, and then a space or the line's end, as in `> @witness wet boots`. That's prose if
+a letter, a digit or `\` comes just before the `@`, as in an address. A tag on its own line still
+counts inside a `<!-- -->` comment. To switch a tag off, or to begin prose with `@`, write `\@`.
 
 Declarations can go anywhere, in any file:
 
@@ -114,6 +118,7 @@ The proofs start from a book's list of tags. They hold for every book, in any ru
 **These are only tested:**
 - Splitting files into lines, reading a line's words into a tag, and times. So is finding a tag
   after spaces or invisible characters, finding headings, and which spellings are the same name.
+- Refusing a tag inside a line, and leaving one that's switched off as prose.
 - That the list keeps the tags in page order, with each file's end marked and nothing added, and so
   that reordering files gives the same scenes.
 - Refusing a malformed tag, a time that needs its am or pm, a `@deduces` with no `@deduction`, and a

@@ -55,6 +55,12 @@ pub fn parse(line: Str) -> Tag? {
   // Files that were joined together may have a byte-order mark in the middle.
   (_, text) = unicode.split_prefix_where(line, is_invisible)
   prove if line.starts_with("@") { text == line }
+  if stray_tag(text) is some(word) {
+    fail BadTag {
+      message: "@{word} is inside a line. Give the tag its own line, or write \\@ if it's prose",
+    }
+  }
+
   if is_heading(text) { return :heading }
   words = unicode.words(try text.strip_prefix("@"))
   if words is [first, second, ..] and keyword_of(first) == :hidden {
@@ -70,6 +76,27 @@ pub fn parse(line: Str) -> Tag? {
 fn is_invisible(c: Char) -> Bool {
   is_control = c is '\u{0}'..='\u{1f}' | '\u{7f}'..='\u{9f}'
   is_control or c.is_space() or unicode.is_default_ignorable(c)
+}
+
+// Returns the word of the first tag that doesn't begin the text, and isn't switched off.
+fn stray_tag(text: Str) -> Str? {
+  for at, byte in text.bytes {
+    if byte != '@' or at == 0 or makes_prose(text[..at]) { continue }
+    (word, rest) = unicode.split_prefix_where(text[at + 1..], unicode.is_letter)
+    is_whole = rest.is_empty() or (rest.chars.first() is some(next) and next.is_space())
+    if is_whole and keyword_of(word) is not none { return word }
+  }
+
+  none
+}
+
+// An @ after this text is part of a word, as in an address, or else is escaped.
+fn makes_prose(text: Str) -> Bool {
+  // An accent may be a character of its own, after its letter.
+  (base, _) =
+    unicode.split_suffix_where(text, c => unicode.category(c) is :nonspacing_mark | :spacing_mark)
+  (_, last) = unicode.split_suffix_where(base, c => unicode.is_letter(c) or unicode.is_digit(c))
+  not last.is_empty() or text.ends_with("\\")
 }
 
 fn is_heading(text: Str) -> Bool {
