@@ -373,6 +373,28 @@ test "a chapter with an underlined title can't borrow the scene before it" with 
   })
 }
 
+test "a scene doesn't run on past * * *" with scenarios {
+  chapter = """
+    @scene 1931-10-04 09:00 Hall
+    @present Ann, Bob
+    They had breakfast.
+
+    * * *
+
+    @present Bob
+    @witness will
+
+    @scene 1931-10-04 12:00 Garden
+    @present Ann
+    @acts Ann: will
+    """
+  with_chapter(chapter, () => {
+    result = run_command("check cast one")
+    expect result.exit_code == 2 and result.stdout == ""
+    expect result.stderr.starts_with("one:7: error: this tag needs a @scene above it.")
+  })
+}
+
 test "the command line is checked" with scenarios {
   with_chapter("", () => {
     expect run_command("check").exit_code == 2
