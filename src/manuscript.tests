@@ -124,16 +124,35 @@ test "every form of Markdown heading ends a scene" {
   expect mistakes([text]) == ["ch1:{text.lines().size}: {explain(:outside_scene)}"]
 }
 
-test "a rule or a dash that underlines no title doesn't end a scene" {
+test "three or more of one mark end a scene, however they're spaced and wherever they stand" {
+  (mark, count, gap) = (each("*", "-", "_"), each(3, 4, 40), each("", " ", "\t\u{a0}"))
+  above = each("", "Rain.\n", "Rain.\n\n", "Rain.\u{2028}", "@narrates killer\n")
+  row = "{mark}{gap}".repeat(count - 1) + mark + each("", " ")
+  text = "{opening}{above}{each("", "\u{feff}     ")}{row}\n@witness boots"
+  expect mistakes([text]) == ["ch1:{text.lines().size}: {explain(:outside_scene)}"]
+}
+
+test "no other short row of marks ends a scene" {
+  row = List.filled_by(4, _ => each("*", "-", "_", "~", " ")).join("")
+  marks = row.replace(" ", "")
+  is_break = ["***", "****", "---", "----", "___", "____"].has(marks)
+  expect mistakes(["{opening}{row}\n@witness boots"]).is_empty() == not is_break
+}
+
+test "a plain title, another ornament or a row that underlines nothing doesn't end a scene" {
   prose = each(
-    "---",
-    "Rain.\n\n---",
+    "--",
+    "Rain.\n\n--",
     "Rain.\n\u{a0}\n===",
-    "Rain.\n@narrates killer\n---",
-    "Rain.\n- - -",
-    "Rain.\n***",
+    "Rain.\n@narrates killer\n--",
+    "Rain.\n- -",
+    "Rain.\n**",
     "Rain.\n-=-",
     "Rain.\n--- and more rain",
+    "***Rain***",
+    "Chapter Two",
+    "⁂",
+    "• • •",
   )
   expect mistakes(["{opening}{prose}\n@witness boots"]).is_empty()
 }

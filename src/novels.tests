@@ -126,7 +126,7 @@ fn Writer.spell(edit self, letters: Str, numbers: [Int]) -> Text {
 }
 
 fn Writer.write_scene(edit self) {
-  if @rng.chance(0.3) { @write("## Later") }
+  if @rng.chance(0.3) { @write(["## Later", "* * *"][@rng.below(2)]) }
   hour = @rng.below(hours)
   is_offstage = @rng.chance(0.2)
   setting = if @rng.chance(0.5) { " The library: again" } else { "" }
