@@ -23,9 +23,6 @@
   may open with the crime, or end with the narrator naming a killer on no clues. A later `@says` of
   it passes too. A later `@deduces` needs clues that the reader can reach, even if that's only by
   reasoning back from the solution. The alternative is to judge `@narrates` as `@says` is judged.
-- **Should a scene end at a plain title, or at a break such as `* * *`?** It doesn't, since a plain
-  title looks like prose. If the next `@scene` is forgotten, its tags join the scene above, and
-  then moving that chapter does change who knows what. A file or a heading for each chapter is safe.
 - **Should a file that's named twice be refused?** It's read twice, and its problems are listed
   twice, unless it declares a name.
 
@@ -62,7 +59,8 @@
   Any script's letters and digits make an `@` prose, accents and all, and any space ends its word.
   `@ acts`, with a space after the `@`, is a tag only where it begins a line.
 - A heading is a line that begins with #s, and then a space or a tab or nothing more, or a row of
-  `=` or `-` just under a line of prose. After a blank line or a tag, such a row doesn't end a scene.
+  `=` or `-` just under a line of prose. After a blank line or a tag, such a row only ends a scene
+  if it's a break, such as `---`.
 - These tags are refused: a `@deduces` with no `@deduction`, a fact as its own clue, a speaker as
   their own listener, a `@witness` with nobody present, and `@narrates` in an `@offstage` scene.
 - A scene is refused if its title begins with an am or a pm that would change its hour, as in

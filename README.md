@@ -54,8 +54,13 @@ Declarations can go anywhere, in any file:
 | `@fact ash did it: Ash killed him` | Declares any other fact, such as a solution or a red herring. |
 | `@deduction ash did it: wet boots, new will` | It takes all of these to deduce the fact. Repeat the tag for another way to do so. |
 
-A scene runs to the next scene, the next Markdown heading or the end of its file. Its tags happen in
-order, and everyone that they name has to be present. Any tag that takes a fact can take a list.
+A scene runs to the next scene, Markdown heading or break, or to the end of its file. A break is a
+line of only three or more of the same mark, `*`, `-` or `_`, spaced or not, such as `* * *`. A
+plain title or any other ornament, such as `~ ~ ~`, doesn't end a scene, so if you forget the
+`@scene` after one, its tags join the scene above with no warning.
+
+A scene's tags happen in order, and everyone that they name has to be present. Any tag that takes a
+fact can take a list.
 
 | Tag | Meaning |
 |-|-|
@@ -117,7 +122,8 @@ The proofs start from a book's list of tags. They hold for every book, in any ru
 
 **These are only tested:**
 - Splitting files into lines, reading a line's words into a tag, and times. So is finding a tag
-  after spaces or invisible characters, finding headings, and which spellings are the same name.
+  after spaces or invisible characters, finding headings and breaks, and which spellings are the
+  same name.
 - Refusing a tag inside a line, and leaving one that's switched off as prose.
 - That the list keeps the tags in page order, with each file's end marked and nothing added, and so
   that reordering files gives the same scenes.

@@ -368,7 +368,7 @@ test "a chapter with an underlined title can't borrow the scene before it" with 
   with_chapter(each(with_ann + with_bob, with_bob + with_ann) + untimed, () => {
     expect_refusal(
       "knows Ann cast one",
-      "one:13: error: this tag needs a @scene above it. A heading or a file's end closes a scene",
+      "one:13: error: this tag needs a @scene above it. A heading or a file's end closes a scene, as does * * *",
     )
   })
 }

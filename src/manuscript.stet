@@ -200,7 +200,8 @@ fn undeclared_deductions(story: Story) -> List<Mistake> {
 
 fn explain(why: Misplaced) -> Text {
   match why {
-    :outside_scene => "this tag needs a @scene above it. A heading or a file's end closes a scene"
+    :outside_scene =>
+      "this tag needs a @scene above it. A heading or a file's end closes a scene, as does * * *"
     :absent(who) => "{who} isn't present"
     :no_witness => "nobody is present to witness this. Use @narrates to tell only the reader"
     :tells_self => "a speaker can't be their own listener"
@@ -236,7 +237,7 @@ fn add_tag(edit story: Story, edit stage: Stage?, known: Names, tagged: [Tagged]
   (place, tag) = tagged[at]
   match tag {
     :character(_) | :fact(_, _, _) => {}
-    :heading | :end_of_file => stage = none
+    :heading | :scene_break | :end_of_file => stage = none
     :deduction(name, clue_names) => {
       fact = known.fact(name)
       clues = find_facts(known, clue_names)

@@ -76,7 +76,7 @@ pub spec fn setting(tags: [Tagged], done: Int) -> Setting {
   (_, tag) = tags.get(done - 1) else return :between_scenes
   match tag {
     :scene(_, is_offstage) => if is_offstage { :offstage } else { :on_page }
-    :heading | :end_of_file => :between_scenes
+    :heading | :scene_break | :end_of_file => :between_scenes
     else => setting(tags, done - 1)
   }
 }
@@ -91,7 +91,7 @@ pub spec fn is_present(known: Names, tags: [Tagged], done: Int, who: Character) 
 
   (_, tag) = tags.get(done - 1) else return false
   match tag {
-    :scene(_, _) | :heading | :end_of_file => false
+    :scene(_, _) | :heading | :scene_break | :end_of_file => false
     :present(people) => is_named(known, people, who) or is_present(known, tags, done - 1, who)
     :leaves(people) => not is_named(known, people, who) and is_present(known, tags, done - 1, who)
     else => is_present(known, tags, done - 1, who)
@@ -211,7 +211,7 @@ pub spec fn can_follow(known: Names, tags: [Tagged], at: Int) -> Bool {
     :event(deed, facts, _) => is_in_scene
       and is_possible(known, tags, at, deed)
       and every name in facts { known.find_fact(name) is not none }
-    :heading | :end_of_file | :character(_) | :fact(_, _, _) | :scene(_, _) => true
+    :heading | :scene_break | :end_of_file | :character(_) | :fact(_, _, _) | :scene(_, _) => true
   }
 }
 

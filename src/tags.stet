@@ -5,7 +5,8 @@ import ./story_time { StoryTime }
 
 pub type Tag =
   | heading      // A Markdown heading, which ends a scene.
-  | end_of_file  // So does this. It's put after a file's last tag, and is never on a line.
+  | scene_break  // So does a row such as * * *.
+  | end_of_file  // And so does this. It's put after a file's last tag, and is never on a line.
   | character(name: Text)
   | fact(name: Text, description: Text, is_clue: Bool)
   | deduction(fact: Text, clues: List<Text>)
@@ -47,9 +48,9 @@ pub data BadTag { message: Text }
 
 // Returns none for prose.
 pub fn parse(line: Str) -> Tag? {
-  // A line that begins with @ is never taken for prose or a heading.
+  // A line that begins with @ is never taken for prose, a heading or a break.
   claim if succeeds and line.starts_with("@") {
-    result is some(tag) and tag is not :heading | :end_of_file
+    result is some(tag) and tag is not :heading | :scene_break | :end_of_file
   }
 
   // Files that were joined together may have a byte-order mark in the middle.
@@ -62,6 +63,7 @@ pub fn parse(line: Str) -> Tag? {
   }
 
   if is_heading(text) { return :heading }
+  if is_scene_break(text) { return :scene_break }
   words = unicode.words(try text.strip_prefix("@"))
   if words is [first, second, ..] and keyword_of(first) == :hidden {
     return match parse_words(second, words[2..]) {
@@ -102,6 +104,13 @@ fn makes_prose(text: Str) -> Bool {
 fn is_heading(text: Str) -> Bool {
   (marks, title) = unicode.split_prefix_where(text, c => c == '#')
   not marks.is_empty() and (unicode.trim(title).is_empty() or title[0] is ' ' | '\t')
+}
+
+fn is_scene_break(text: Str) -> Bool {
+  mark = text.chars.first() else return false
+  mark is '*' | '-' | '_'
+    and text.chars.all(c => c == mark or is_invisible(c))
+    and text.count("{mark}") >= 3
 }
 
 // Markdown's other form of heading is a line of prose with a row of = or - just under it.
