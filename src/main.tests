@@ -395,6 +395,12 @@ test "a scene doesn't run on past * * *" with scenarios {
   })
 }
 
+test "a file that's named twice isn't read twice" with scenarios {
+  with_chapter("@scene 1931-10-04 09:00 Hall\n@present Bob\n@acts Bob: will\n", () => {
+    expect_refusal("check cast one one", "whoknew: \"one\" is named twice")
+  })
+}
+
 test "the command line is checked" with scenarios {
   with_chapter("", () => {
     expect run_command("check").exit_code == 2
