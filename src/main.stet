@@ -35,6 +35,9 @@ Until is cli.Cli { at as "--at TIME" }
 data Report { lines: List<Text>, exit_code: u8 = 0 }
 
 fn read_book(files: [cli.File]) -> Book {
+  // No file's name is given twice for a book that gets an answer.
+  claim if succeeds { files.all_distinct(file => file.text()) }
+
   manuscript.read(files.map(file => manuscript.File {
     name: file.text(),
     text: io.read_text(file.path()),

@@ -401,6 +401,19 @@ test "a file that's named twice isn't read twice" with scenarios {
   })
 }
 
+test "every command refuses just the lists that spell a file's name twice" with scenarios {
+  command = each("check", "knows Ann", "trace will", "reader")
+  files = List.filled_by(3, _ => each("one", "./one", "One"))
+  with_chapter("", () => {
+    write_file("One", "")
+    arguments = "{command} {files[0]} cast {files[1]} {files[2]}"
+    match files.first_where(file => files.count(other => other == file) > 1) {
+      some(file) => expect_refusal(arguments, "whoknew: \"{file}\" is named twice")
+      none => expect run_command(arguments).exit_code == 0
+    }
+  })
+}
+
 test "the command line is checked" with scenarios {
   with_chapter("", () => {
     expect run_command("check").exit_code == 2
