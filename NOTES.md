@@ -23,8 +23,6 @@
   may open with the crime, or end with the narrator naming a killer on no clues. A later `@says` of
   it passes too. A later `@deduces` needs clues that the reader can reach, even if that's only by
   reasoning back from the solution. The alternative is to judge `@narrates` as `@says` is judged.
-- **Should a file that's named twice be refused?** It's read twice, and its problems are listed
-  twice, unless it declares a name.
 
 ## Rules that must always hold
 1. A character learns a fact only by witnessing it, being told it, or making a declared deduction
@@ -70,3 +68,4 @@
 - If someone learns a fact in two simultaneous scenes, a note from `check` names the one that's
   printed first. `knows` and `trace` put such scenes in the order of their files' names.
 - `knows` lists a lie only if the character heard it, and only while they don't know the truth.
+- If several files are named twice, only the first repeat is reported, before any file is read.

@@ -14,7 +14,8 @@ order, so flashbacks work. It reports:
 
 ## Running it
 Build it with `stet build -o tmp/whoknew`. Give each command the book's files in page order.
-Take care with `ch*.md`, which puts ch10.md before ch2.md.
+Take care with `ch*.md`, which puts ch10.md before ch2.md. A file that's named twice is refused, but
+names are compared just as they're spelled, so with `ch1.md ./ch1.md` it's still read twice.
 The story in example/ has one problem of each kind:
 
     $ cd example
@@ -86,7 +87,7 @@ A whole scene counts as happening at its time, so split a long one if another cu
 with the same time are simultaneous, and neither can use what's learned in the other.
 
 ## What's proved, and what's tested
-The proofs start from a book's list of tags. They hold for every book, in any run that finishes.
+Most proofs start from a book's list of tags. They hold for every book, in any run that finishes.
 
 **What the tags mean** (defined in src/staging.stet)
 - If a line begins with `@`, its tag is in the list or the book is refused.
@@ -120,6 +121,9 @@ The proofs start from a book's list of tags. They hold for every book, in any ru
   fewest. The lines looked up for the notes are where each fact is first learned or first shown.
   One that the reader lacks is marked as the revealer's word exactly when it was shown earlier.
 
+**The files** (src/main.stet)
+- A book isn't accepted if two of its files' names are spelled the same.
+
 **These are only tested:**
 - Splitting files into lines, reading a line's words into a tag, and times. So is finding a tag
   after spaces or invisible characters, finding headings and breaks, and which spellings are the
@@ -132,7 +136,7 @@ The proofs start from a book's list of tags. They hold for every book, in any ru
 - All wording and layout, including putting the right clues and lines into a finding's message, the
   order of what `knows` lists, and how ties are broken.
 - What `trace` and `reader` pick from the proved results.
-- The command line, reading the files, and printing a report and exiting with its code.
+- The rest of the command line, reading the files, and printing a report and exiting with its code.
 
 The tests compare every line of all four commands' reports with a plain model (src/model.tests), on
 random manuscripts that use every form of tag, in shuffled files. They also try each kind of

@@ -33,10 +33,17 @@ Command is cli.Cli
 Until is cli.Cli { at as "--at TIME" }
 
 data Report { lines: List<Text>, exit_code: u8 = 0 }
+data NamedTwice { name: Text }
 
 fn read_book(files: [cli.File]) -> Book {
   // No file's name is given twice for a book that gets an answer.
   claim if succeeds { files.all_distinct(file => file.text()) }
+
+  var named = Set<Text>()
+  for file in files {
+    if named.has(file.text()) { fail NamedTwice { name: file.text() } }
+    named.add(file.text())
+  }
 
   manuscript.read(files.map(file => manuscript.File {
     name: file.text(),
@@ -86,6 +93,7 @@ fn main() -> u8 {
   report = run(command) catch e {
     return refuse(match e {
       io.Error(error) => ["{program}: {error}"]
+      NamedTwice(file) => ["{program}: \"{file.name}\" is named twice"]
       names.BadName(bad) => ["{program}: {bad.message}"]
       manuscript.Invalid(invalid) => invalid.mistakes.map(it => "{it.place}: error: {it.message}")
     })
