@@ -1,28 +1,7 @@
 # Notes
 
 ## Open questions about the spec
-- **Does a listener learn from someone who couldn't have known?** Yes. They were told, so the slip
-  is reported once, at the speaker, and not again at everyone down the line. The speaker gains
-  nothing by saying it.
-- **Does a liar have to know the truth?** Yes. Covering up a fact that you don't know yet is
-  reported as premature knowledge.
-- **What if two scenes have the same story time?** They are simultaneous, and neither can use what
-  is learned in the other. Any other tie-break would let the order of chapters decide who knows
-  what.
-- **Does the reader have to see every step of a deduction?** No. A clue is fair if the reader was
-  shown it, or could have worked it out by declared deductions from what they were shown.
-- **If a fact can be deduced in several ways, which one counts?** Any. The reader's way needn't be
-  the detective's.
-- **When is a clue used?** When a chain of declared deductions leads from it to another fact that
-  someone deduces, or says on the page. So a clue that the reader needs for that fact is never
-  called unused, even if the detective got there another way.
-- **Must a used clue really be needed?** No. It passes even if its way of deducing needs another
-  clue that never appears, if it's only shown after the solution, or if the fact that it leads to
-  is just witnessed and repeated. A stricter rule would report these, and spare clues with them.
-- **Can the narrator be unfair?** No. Witnessing or narrating a solution is never unfair, so a book
-  may open with the crime, or end with the narrator naming a killer on no clues. A later `@says` of
-  it passes too. A later `@deduces` needs clues that the reader can reach, even if that's only by
-  reasoning back from the solution. The alternative is to judge `@narrates` as `@says` is judged.
+None.
 
 ## Rules that must always hold
 1. A character learns a fact only by witnessing it, being told it, or making a declared deduction
@@ -38,16 +17,29 @@
 8. A tag is followed or refused, wherever it stands in its line, unless its author switched it off.
 
 ## Other rules that a user would notice
+- A listener learns even from someone who couldn't have known, so the slip is reported once, at the
+  speaker, who gains nothing by saying it.
 - A deduction without its clues teaches the character nothing, so their later uses of the fact are
   reported too. It's reported even if they already knew the fact some other way.
+- The reader needn't see every step of a deduction, and any declared way will do, even if it isn't
+  the detective's.
+- A solution that's witnessed or narrated is never unfair, so a book may open with the crime. A
+  later `@says` of it passes too. A later `@deduces` needs clues that the reader can reach, even if
+  that's only by reasoning back from the solution.
 - An unfair revelation still shows the reader its fact, so later deductions may build on it. If
-  it's a `@clue` that was only said, the speaker's own have to wait for another scene.
+  it's a `@clue` that was only said, rule 5 applies to it as to any other.
 - A fact that counts may come any time before the revelation, even earlier in the same tag.
 - For a clue that the reader only has from the revealer, the note gives its first showing. A fact
   that merely follows from such a clue gets the note for one that hasn't been shown.
-- A tag's facts happen in the order listed, and one that's listed twice happens twice.
+- A tag's facts happen in the order listed, and one that's listed twice happens twice, and may be
+  reported twice.
 - When a fact can be deduced in several ways, a report names the missing clues of the way that lacks
   the fewest. Of ways that lack as many, it takes the one that's declared first.
+- A clue is used when a chain of declared deductions leads from it to another fact that someone
+  deduces, or says on the page, even if the detective got there another way.
+- A used clue needn't be needed. It passes even if its way of deducing needs another clue that never
+  appears, if it's only shown after the solution, or if the fact that it leads to is just witnessed
+  and repeated.
 - A clue that the reader is never shown isn't planted, so it's never reported as unused.
 - A name is declared once in the whole book. A character's can't have the word "to" in it, whatever
   its case. The "to" before listeners has to be in lower case.
@@ -67,5 +59,6 @@
   bring up others.
 - If someone learns a fact in two simultaneous scenes, a note from `check` names the one that's
   printed first. `knows` and `trace` put such scenes in the order of their files' names.
+- `trace` may call a fact new to someone in each of two simultaneous scenes.
 - `knows` lists a lie only if the character heard it, and only while they don't know the truth.
 - If several files are named twice, only the first repeat is reported, before any file is read.

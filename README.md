@@ -83,6 +83,9 @@ scene has shown a `@clue`, it doesn't count for what she reveals there. It does 
 narrated, deduced or said by anyone else on the page, or if the reader can work it out from what
 counts. It also counts for anyone else's revelation, and in later scenes. A `@fact` always counts.
 
+A narrated solution isn't judged, and nor is a witnessed one. If you want it judged, tag it with
+`@says` or `@deduces` in place of `@narrates`.
+
 A whole scene counts as happening at its time, so split a long one if another cuts into it. Scenes
 with the same time are simultaneous, and neither can use what's learned in the other.
 
