@@ -117,7 +117,8 @@ Most proofs start from a book's list of tags. They hold for every book, in any r
 - An event is premature exactly when its actor lacks the knowledge for it.
 - A revelation is unfair exactly when no declared way to deduce it is open to the reader, from what
   earlier pages showed and all that follows from that, leaving aside clues that only the revealer
-  has said, in that scene. A lie shows the reader nothing.
+  has said, in that scene. A lie shows the reader nothing. It's never unfair if each clue of some
+  way was witnessed earlier on the page, or shown in a scene that's printed earlier.
 - A clue that the reader is shown is unused exactly when no chain of declared deductions leads from
   it to another fact that is deduced, or said on the page.
 - The clues that a character or the reader is found to lack are those of a way that lacks the

@@ -78,6 +78,24 @@ pub spec fn is_unfair(story: Story, at: Int) -> Bool {
   }
 }
 
+// An author who has put each clue of some way before the reader's eyes, or in another scene that's
+// printed earlier, is never accused, whatever anyone says.
+pub proof fn planted_clues_are_enough(story: Story, at: Int, clues: [Fact]) {
+  require story.pages().get(at) is some(event)
+    and story.deductions.get(event.fact) is some(ways)
+    and any way in ways { way == clues }
+  require every clue in clues {
+    any nth, event in story.pages() {
+      nth < at
+        and event.fact == clue
+        and shows(event)
+        and (event.action is :witness(_) or scene_of(story, nth) != scene_of(story, at))
+    }
+  }
+
+  claim not is_unfair(story, at)
+}
+
 // These are the clues that the best of readers lacks at this event, by a way to deduce its fact
 // that lacks no more than any other.
 pub spec fn lacks(story: Story, at: Int, missing: [Fact]) -> Bool {

@@ -28,7 +28,7 @@ pub spec fn is_right(story: Story, at: Int, reading: Reading) -> Bool {
 // What the reader has at some point in a scene.
 type Reader {
   settled: Set<Fact> = Set(),  // What's been shown, and counts for anyone's revelation.
-  // Clues that this scene brought up, and who first said each.
+  // Clues that were first shown by being said in this scene, and who said each.
   hearsay: Map<Fact, Character> = Map(),
 
   // These keep what's been worked out, since a long chain of deductions is slow to follow again.
