@@ -123,7 +123,7 @@ Most proofs start from a book's list of tags. They hold for every book, in any r
   it to another fact that is deduced, or said on the page.
 - The clues that a character or the reader is found to lack are those of a way that lacks the
   fewest. The lines looked up for the notes are where each fact is first learned or first shown.
-  One that the reader lacks is marked as the revealer's word exactly when it was shown earlier.
+  A clue that the reader lacks is marked as the revealer's word exactly when it was shown earlier.
 
 **The files** (src/main.stet)
 - A book isn't accepted if two of its files' names are spelled the same.
@@ -144,5 +144,6 @@ Most proofs start from a book's list of tags. They hold for every book, in any r
 
 The tests compare every line of all four commands' reports with a plain model (src/model.tests), on
 random manuscripts that use every form of tag, in shuffled files. They also try each kind of
-refusal, and run each command on a book of 5,000 scenes. No rule is left to a check at run time.
-That the program never crashes or hangs isn't proved, and is tested on damaged manuscripts.
+refusal, run each command on a book of 5,000 scenes, and check a scene with 2,000 revelations. No
+rule is left to a check at run time. That the program never crashes or hangs isn't proved, and is
+tested on damaged manuscripts.
