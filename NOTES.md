@@ -1,20 +1,28 @@
 # Notes
 
 ## Open questions about the spec
-None.
+- A premature lie's notes name the refuting facts "in declared order". Is that the order of the
+  `@refutes` tags, or of the facts' own `@fact` and `@clue` tags? For now it's the `@refutes` tags'.
 
 ## Rules that must always hold
 1. A character learns a fact only by witnessing it, being told it, or making a declared deduction
    from things that they already know.
 2. Hearing a lie never supplies the truth, to a character or to the reader.
-3. Reordering chapters without changing story times never changes what any character knows.
+3. Reordering chapters without changing story times never changes what any character knows or
+   believes.
 4. Whoever says, lies about or acts on a fact too early is reported, and so is whoever deduces one
-   without its clues. Nobody else is.
+   without its clues. So is whoever says or acts on a falsehood that they don't believe, deduces one
+   that they've seen through or without its clues, or lies about one that they haven't seen through.
+   Nobody else is.
 5. A revelation is reported exactly when the reader can't work it out from earlier pages, leaving
-   aside clues that only the revealer has told them, in that scene.
-6. A clue that the reader is shown, and that leads to no conclusion but itself, is reported.
+   aside clues that only the revealer has told them, in that scene. A falsehood is never one.
+6. A clue that the reader is shown is reported if it leads to no conclusion but itself, and refutes
+   no falsehood that the reader is shown.
 7. A line that begins with @ is never skipped. If it can't be followed, the book gets no verdict.
 8. A tag is followed or refused, wherever it stands in its line, unless its author switched it off.
+9. Nobody believes a falsehood that never reached them, or while they know a fact that refutes it.
+10. No falsehood ever supplies a fact, to a character or the reader.
+11. A falsehood that the reader is shown is reported unless some page shows a fact that refutes it.
 
 ## Other rules that a user would notice
 - A listener learns even from someone who couldn't have known, so the slip is reported once, at the
@@ -62,3 +70,14 @@ None.
 - `trace` may call a fact new to someone in each of two simultaneous scenes.
 - `knows` lists a lie only if the character heard it, and only while they don't know the truth.
 - If several files are named twice, only the first repeat is reported, before any file is read.
+- A stale belief's note names a refuting fact that they know in that scene, and not one from a
+  simultaneous scene alone. Of those learned at the same time, it takes the one that's printed first.
+- Someone may come to believe a falsehood in one scene and see through it in a simultaneous one.
+  `trace` then lists them as believing it until that other scene's line.
+- A falsehood is only exposed by a refuting fact that's shown. It isn't enough that the reader could
+  work the fact out, or that someone lies about it or acts on it.
+- A premature or stale `@says`, `@lies` or `@deduces` on the page still shows the reader its
+  falsehood, and such a `@says` or `@deduces` still uses its clues.
+- A clue isn't used just because it leads to a fact that refutes a falsehood. Someone has to deduce
+  that fact, or say it on the page.
+- Where a fact or a falsehood would do, an undeclared name gets "no @fact or @clue declares".
