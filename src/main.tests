@@ -278,6 +278,47 @@ test "trace follows a fact in story order, and reader lists facts in page order"
   })
 }
 
+const alibi_cast = """
+  @character Hale
+  @character Dunn
+  @character Julian
+  @character Maid
+  @fact at the house: Julian was at the house at ten
+  @clue no trains
+  @clue quarrel
+  @falsehood on the train: Julian caught the 9.15
+  @falsehood cora did it
+  @refutes at the house: on the train, cora did it
+  @refutes no trains: on the train
+  @deduction cora did it: quarrel, on the train
+  @offstage 1934-03-02 22:00 The murder
+  @present Julian
+  @witness at the house
+  """
+
+fn with_alibi(one: Str, two: Str, scene: fn()) {
+  files: [(Str, [u8])] = [("cast.md", alibi_cast), ("ch1.md", one), ("ch2.md", two)]
+  scenarios.run(main, autostart: false, files: files, scene)
+}
+
+test "a fact can't be deduced from a falsehood" with scenarios {
+  one = "# One\n@fact julian is innocent\n@deduction julian is innocent: quarrel, on the train\n"
+  with_alibi(
+    one,
+    "",
+    () => expect_refusal(
+      "check cast.md ch1.md",
+      "ch1.md:3: error: \"on the train\" is a falsehood, so no fact can be deduced from it",
+    ),
+  )
+}
+
+test "a falsehood that nothing refutes is refused" with scenarios {
+  with_alibi("# One\n@falsehood suicide: She took her own life\n", "", () => {
+    expect_refusal("check cast.md ch1.md", "ch1.md:2: error: no @refutes disproves \"suicide\"")
+  })
+}
+
 test "a manuscript that can't be read gets no verdict" with scenarios {
   with_chapter("@scene 1931-10-03 21:00\n@present A\u{1b}n\n@acts Bob: will", () => {
     expect_refusal(

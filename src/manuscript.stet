@@ -4,7 +4,7 @@ part proofs/manuscript
 import unicode
 import ./names { Names }
 import ./staging
-import ./story { Action, Character, Clues, Event, Fact, Place, Scene, Story }
+import ./story { Action, Character, Clues, Event, Fact, Place, Refuters, Scene, Story }
 import ./tags { Deed, Tag, Tagged }
 
 pub data File { name: Text, text: Text }
@@ -30,6 +30,10 @@ type Misplaced =
   | tells_self
   | circular
   | narrated_offstage
+  | false_refuter(Fact)
+  | refutes_truth(Fact)
+  | narrated_falsehood(Fact)
+  | false_clue(Fact)
 
 // Every tag can be followed, and the book has just what they describe.
 pub spec fn is_book_of(tagged: [Tagged], book: Book) -> Bool {
@@ -37,6 +41,9 @@ pub spec fn is_book_of(tagged: [Tagged], book: Book) -> Bool {
     and staging.are_scenes(book.names, tagged, tagged.size, book.story.scenes)
     and staging.are_deductions(book.names, tagged, tagged.size, book.story.deductions)
     and staging.are_clues(tagged, tagged.size, book.story.clues)
+    and (every (_, tag) in tagged { staging.keeps_truth_apart(book.names, tagged, tag) })
+    and staging.are_refuters(book.names, tagged, tagged.size, book.story.refuters)
+    and every _, refuters in book.story.refuters { refuters.size > 0 }
 }
 
 // The files are in page order. Each pass needs the one before it to be clean, so
@@ -53,6 +60,8 @@ pub fn read(files: [File]) -> Book {
   // Names are declared for the whole book, so that moving a chapter can't undeclare one.
   var book = declare_names(tagged)
   book.story = build_story(book.names, book.story.clues, tagged)
+  book.story.refuters = find_refuters(book.names, tagged)
+  refuse_any(unrefuted_falsehoods(book.story.refuters, tagged))
   refuse_any(undeclared_deductions(book.story))
   book
 }
@@ -189,6 +198,66 @@ fn build_story(known: Names, take clues: Set<Fact>, tagged: [Tagged]) -> Story {
   story
 }
 
+// Also refuses any tag that would have a falsehood pass for a fact, or a fact for a falsehood.
+fn find_refuters(known: Names, tagged: [Tagged]) -> Refuters {
+  claim succeeds == every (_, tag) in tagged { staging.keeps_truth_apart(known, tagged, tag) }
+  claim if succeeds { staging.are_refuters(known, tagged, tagged.size, result) }
+
+  var refuters: Refuters = Map(), mistakes = List<Mistake>()
+  for (_, tag) in tagged {
+    if tag is :fact(name, _, :falsehood) { refuters[Fact(name)] = [] }
+  }
+
+  for (place, tag) in tagged {
+    sift_tag(edit refuters, known, tag) catch e {
+      message = match e {
+        names.BadName(bad) => bad.message
+        Misplaced(why) => explain(why)
+      }
+
+      mistakes.push(Mistake { place, message })
+    }
+  }
+
+  refuse_any(mistakes)
+  refuters
+}
+
+// Records a @refutes, and checks the names in each tag that cares whether they're false.
+fn sift_tag(edit refuters: Refuters, known: Names, tag: Tag) {
+  if tag is :deduction(name, clues) and not refuters.has(known.fact(name)) {
+    if first_falsehood(refuters, known, clues) is some(clue) { fail Misplaced.false_clue(clue) }
+  }
+
+  if tag is :event(:narrates, facts, _) and first_falsehood(refuters, known, facts) is some(fact) {
+    fail Misplaced.narrated_falsehood(fact)
+  }
+
+  if tag is :refutes(name, named) {
+    refuter = known.fact(name)
+    if refuters.has(refuter) { fail Misplaced.false_refuter(refuter) }
+    for fact in find_facts(known, named) {
+      edit found = refuters.get(fact) else fail Misplaced.refutes_truth(fact)
+      found.push_unique(refuter)
+    }
+  }
+}
+
+fn first_falsehood(refuters: Refuters, known: Names, named: [Text]) -> Fact? {
+  find_facts(known, named).first_where(fact => refuters.has(fact))
+}
+
+fn unrefuted_falsehoods(refuters: Refuters, tagged: [Tagged]) -> List<Mistake> {
+  var mistakes = List<Mistake>()
+  for (place, tag) in tagged {
+    if tag is :fact(name, _, :falsehood) and refuters[Fact(name)].is_empty() {
+      mistakes.push(Mistake { place, message: "no @refutes disproves \"{name}\"" })
+    }
+  }
+
+  mistakes
+}
+
 fn undeclared_deductions(story: Story) -> List<Mistake> {
   story.events()
     .filter(event => event.action is :deduce(_) and not story.deductions.has(event.fact))
@@ -207,15 +276,19 @@ fn explain(why: Misplaced) -> Text {
     :tells_self => "a speaker can't be their own listener"
     :circular => "a fact can't be a clue to itself"
     :narrated_offstage => "the reader doesn't see an @offstage scene, so it can't have @narrates"
+    :false_refuter(falsehood) => "\"{falsehood}\" is a falsehood, so it can't refute anything"
+    :refutes_truth(fact) => "\"{fact}\" isn't a falsehood, so it can't be refuted"
+    :narrated_falsehood(falsehood) => "\"{falsehood}\" is a falsehood, so it can't be narrated"
+    :false_clue(falsehood) => "\"{falsehood}\" is a falsehood, so no fact can be deduced from it"
   }
 }
 
 fn Book.declare(edit self, tag: Tag, place: Place) {
   if tag is :character(name) { @names.declare_character(name, place) }
-  if tag is :fact(name, description, is_clue) {
+  if tag is :fact(name, description, kind) {
     @names.declare_fact(name, place)
     @descriptions[Fact(name)] = description
-    if is_clue { @story.clues.add(Fact(name)) }
+    if kind == :clue { @story.clues.add(Fact(name)) }
   }
 }
 
@@ -236,7 +309,7 @@ fn add_tag(edit story: Story, edit stage: Stage?, known: Names, tagged: [Tagged]
   proof one_more_tag(known, tagged, at, story.deductions)
   (place, tag) = tagged[at]
   match tag {
-    :character(_) | :fact(_, _, _) => {}
+    :character(_) | :fact(_, _, _) | :refutes(_, _) => {}
     :heading | :scene_break | :end_of_file => stage = none
     :deduction(name, clue_names) => {
       fact = known.fact(name)

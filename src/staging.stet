@@ -3,9 +3,9 @@
 // always the whole book's, in page order.
 import ./knowing
 import ./names { Names, is_same_name }
-import ./story { Action, Character, Clues, Event, Fact, Scene, Story }
+import ./story { Action, Character, Clues, Event, Fact, Refuters, Scene, Story }
 import ./story_time { StoryTime }
-import ./tags { Deed, Tagged }
+import ./tags { Deed, Tag, Tagged }
 
 // A name stands for whatever the first `done` tags declare by that name, whatever its case.
 pub spec fn character_named(tags: [Tagged], done: Int, name: Str) -> Character? {
@@ -28,7 +28,7 @@ pub spec fn fact_named(tags: [Tagged], done: Int, name: Str) -> Fact? {
 pub spec fn are_clues(tags: [Tagged], done: Int, clues: Set<Fact>) -> Bool {
   every fact: Fact {
     clues.has(fact) == any at, (_, tag) in tags {
-      at < done and tag is :fact(name, _, true) and Fact(name) == fact
+      at < done and tag is :fact(name, _, :clue) and Fact(name) == fact
     }
   }
 }
@@ -65,6 +65,47 @@ pub spec fn are_ways(known: Names, tags: [Tagged], positions: [Int], found: List
   ways.size > 0
     and ways.size == positions.size
     and every nth, at in positions { is_way(known, tags, at, ways[nth]) }
+}
+
+pub spec fn is_falsehood(tags: [Tagged], fact: Fact) -> Bool {
+  any (_, tag) in tags { tag is :fact(name, _, :falsehood) and Fact(name) == fact }
+}
+
+pub spec fn names_falsehood(known: Names, tags: [Tagged], name: Text) -> Bool {
+  known.find_fact(name) is some(fact) and is_falsehood(tags, fact)
+}
+
+pub spec fn names_truth(known: Names, tags: [Tagged], name: Text) -> Bool {
+  known.find_fact(name) is some(fact) and not is_falsehood(tags, fact)
+}
+
+// Only a fact refutes, is narrated or is a clue to a fact, and only a falsehood is refuted.
+pub spec fn keeps_truth_apart(known: Names, tags: [Tagged], tag: Tag) -> Bool {
+  match tag {
+    :refutes(name, refuted) => names_truth(known, tags, name)
+      and every other in refuted { names_falsehood(known, tags, other) }
+    :deduction(name, clues) => names_falsehood(known, tags, name)
+      or (names_truth(known, tags, name) and every clue in clues { names_truth(known, tags, clue) })
+    :event(:narrates, facts, _) => every name in facts { names_truth(known, tags, name) }
+    else => true
+  }
+}
+
+pub spec fn says_refutes(known: Names, tag: Tag, fact: Fact, falsehood: Fact) -> Bool {
+  tag is :refutes(name, refuted)
+    and known.find_fact(name) == fact
+    and any other in refuted { known.find_fact(other) == falsehood }
+}
+
+// These are all of the book's falsehoods, each with just what the first `done` tags say refutes it.
+pub spec fn are_refuters(known: Names, tags: [Tagged], done: Int, refuters: Refuters) -> Bool {
+  (every fact: Fact { refuters.has(fact) == is_falsehood(tags, fact) })
+    and every falsehood, found in refuters {
+      every fact: Fact {
+        found.has(fact)
+          == any at, (_, tag) in tags { at < done and says_refutes(known, tag, fact, falsehood) }
+      }
+    }
 }
 
 pub type Setting = between_scenes | on_page | offstage
@@ -212,6 +253,7 @@ pub spec fn can_follow(known: Names, tags: [Tagged], at: Int) -> Bool {
       and is_possible(known, tags, at, deed)
       and every name in facts { known.find_fact(name) is not none }
     :heading | :scene_break | :end_of_file | :character(_) | :fact(_, _, _) | :scene(_, _) => true
+    :refutes(_, _) => true  // `keeps_truth_apart` covers its names.
   }
 }
 

@@ -1,7 +1,8 @@
 // A tagged novel, with its prose left out.
 import ./story_time { StoryTime }
 
-// Both are names, spelled as they were declared.
+// Both are names, spelled as they were declared. A falsehood is named like a fact, and is a Fact
+// that its story marks as false.
 pub type Character = distinct Text
 pub type Fact = distinct Text
 
@@ -32,7 +33,16 @@ pub data Story {
   deductions: Map<Fact, List<Clues>>,  // The ways to deduce each fact. Any one of them will do.
   clues: Set<Fact>,                    // The facts that are declared by @clue.
   scenes: List<Scene>,                 // These are in page order.
+  refuters: Refuters = Map(),
 }
+
+// Each falsehood, with the facts that refute it, in the order of their @refutes tags.
+pub type Refuters = Map<Fact, List<Fact>>
+
+pub fn Story.is_false(self, fact: Fact) -> Bool { @refuters.has(fact) }
+
+// Nothing refutes a true fact.
+pub fn Story.refuters_of(self, fact: Fact) -> [Fact] { @refuters.get(fact) else [] }
 
 // Every event, in page order.
 pub spec fn Story.pages(self) -> [Event] { @scenes.flat_map(scene => scene.events) }

@@ -8,14 +8,17 @@ pub type Tag =
   | scene_break  // So does a row such as * * *.
   | end_of_file  // And so does this. It's put after a file's last tag, and is never on a line.
   | character(name: Text)
-  | fact(name: Text, description: Text, is_clue: Bool)
+  | fact(name: Text, description: Text, kind: FactKind)
   | deduction(fact: Text, clues: List<Text>)
+  | refutes(fact: Text, falsehoods: List<Text>)
   | scene(time: StoryTime, is_offstage: Bool)
   | present(names: List<Text>)
   | leaves(names: List<Text>)
   | event(deed: Deed, facts: List<Text>, is_hidden: Bool)
 
 pub type Tagged = (Place, Tag)
+
+pub type FactKind = fact | clue | falsehood
 
 // Where a list of people is none, it means whoever is present.
 pub type Deed =
@@ -30,7 +33,9 @@ table Keyword | form: Str {
   character   | "NAME"
   fact        | "FACT[: DESCRIPTION]"
   clue        | "FACT[: DESCRIPTION]"
+  falsehood   | "FALSEHOOD[: DESCRIPTION]"
   deduction   | "FACT: CLUE, ..."
+  refutes     | "FACT: FALSEHOOD, ..."
   scene       | "YYYY-MM-DD HH:MM [TITLE]"
   offstage    | "YYYY-MM-DD HH:MM [TITLE]"
   present     | "NAME, ..."
@@ -138,8 +143,11 @@ fn parse_body(keyword: Keyword, body: Str) -> Tag? {
   (head, tail) = body.cut(':')
   match keyword {
     :character => :character(try name(body))
-    :fact | :clue => :fact(try name(head), (tail else "").trim(), keyword == :clue)
+    :fact => declaration(:fact, head, tail)
+    :clue => declaration(:clue, head, tail)
+    :falsehood => declaration(:falsehood, head, tail)
     :deduction => :deduction(try name(head), try names(try tail))
+    :refutes => :refutes(try name(head), try names(try tail))
     :scene | :offstage => :scene(try leading_time(body), keyword == :offstage)
     :present => :present(try names(body))
     :leaves => :leaves(try names(body))
@@ -157,6 +165,10 @@ fn parse_body(keyword: Keyword, body: Str) -> Tag? {
     :narrates => event(:narrates, body)
     :hidden => none  // `parse` deals with one that has a tag after it.
   }
+}
+
+fn declaration(kind: FactKind, head: Str, description: Str?) -> Tag? {
+  :fact(try name(head), (description else "").trim(), kind)
 }
 
 fn event(deed: Deed, facts: Str) -> Tag? { :event(deed, try names(facts), false) }

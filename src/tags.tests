@@ -10,8 +10,10 @@ expect parse("#") == :heading
 
 test "declarations" {
   expect parse("@character Vera Lane") == :character("Vera Lane")
-  expect parse("@fact will") == :fact("will", "", false)
-  expect parse("@clue wet boots: Wet, at 9:15") == :fact("wet boots", "Wet, at 9:15", true)
+  expect parse("@fact will") == :fact("will", "", :fact)
+  expect parse("@clue wet boots: Wet, at 9:15") == :fact("wet boots", "Wet, at 9:15", :clue)
+  expect parse("@falsehood alibi: Out, at 9:15") == :fact("alibi", "Out, at 9:15", :falsehood)
+  expect parse("@refutes boots: alibi, suicide") == :refutes("boots", ["alibi", "suicide"])
   expect parse("@deduction killer: boots, motive") == :deduction("killer", ["boots", "motive"])
 }
 
@@ -129,6 +131,12 @@ test "a malformed tag is refused, with the form that it should have" {
     "@fact : a",
     "@deduction a",
     "@deduction a:",
+    "@falsehood",
+    "@falsehood a, b",
+    "@refutes a",
+    "@refutes a:",
+    "@refutes a, b: c",
+    "@hidden refutes a: b",
     "@scene",
     "@scene 1931-10-03",
     "@scene 1931-10-03 21:00pm",
