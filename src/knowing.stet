@@ -4,20 +4,20 @@ import ./story { Action, Character, Fact, Scene, Story }
 import ./story_time { StoryTime }
 
 // They knew it by the end of some scene that's earlier in the story.
-pub spec fn knew_before(story: Story, time: StoryTime, who: Character, fact: Fact) -> Bool {
+pub spec fn learned_before(story: Story, time: StoryTime, who: Character, fact: Fact) -> Bool {
   decreases (Int(time), 0, 0)
 
   any scene in story.scenes {
-    scene.time < time and knows(story, scene, scene.events.size, who, fact)
+    scene.time < time and has_learned(story, scene, scene.events.size, who, fact)
   }
 }
 
 // They know it once the first `done` events of this scene have happened.
-pub spec fn knows(story: Story, scene: Scene, done: Int, who: Character, fact: Fact) -> Bool {
+pub spec fn has_learned(story: Story, scene: Scene, done: Int, who: Character, fact: Fact) -> Bool {
   decreases (Int(scene.time), max(done, 0), 1)
 
-  if done <= 0 { return knew_before(story, scene.time, who, fact) }
-  if knows(story, scene, done - 1, who, fact) { return true }
+  if done <= 0 { return learned_before(story, scene.time, who, fact) }
+  if has_learned(story, scene, done - 1, who, fact) { return true }
   event = scene.events.get(done - 1) else return false
   event.fact == fact and match event.action {
     :witness(witnesses) => witnesses.has(who)
@@ -33,7 +33,7 @@ pub spec fn has_clues(story: Story, scene: Scene, done: Int, who: Character, fac
 
   ways = story.deductions.get(fact) else return false
   any clues in ways {
-    every clue in clues { knows(story, scene, done, who, clue) }
+    every clue in clues { has_learned(story, scene, done, who, clue) }
   }
 }
 
@@ -41,7 +41,7 @@ pub spec fn has_clues(story: Story, scene: Scene, done: Int, who: Character, fac
 pub spec fn is_premature(story: Story, scene: Scene, at: Int) -> Bool {
   event = scene.events.get(at) else return false
   match event.action {
-    :say(who, _) | :lie(who, _) | :act(who) => not knows(story, scene, at, who, event.fact)
+    :say(who, _) | :lie(who, _) | :act(who) => not has_learned(story, scene, at, who, event.fact)
     :deduce(who) => not has_clues(story, scene, at, who, event.fact)
     :witness(_) | :narrate => false
   }
@@ -52,17 +52,17 @@ pub spec fn is_premature(story: Story, scene: Scene, at: Int) -> Bool {
 pub spec fn lacks(story: Story, scene: Scene, at: Int, missing: [Fact]) -> Bool {
   event = scene.events.get(at) else return false
   match event.action {
-    :say(who, _) | :lie(who, _) | :act(who) => if knows(story, scene, at, who, event.fact) {
+    :say(who, _) | :lie(who, _) | :act(who) => if has_learned(story, scene, at, who, event.fact) {
       missing.size == 0
     } else {
       missing == [event.fact]
     }
     :deduce(who) => if story.deductions.get(event.fact) is some(ways) and ways.size > 0 {
       (any clues in ways {
-        missing == clues.filter(clue => not knows(story, scene, at, who, clue))
+        missing == clues.filter(clue => not has_learned(story, scene, at, who, clue))
       })
         and every clues in ways {
-          missing.size <= clues.count(clue => not knows(story, scene, at, who, clue))
+          missing.size <= clues.count(clue => not has_learned(story, scene, at, who, clue))
         }
     } else {
       missing == [event.fact]
@@ -74,7 +74,8 @@ pub spec fn lacks(story: Story, scene: Scene, at: Int, missing: [Fact]) -> Bool 
 // They know the fact of the event at this position after it, and didn't before.
 pub spec fn learns(story: Story, scene: Scene, at: Int, who: Character) -> Bool {
   event = scene.events.get(at) else return false
-  knows(story, scene, at + 1, who, event.fact) and not knows(story, scene, at, who, event.fact)
+  has_learned(story, scene, at + 1, who, event.fact)
+    and not has_learned(story, scene, at, who, event.fact)
 }
 
 // Both stories have the same scenes and the same deductions, in any order.
@@ -96,7 +97,7 @@ pub proof fn order_never_matters(
   fact: Fact,
 ) {
   require is_reordering(a, b)
-  claim knows(a, scene, done, who, fact) == knows(b, scene, done, who, fact)
+  claim has_learned(a, scene, done, who, fact) == has_learned(b, scene, done, who, fact)
 
   more_scenes_teach_no_less(a, b, scene, done, who, fact)
   more_scenes_teach_no_less(b, a, scene, done, who, fact)
@@ -111,20 +112,22 @@ proof fn more_scenes_teach_no_less(
   fact: Fact,
 ) {
   require has_all_of(whole, part)
-  claim if knows(part, scene, done, who, fact) { knows(whole, scene, done, who, fact) }
+  claim if has_learned(part, scene, done, who, fact) { has_learned(whole, scene, done, who, fact) }
   decreases (Int(scene.time), max(done, 0))
 
   if done <= 0 {
     prove every earlier in part.scenes {
-      if earlier.time < scene.time and knows(part, earlier, earlier.events.size, who, fact) {
-        knows(whole, earlier, earlier.events.size, who, fact)
+      if earlier.time < scene.time and has_learned(part, earlier, earlier.events.size, who, fact) {
+        has_learned(whole, earlier, earlier.events.size, who, fact)
       }
     } by {
       more_scenes_teach_no_less(whole, part, earlier, earlier.events.size, who, fact)
     }
   } else {
     prove every clue: Fact {
-      if knows(part, scene, done - 1, who, clue) { knows(whole, scene, done - 1, who, clue) }
+      if has_learned(part, scene, done - 1, who, clue) {
+        has_learned(whole, scene, done - 1, who, clue)
+      }
     } by {
       more_scenes_teach_no_less(whole, part, scene, done - 1, who, clue)
     }
@@ -140,12 +143,14 @@ pub proof fn lies_never_teach(story: Story, scene: Scene, done: Int, who: Charac
     }
   }
 
-  claim not knows(story, scene, done, who, fact)
+  claim not has_learned(story, scene, done, who, fact)
   decreases (Int(scene.time), max(done, 0))
 
   if done <= 0 {
     prove every earlier in story.scenes {
-      if earlier.time < scene.time { not knows(story, earlier, earlier.events.size, who, fact) }
+      if earlier.time < scene.time {
+        not has_learned(story, earlier, earlier.events.size, who, fact)
+      }
     } by {
       lies_never_teach(story, earlier, earlier.events.size, who, fact)
     }
@@ -159,9 +164,9 @@ spec fn could_inform(action: Action, who: Character) -> Bool {
 }
 
 // They know it once the scenes at `until` are over, or if that's none, at the end of the story.
-pub spec fn knows_by(story: Story, until: StoryTime?, who: Character, fact: Fact) -> Bool {
+pub spec fn has_learned_by(story: Story, until: StoryTime?, who: Character, fact: Fact) -> Bool {
   any scene in story.scenes {
-    is_by(scene.time, until) and knows(story, scene, scene.events.size, who, fact)
+    is_by(scene.time, until) and has_learned(story, scene, scene.events.size, who, fact)
   }
 }
 
@@ -179,10 +184,10 @@ pub spec fn learns_by(story: Story, until: StoryTime?, who: Character, fact: Fac
 
 // All that someone knows was learned at some event, and nothing that's learned is forgotten.
 pub proof fn known_is_learned(story: Story, until: StoryTime?, who: Character, fact: Fact) {
-  claim knows_by(story, until, who, fact) == learns_by(story, until, who, fact)
+  claim has_learned_by(story, until, who, fact) == learns_by(story, until, who, fact)
 
   prove every scene in story.scenes {
-    if is_by(scene.time, until) and knows(story, scene, scene.events.size, who, fact) {
+    if is_by(scene.time, until) and has_learned(story, scene, scene.events.size, who, fact) {
       learns_by(story, until, who, fact)
     }
   } by {
@@ -199,12 +204,12 @@ proof fn has_a_source(
   fact: Fact,
 ) {
   require story.scenes.has(scene) and is_by(scene.time, until)
-  claim if knows(story, scene, done, who, fact) { learns_by(story, until, who, fact) }
+  claim if has_learned(story, scene, done, who, fact) { learns_by(story, until, who, fact) }
   decreases (Int(scene.time), max(done, 0))
 
   if done <= 0 {
     prove every earlier in story.scenes {
-      if earlier.time < scene.time and knows(story, earlier, earlier.events.size, who, fact) {
+      if earlier.time < scene.time and has_learned(story, earlier, earlier.events.size, who, fact) {
         learns_by(story, until, who, fact)
       }
     } by {

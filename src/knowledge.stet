@@ -21,7 +21,7 @@ type Minds {
   learned_in_scene: Set<(Character, Fact)> = Set(),
 }
 
-fn Minds.knows(self, who: Character, fact: Fact) -> Bool {
+fn Minds.has_learned(self, who: Character, fact: Fact) -> Bool {
   @learned_in_scene.has((who, fact))
     or (@first_learned.get((who, fact)) is some(time) and time < @now)
 }
@@ -112,12 +112,12 @@ fn outcome_of(story: Story, scene: Scene, at: Size, minds: Minds) -> Outcome {
 
   event = scene.events[at]
   missing: List<Fact> = match event.action {
-    :say(who, _) | :lie(who, _) | :act(who) => if minds.knows(who, event.fact) {
+    :say(who, _) | :lie(who, _) | :act(who) => if minds.has_learned(who, event.fact) {
       []
     } else {
       [event.fact]
     }
-    :deduce(who) => story.missing_clues(event.fact, clue => minds.knows(who, clue))
+    :deduce(who) => story.missing_clues(event.fact, clue => minds.has_learned(who, clue))
     :witness(_) | :narrate => []
   }
 
@@ -127,5 +127,5 @@ fn outcome_of(story: Story, scene: Scene, at: Size, minds: Minds) -> Outcome {
     :lie(_, _) | :act(_) | :narrate => []
   }
 
-  Outcome { learners: informed.filter(who => not minds.knows(who, event.fact)), missing }
+  Outcome { learners: informed.filter(who => not minds.has_learned(who, event.fact)), missing }
 }

@@ -19,7 +19,7 @@ spec fn is_lie_to(event: Event, who: Character) -> Bool {
 
 fn recall(story: Story, who: Character, until: StoryTime?) -> Memory {
   claim every fact: Fact {
-    result.lessons.has(fact) == knowing.knows_by(story, until, who, fact)
+    result.lessons.has(fact) == knowing.has_learned_by(story, until, who, fact)
   }
 
   claim every fact, step in result.lessons {
@@ -29,7 +29,7 @@ fn recall(story: Story, who: Character, until: StoryTime?) -> Memory {
   claim every event: Event {
     (any step in result.lies { step.event == event })
       == (is_lie_to(event, who)
-        and not knowing.knows_by(story, until, who, event.fact)
+        and not knowing.has_learned_by(story, until, who, event.fact)
         and happens_by(story, until, event))
   }
 

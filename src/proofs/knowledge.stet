@@ -14,7 +14,7 @@ spec fn has_before(
 spec fn is_right_before(story: Story, first_learned: FirstLearned, time: StoryTime) -> Bool {
   every who: Character {
     every fact: Fact {
-      has_before(first_learned, time, who, fact) == knowing.knew_before(story, time, who, fact)
+      has_before(first_learned, time, who, fact) == knowing.learned_before(story, time, who, fact)
     }
   }
 }
@@ -23,7 +23,7 @@ spec fn is_right_before(story: Story, first_learned: FirstLearned, time: StoryTi
 spec fn is_up_to(story: Story, scene: Scene, done: Int, minds: Minds) -> Bool {
   every who: Character {
     every fact: Fact {
-      minds.knows(who, fact) == knowing.knows(story, scene, done, who, fact)
+      minds.has_learned(who, fact) == knowing.has_learned(story, scene, done, who, fact)
     }
   }
 }
@@ -34,7 +34,7 @@ spec fn covers(story: Story, scenes: [Scene], first_learned: FirstLearned) -> Bo
     every who: Character {
       every fact: Fact {
         has_before(first_learned, time, who, fact) == any scene in scenes {
-          scene.time < time and knowing.knows(story, scene, scene.events.size, who, fact)
+          scene.time < time and knowing.has_learned(story, scene, scene.events.size, who, fact)
         }
       }
     }
@@ -51,8 +51,8 @@ spec fn are_lessons(
   every who: Character {
     every fact: Fact {
       learned.has((who, fact))
-        == (knowing.knows(story, scene, done, who, fact)
-          and not knowing.knew_before(story, scene.time, who, fact))
+        == (knowing.has_learned(story, scene, done, who, fact)
+          and not knowing.learned_before(story, scene.time, who, fact))
     }
   }
 }

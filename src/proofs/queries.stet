@@ -16,7 +16,7 @@ proof fn steps_tell_all(story: Story, steps: [Step], until: StoryTime?, who: Cha
   }
 
   claim every fact: Fact {
-    is_taught(steps, until, who, fact) == knowing.knows_by(story, until, who, fact)
+    is_taught(steps, until, who, fact) == knowing.has_learned_by(story, until, who, fact)
   } by {
     knowing.known_is_learned(story, until, who, fact)
   }
