@@ -1,7 +1,7 @@
 // Finds a book's problems, and words them for its authors.
 import ./manuscript { Book }
 import ./payoffs
-import ./story { Character, Fact, Place }
+import ./story { Character, Fact, Place, Story }
 import ./story_time { StoryTime }
 import ./timeline { Step }
 import ./verdict
@@ -36,7 +36,7 @@ pub fn find(book: Book) -> List<Finding> {
     prove verdict.has_problem(book, nth, :unfair) == not step.reading.missing.is_empty()
     prove verdict.has_problem(book, nth, :unused)
       == (step.reading.is_first_showing and unused_clues.has(step.event.fact))
-    if not step.outcome.missing.is_empty() { findings.push(premature(step, lessons)) }
+    if not step.outcome.missing.is_empty() { findings.push(premature(book.story, step, lessons)) }
     if not step.reading.missing.is_empty() { findings.push(unfair(step, showings)) }
     if step.reading.is_first_showing and unused_clues.has(step.event.fact) {
       findings.push(unused(step))
@@ -137,9 +137,12 @@ fn first_showings(steps: [Step]) -> Map<Fact, Place> {
   Map.of(firsts, step => (step.event.fact, step.event.place))
 }
 
-fn premature(step: Step, lessons: Lessons) -> Finding {
+fn premature(story: Story, step: Step, lessons: Lessons) -> Finding {
+  is_false_lie = step.event.action is :lie(_, _) and story.is_false(step.event.fact)
+  needed = if is_false_lie { story.refuters_of(step.event.fact) } else { step.outcome.missing[..] }
   (who, verb, lack) = match step.event.action {
     :say(who, _) => (who, "says", "it")
+    :lie(who, _) if is_false_lie => (who, "lies about", "it's false")
     :lie(who, _) => (who, "lies about", "it")
     :act(who) => (who, "acts on", "it")
     :deduce(who) => (who, "deduces", quoted(step.outcome.missing))
@@ -150,7 +153,7 @@ fn premature(step: Step, lessons: Lessons) -> Finding {
     kind: :premature,
     place: step.event.place,
     message: "{who} {verb} \"{step.event.fact}\" at {step.time} without knowing {lack}",
-    notes: step.outcome.missing.map(fact => match lessons.get((who, fact)) {
+    notes: needed.map(fact => match lessons.get((who, fact)) {
       some((time, place)) => "{who} doesn't learn \"{fact}\" until {place}, at {time}"
       none => "{who} never learns \"{fact}\""
     }),

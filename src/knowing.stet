@@ -1,9 +1,10 @@
-// What it means for a character to know a fact. The claims in knowledge.stet hold the code to these
-// definitions, which never run.
+// What it means for a character to know a fact, or to believe a falsehood. The claims in
+// knowledge.stet hold the code to these definitions, which never run. To learn a falsehood is to
+// come to believe it, so it stays learned even when it's no longer believed.
 import ./story { Action, Character, Fact, Scene, Story }
 import ./story_time { StoryTime }
 
-// They knew it by the end of some scene that's earlier in the story.
+// They had learned it by the end of some scene that's earlier in the story.
 pub spec fn learned_before(story: Story, time: StoryTime, who: Character, fact: Fact) -> Bool {
   decreases (Int(time), 0, 0)
 
@@ -12,28 +13,51 @@ pub spec fn learned_before(story: Story, time: StoryTime, who: Character, fact: 
   }
 }
 
-// They know it once the first `done` events of this scene have happened.
+// They've learned it once the first `done` events of this scene have happened.
 pub spec fn has_learned(story: Story, scene: Scene, done: Int, who: Character, fact: Fact) -> Bool {
   decreases (Int(scene.time), max(done, 0), 1)
 
   if done <= 0 { return learned_before(story, scene.time, who, fact) }
   if has_learned(story, scene, done - 1, who, fact) { return true }
   event = scene.events.get(done - 1) else return false
-  event.fact == fact and match event.action {
-    :witness(witnesses) => witnesses.has(who)
-    :say(_, listeners) => listeners.has(who)
-    :deduce(deducer) => deducer == who and has_clues(story, scene, done - 1, who, fact)
-    :lie(_, _) | :act(_) | :narrate => false
-  }
+  event.fact == fact
+    and not sees_through(story, scene, done - 1, who, fact)
+    and match event.action {
+      :witness(witnesses) => witnesses.has(who)
+      :say(_, listeners) => listeners.has(who)
+      :lie(_, listeners) => story.is_false(fact) and listeners.has(who)
+      :deduce(deducer) => deducer == who and has_clues(story, scene, done - 1, who, fact)
+      :act(_) | :narrate => false
+    }
 }
 
-// By then, they know every clue of some declared way to deduce it.
-pub spec fn has_clues(story: Story, scene: Scene, done: Int, who: Character, fact: Fact) -> Bool {
+// By then, they know a fact that refutes it.
+pub spec fn sees_through(
+  story: Story,
+  scene: Scene,
+  done: Int,
+  who: Character,
+  fact: Fact,
+) -> Bool {
   decreases (Int(scene.time), max(done, 0), 2)
+
+  any refuter in story.refuters_of(fact) { has_learned(story, scene, done, who, refuter) }
+}
+
+// By then, it's a fact that they know, or a falsehood that they still believe.
+pub spec fn holds(story: Story, scene: Scene, done: Int, who: Character, fact: Fact) -> Bool {
+  decreases (Int(scene.time), max(done, 0), 3)
+
+  has_learned(story, scene, done, who, fact) and not sees_through(story, scene, done, who, fact)
+}
+
+// By then, they know or believe every clue of some declared way to deduce it.
+pub spec fn has_clues(story: Story, scene: Scene, done: Int, who: Character, fact: Fact) -> Bool {
+  decreases (Int(scene.time), max(done, 0), 4)
 
   ways = story.deductions.get(fact) else return false
   any clues in ways {
-    every clue in clues { has_learned(story, scene, done, who, clue) }
+    every clue in clues { holds(story, scene, done, who, clue) }
   }
 }
 
@@ -41,8 +65,11 @@ pub spec fn has_clues(story: Story, scene: Scene, done: Int, who: Character, fac
 pub spec fn is_premature(story: Story, scene: Scene, at: Int) -> Bool {
   event = scene.events.get(at) else return false
   match event.action {
-    :say(who, _) | :lie(who, _) | :act(who) => not has_learned(story, scene, at, who, event.fact)
-    :deduce(who) => not has_clues(story, scene, at, who, event.fact)
+    :lie(who, _) if story.is_false(event.fact) =>
+      not sees_through(story, scene, at, who, event.fact)
+    :say(who, _) | :lie(who, _) | :act(who) => not holds(story, scene, at, who, event.fact)
+    :deduce(who) => sees_through(story, scene, at, who, event.fact)
+      or not has_clues(story, scene, at, who, event.fact)
     :witness(_) | :narrate => false
   }
 }
@@ -52,17 +79,18 @@ pub spec fn is_premature(story: Story, scene: Scene, at: Int) -> Bool {
 pub spec fn lacks(story: Story, scene: Scene, at: Int, missing: [Fact]) -> Bool {
   event = scene.events.get(at) else return false
   match event.action {
-    :say(who, _) | :lie(who, _) | :act(who) => if has_learned(story, scene, at, who, event.fact) {
-      missing.size == 0
-    } else {
+    :say(_, _) | :lie(_, _) | :act(_) => if is_premature(story, scene, at) {
       missing == [event.fact]
+    } else {
+      missing.size == 0
     }
+    :deduce(who) if sees_through(story, scene, at, who, event.fact) => missing == [event.fact]
     :deduce(who) => if story.deductions.get(event.fact) is some(ways) and ways.size > 0 {
       (any clues in ways {
-        missing == clues.filter(clue => not has_learned(story, scene, at, who, clue))
+        missing == clues.filter(clue => not holds(story, scene, at, who, clue))
       })
         and every clues in ways {
-          missing.size <= clues.count(clue => not has_learned(story, scene, at, who, clue))
+          missing.size <= clues.count(clue => not holds(story, scene, at, who, clue))
         }
     } else {
       missing == [event.fact]
@@ -71,7 +99,7 @@ pub spec fn lacks(story: Story, scene: Scene, at: Int, missing: [Fact]) -> Bool 
   }
 }
 
-// They know the fact of the event at this position after it, and didn't before.
+// They've learned the fact of the event at this position after it, and hadn't before.
 pub spec fn learns(story: Story, scene: Scene, at: Int, who: Character) -> Bool {
   event = scene.events.get(at) else return false
   has_learned(story, scene, at + 1, who, event.fact)
@@ -136,7 +164,7 @@ proof fn more_scenes_teach_no_less(
 
 // Someone who only ever hears lies about a fact never knows it, whatever else happens.
 pub proof fn lies_never_teach(story: Story, scene: Scene, done: Int, who: Character, fact: Fact) {
-  require story.scenes.has(scene)
+  require story.scenes.has(scene) and not story.is_false(fact)
   require every other in story.scenes {
     every event in other.events {
       if event.fact == fact { not could_inform(event.action, who) }
@@ -163,7 +191,7 @@ spec fn could_inform(action: Action, who: Character) -> Bool {
   (action is :witness(people) | :say(_, people) and people.has(who)) or action == :deduce(who)
 }
 
-// They know it once the scenes at `until` are over, or if that's none, at the end of the story.
+// They've learned it once the scenes at `until` are over, or if that's none, by the story's end.
 pub spec fn has_learned_by(story: Story, until: StoryTime?, who: Character, fact: Fact) -> Bool {
   any scene in story.scenes {
     is_by(scene.time, until) and has_learned(story, scene, scene.events.size, who, fact)

@@ -1,4 +1,4 @@
-// Follows what each character knows, in story order.
+// Follows what each character knows and believes, in story order.
 part proofs/knowledge
 
 import ./knowing
@@ -7,8 +7,8 @@ import ./story_time { StoryTime }
 
 // What came of one event.
 pub data Outcome {
-  learners: List<Character>,  // Those who know its fact now, and didn't before.
-  missing: List<Fact>,        // What its actor had to know, and didn't.
+  learners: List<Character>,  // Those who know or believe its fact now, and didn't before.
+  missing: List<Fact>,        // What its actor had to know, believe or see through, and didn't.
 }
 
 type FirstLearned = Map<(Character, Fact), StoryTime>
@@ -24,6 +24,15 @@ type Minds {
 fn Minds.has_learned(self, who: Character, fact: Fact) -> Bool {
   @learned_in_scene.has((who, fact))
     or (@first_learned.get((who, fact)) is some(time) and time < @now)
+}
+
+fn Minds.sees_through(self, story: Story, who: Character, fact: Fact) -> Bool {
+  story.refuters_of(fact).any(refuter => @has_learned(who, refuter))
+}
+
+// They know the fact, or still believe the falsehood.
+fn Minds.holds(self, story: Story, who: Character, fact: Fact) -> Bool {
+  @has_learned(who, fact) and not @sees_through(story, who, fact)
 }
 
 pub spec fn is_right(story: Story, scene: Scene, at: Int, outcome: Outcome) -> Bool {
@@ -111,21 +120,32 @@ fn outcome_of(story: Story, scene: Scene, at: Size, minds: Minds) -> Outcome {
   claim is_right(story, scene, at, result)
 
   event = scene.events[at]
+  fact = event.fact
   missing: List<Fact> = match event.action {
-    :say(who, _) | :lie(who, _) | :act(who) => if minds.has_learned(who, event.fact) {
+    :lie(who, _) if story.is_false(fact) => if minds.sees_through(story, who, fact) {
       []
     } else {
-      [event.fact]
+      [fact]
     }
-    :deduce(who) => story.missing_clues(event.fact, clue => minds.has_learned(who, clue))
+    :say(who, _) | :lie(who, _) | :act(who) => if minds.holds(story, who, fact) {
+      []
+    } else {
+      [fact]
+    }
+    :deduce(who) if minds.sees_through(story, who, fact) => [fact]
+    :deduce(who) => story.missing_clues(fact, clue => minds.holds(story, who, clue))
     :witness(_) | :narrate => []
   }
 
   informed: List<Character> = match event.action {
     :witness(people) | :say(_, people) => people
+    :lie(_, people) => if story.is_false(fact) { people } else { [] }
     :deduce(who) => if missing.is_empty() { [who] } else { [] }
-    :lie(_, _) | :act(_) | :narrate => []
+    :act(_) | :narrate => []
   }
 
-  Outcome { learners: informed.filter(who => not minds.has_learned(who, event.fact)), missing }
+  learners = informed.filter(
+    who => not minds.has_learned(who, fact) and not minds.sees_through(story, who, fact)
+  )
+  Outcome { learners, missing }
 }

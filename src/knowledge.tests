@@ -1,9 +1,9 @@
-import ./samples { event, mystery, scene }
+import ./samples { event, scene, with_falsehoods }
 
 // Describes each event's outcome in page order, with + before a learner and - before what's
 // missing.
 fn outcomes(scenes: [Scene]) -> List<Text> {
-  follow(mystery(scenes)).flat_map(each_scene => each_scene.map(outcome => {
+  follow(with_falsehoods(scenes)).flat_map(each_scene => each_scene.map(outcome => {
     (outcome.learners.map(who => "+{who}") + outcome.missing.map(fact => "-{fact}")).join(" ")
   }))
 }
@@ -56,4 +56,36 @@ test "a deduction needs every clue of one way, and none is made unasked" {
 
 test "a fact with no declared deduction can't be deduced" {
   expect outcomes([scene(1, [event(:deduce("Ann"), "boots")])]) == ["-boots"]
+}
+
+fn sight(fact: Fact) -> story.Event { event(:witness(["Ann"]), fact) }
+
+test "a falsehood is believed once it's staged or heard, even from someone who's reported" {
+  acted = event(:act("Ann"), "alibi")
+  heard = event(each(:say("Bob", ["Ann"]), :lie("Bob", ["Ann"])), "alibi")
+  expect outcomes([scene(1, [acted, sight("alibi"), acted])]) == ["-alibi", "+Ann", ""]
+  expect outcomes([scene(1, [heard, acted, event(:act("Bob"), "alibi")])])
+    == ["+Ann -alibi", "", "-alibi"]
+}
+
+test "any one refuting fact ends a belief, or stops it from starting" {
+  (refuter, acted) = (sight(each("boots", "diary")), event(:act("Ann"), "alibi"))
+  expect outcomes([scene(1, [sight("alibi"), refuter, sight("alibi"), acted])])
+    == ["+Ann", "+Ann", "", "-alibi"]
+  expect outcomes([scene(2, [sight("alibi"), acted]), scene(1, [refuter])])
+    == ["", "-alibi", "+Ann"]
+  expect outcomes([scene(1, [refuter]), scene(1, [sight("alibi"), acted])]) == ["+Ann", "+Ann", ""]
+}
+
+test "a liar has to have seen through the falsehood, and needn't have heard it" {
+  lie = event(:lie("Ann", []), "alibi")
+  expect outcomes([scene(1, [sight("alibi"), lie])]) == ["+Ann", "-alibi"]
+  expect outcomes([scene(1, [sight("diary"), lie])]) == ["+Ann", ""]
+}
+
+test "a false solution outlives the falsehood that it came from" {
+  deduced = event(:deduce("Ann"), "suicide")
+  acted = event(:act("Ann"), "suicide")
+  events = [sight("will"), deduced, sight("alibi"), deduced, sight("boots"), acted]
+  expect outcomes([scene(1, events)]) == ["+Ann", "-alibi", "+Ann", "+Ann", "+Ann", ""]
 }

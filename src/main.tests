@@ -301,6 +301,24 @@ fn with_alibi(one: Str, two: Str, scene: fn()) {
   scenarios.run(main, autostart: false, files: files, scene)
 }
 
+test "a lie needs a refuting fact, and the maid who repeats it only needs to have heard it"
+    with scenarios {
+  one = """
+    @refutes at the house: on the train
+    @offstage 1934-03-03 08:00
+    @present Dunn, Maid
+    @lies Dunn: on the train
+    @says Maid: on the train
+    @witness no trains
+    """
+  with_alibi(one, "", () => expect_output("check cast.md ch1.md", 1, """
+    ch1.md:4: premature knowledge: Dunn lies about "on the train" at 1934-03-03 08:00 without knowing it's false
+      Dunn never learns "at the house"
+      Dunn doesn't learn "no trains" until ch1.md:6, at 1934-03-03 08:00
+    1 problem in 2 scenes.
+    """))
+}
+
 test "a fact can't be deduced from a falsehood" with scenarios {
   one = "# One\n@fact julian is innocent\n@deduction julian is innocent: quarrel, on the train\n"
   with_alibi(

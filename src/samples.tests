@@ -16,3 +16,13 @@ pub fn mystery(scenes: [Scene]) -> Story {
   deductions["motive"] = [["will"]]
   Story { deductions, clues: Set.of<Fact>(["boots", "diary", "will"]), scenes }
 }
+
+// The same mystery, with two falsehoods. The boots or the diary refute the alibi. Suicide follows
+// from the will and the alibi, and only the killer refutes it.
+pub fn with_falsehoods(scenes: [Scene]) -> Story {
+  var story = mystery(scenes)
+  story.refuters["alibi"] = ["boots", "diary"]
+  story.refuters["suicide"] = ["killer"]
+  story.deductions["suicide"] = [["will", "alibi"]]
+  story
+}
