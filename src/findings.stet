@@ -1,4 +1,5 @@
 // Finds a book's problems, and words them for its authors.
+import ./knowledge { Stale }
 import ./manuscript { Book }
 import ./payoffs
 import ./story { Character, Fact, Place, Story }
@@ -8,14 +9,18 @@ import ./verdict
 
 pub table Kind | label: Str {
   premature    | "premature knowledge"
+  stale        | "stale belief"
   unfair       | "unfair revelation"
   unused       | "unused clue"
 }
 
 pub data Finding { kind: Kind, place: Place, message: Text, notes: List<Text> }
 
+// The nth step in page order, at which someone learns a fact.
+data Lesson { time: StoryTime, place: Place, nth: Int }
+
 // The earliest step, in story order, at which each character learns each fact.
-type Lessons = Map<(Character, Fact), (StoryTime, Place)>
+type Lessons = Map<(Character, Fact), Lesson>
 
 // The findings are in page order.
 pub fn find(book: Book) -> List<Finding> {
@@ -32,11 +37,13 @@ pub fn find(book: Book) -> List<Finding> {
 
     prove timeline.is_step(book.story, nth, step)
     prove book.story.pages().get(nth) == step.event
-    prove verdict.has_problem(book, nth, :premature) == not step.outcome.missing.is_empty()
+    prove verdict.has_problem(book, nth, :premature) == step.outcome.is_premature()
+    prove verdict.has_problem(book, nth, :stale) == (step.outcome.stale is not none)
     prove verdict.has_problem(book, nth, :unfair) == not step.reading.missing.is_empty()
     prove verdict.has_problem(book, nth, :unused)
       == (step.reading.is_first_showing and unused_clues.has(step.event.fact))
-    if not step.outcome.missing.is_empty() { findings.push(premature(book.story, step, lessons)) }
+    if step.outcome.is_premature() { findings.push(premature(book.story, step, lessons)) }
+    if step.outcome.stale is some(belief) { findings.push(stale(step, belief, lessons)) }
     if not step.reading.missing.is_empty() { findings.push(unfair(step, showings)) }
     if step.reading.is_first_showing and unused_clues.has(step.event.fact) {
       findings.push(unused(step))
@@ -73,13 +80,9 @@ fn headline(finding: Finding) -> Text { "{finding.place}: {finding.kind.label}: 
 
 // It's the time and place of a step that teaches them the fact, and no such step is earlier in the
 // story. It's none only if there's no such step.
-spec fn is_first_lesson(
-  steps: [Step],
-  who: Character,
-  fact: Fact,
-  lesson: (StoryTime, Place)?,
-) -> Bool {
-  (time, place) = lesson else return every step in steps { not step.teaches(who, fact) }
+spec fn is_first_lesson(steps: [Step], who: Character, fact: Fact, lesson: Lesson?) -> Bool {
+  Lesson { time, place, .. } = lesson
+    else return every step in steps { not step.teaches(who, fact) }
   (any step in steps {
     step.teaches(who, fact) and step.time == time and step.event.place == place
   })
@@ -114,8 +117,8 @@ fn first_lessons(steps: [Step]) -> Lessons {
       }
 
       key = (who, step.event.fact)
-      if lessons.get(key) is some((time, _)) and time <= step.time { continue }
-      lessons[key] = (step.time, step.event.place)
+      if lessons.get(key) is some(first) and first.time <= step.time { continue }
+      lessons[key] = Lesson { time: step.time, place: step.event.place, nth: at }
     }
   }
 
@@ -154,9 +157,22 @@ fn premature(story: Story, step: Step, lessons: Lessons) -> Finding {
     place: step.event.place,
     message: "{who} {verb} \"{step.event.fact}\" at {step.time} without knowing {lack}",
     notes: needed.map(fact => match lessons.get((who, fact)) {
-      some((time, place)) => "{who} doesn't learn \"{fact}\" until {place}, at {time}"
+      some(first) => "{who} doesn't learn \"{fact}\" until {first.place}, at {first.time}"
       none => "{who} never learns \"{fact}\""
     }),
+  }
+}
+
+fn stale(step: Step, belief: Stale, lessons: Lessons) -> Finding {
+  who = belief.who
+  learned = belief.refuters.map(fact => (fact, lessons[(who, fact)]))
+  (refuter, first) = learned.min_by(((_, lesson)) => (lesson.time, lesson.nth))
+    else panic("it takes a refuting fact to see through a falsehood")
+  Finding {
+    kind: :stale,
+    place: step.event.place,
+    message: "{who} relies on \"{belief.falsehood}\" at {step.time}, knowing it's false",
+    notes: ["{who} learns \"{refuter}\" at {first.place}, at {first.time}"],
   }
 }
 

@@ -61,8 +61,8 @@ pub spec fn has_clues(story: Story, scene: Scene, done: Int, who: Character, fac
   }
 }
 
-// The event at this position needs knowledge that its actor doesn't have yet.
-pub spec fn is_premature(story: Story, scene: Scene, at: Int) -> Bool {
+// The event at this position needs knowledge or a belief that its actor doesn't have.
+pub spec fn is_unfounded(story: Story, scene: Scene, at: Int) -> Bool {
   event = scene.events.get(at) else return false
   match event.action {
     :lie(who, _) if story.is_false(event.fact) =>
@@ -74,12 +74,33 @@ pub spec fn is_premature(story: Story, scene: Scene, at: Int) -> Bool {
   }
 }
 
+// The falsehood that the event's actor relies on, though they've seen through it. For a deduction
+// it's what they deduce, or else the first such clue of the first way that lacks the fewest.
+pub spec fn stale_belief(story: Story, scene: Scene, at: Int) -> Fact? {
+  event = try scene.events.get(at)
+  match event.action {
+    :say(who, _) | :act(who) | :deduce(who) if sees_through(story, scene, at, who, event.fact) =>
+      event.fact
+    :deduce(who) => {
+      ways = try story.deductions.get(event.fact)
+      nearest =
+        try ways.min_by(clues => clues.count(clue => not holds(story, scene, at, who, clue)))
+      nearest.first_where(clue => sees_through(story, scene, at, who, clue))
+    }
+    else => none
+  }
+}
+
+pub spec fn is_premature(story: Story, scene: Scene, at: Int) -> Bool {
+  is_unfounded(story, scene, at) and stale_belief(story, scene, at) is none
+}
+
 // These are the facts that the event's actor needs and lacks. For a deduction, they come from a
 // way that lacks no more clues than any other.
 pub spec fn lacks(story: Story, scene: Scene, at: Int, missing: [Fact]) -> Bool {
   event = scene.events.get(at) else return false
   match event.action {
-    :say(_, _) | :lie(_, _) | :act(_) => if is_premature(story, scene, at) {
+    :say(_, _) | :lie(_, _) | :act(_) => if is_unfounded(story, scene, at) {
       missing == [event.fact]
     } else {
       missing.size == 0

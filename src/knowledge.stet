@@ -8,8 +8,14 @@ import ./story_time { StoryTime }
 // What came of one event.
 pub data Outcome {
   learners: List<Character>,  // Those who know or believe its fact now, and didn't before.
-  missing: List<Fact>,        // What its actor had to know, believe or see through, and didn't.
+  missing: List<Fact>,  // What its actor had to know, believe or see through, and didn't.
+  stale: Stale?,  // The first of those that is a falsehood which the actor has seen through.
 }
+
+pub fn Outcome.is_premature(self) -> Bool { not @missing.is_empty() and @stale is none }
+
+// `who` relies on the falsehood, though they know these facts that refute it.
+pub data Stale { who: Character, falsehood: Fact, refuters: List<Fact> }
 
 type FirstLearned = Map<(Character, Fact), StoryTime>
 
@@ -35,8 +41,15 @@ fn Minds.holds(self, story: Story, who: Character, fact: Fact) -> Bool {
   @has_learned(who, fact) and not @sees_through(story, who, fact)
 }
 
+fn Minds.first_stale(self, story: Story, who: Character, missing: [Fact]) -> Stale? {
+  falsehood = try missing.first_where(fact => @sees_through(story, who, fact))
+  refuters = story.refuters_of(falsehood).filter(refuter => @has_learned(who, refuter))
+  Stale { who, falsehood, refuters }
+}
+
 pub spec fn is_right(story: Story, scene: Scene, at: Int, outcome: Outcome) -> Bool {
-  (outcome.missing.size > 0) == knowing.is_premature(story, scene, at)
+  (outcome.missing.size > 0) == knowing.is_unfounded(story, scene, at)
+    and outcome.stale?.falsehood == knowing.stale_belief(story, scene, at)
     and knowing.lacks(story, scene, at, outcome.missing)
     and every who: Character {
       outcome.learners.has(who) == knowing.learns(story, scene, at, who)
@@ -147,5 +160,11 @@ fn outcome_of(story: Story, scene: Scene, at: Size, minds: Minds) -> Outcome {
   learners = informed.filter(
     who => not minds.has_learned(who, fact) and not minds.sees_through(story, who, fact)
   )
-  Outcome { learners, missing }
+  stale = if event.action.actor() is some(who) {
+    minds.first_stale(story, who, missing)
+  } else {
+    none
+  }
+
+  Outcome { learners, missing, stale }
 }

@@ -89,3 +89,23 @@ test "a false solution outlives the falsehood that it came from" {
   events = [sight("will"), deduced, sight("alibi"), deduced, sight("boots"), acted]
   expect outcomes([scene(1, events)]) == ["+Ann", "-alibi", "+Ann", "+Ann", "+Ann", ""]
 }
+
+// Returns the falsehood that Ann relies on if she deduces suicide after seeing these.
+fn relied_on(ways: [story.Clues], seen: [Fact]) -> Fact? {
+  var book =
+    with_falsehoods([scene(1, seen.map(fact => sight(fact)) + [event(:deduce("Ann"), "suicide")])])
+  book.refuters["note"] = ["diary"]
+  book.deductions["suicide"] = copy ways
+  follow(book)[0][seen.size].stale?.falsehood
+}
+
+test "a deduction is stale for its own falsehood, or else for the first in its nearest way" {
+  expect relied_on([["alibi"]], ["boots", "killer"]) == "suicide"
+  expect relied_on([["will"]], ["will", "killer"]) == "suicide"
+  expect relied_on([["will", "note", "alibi"]], ["diary"]) == "note"
+  expect relied_on([["will", "note", "alibi"]], ["boots"]) == "alibi"
+  expect relied_on([["alibi"], ["will"]], ["boots"]) == "alibi"
+  expect relied_on([["will"], ["alibi"]], ["boots"]) is none
+  expect relied_on([["alibi"], ["will"]], ["boots", "will"]) is none
+  expect relied_on([["alibi", "motive"], ["will"]], ["alibi", "boots"]) is none
+}

@@ -319,6 +319,28 @@ test "a lie needs a refuting fact, and the maid who repeats it only needs to hav
     """))
 }
 
+test "a stale belief's note gives the first refuting fact that's known in its scene"
+    with scenarios {
+  one = """
+    @offstage 1934-03-03 12:00
+    @present Dunn
+    @witness at the house
+    @offstage 1934-03-03 12:00
+    @present Dunn, Hale
+    @witness no trains
+    @acts Dunn: on the train
+    @witness Hale: at the house
+    @says Hale: on the train
+    """
+  with_alibi(one, "", () => expect_output("check cast.md ch1.md", 1, """
+    ch1.md:7: stale belief: Dunn relies on "on the train" at 1934-03-03 12:00, knowing it's false
+      Dunn learns "no trains" at ch1.md:6, at 1934-03-03 12:00
+    ch1.md:9: stale belief: Hale relies on "on the train" at 1934-03-03 12:00, knowing it's false
+      Hale learns "no trains" at ch1.md:6, at 1934-03-03 12:00
+    2 problems in 3 scenes.
+    """))
+}
+
 test "a fact can't be deduced from a falsehood" with scenarios {
   one = "# One\n@fact julian is innocent\n@deduction julian is innocent: quarrel, on the train\n"
   with_alibi(

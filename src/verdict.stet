@@ -12,6 +12,11 @@ pub spec fn is_premature(story: Story, nth: Int) -> Bool {
   knowing.is_premature(story, story.scenes[spot.index], spot.at)
 }
 
+pub spec fn is_stale(story: Story, nth: Int) -> Bool {
+  spot = timeline.spots(story.scenes, story.scenes.size).get(nth) else return false
+  knowing.stale_belief(story, story.scenes[spot.index], spot.at) is not none
+}
+
 // It's the reader's first sight of a clue that's never used.
 pub spec fn plants_unused_clue(book: Book, nth: Int) -> Bool {
   event = book.story.pages().get(nth) else return false
@@ -26,6 +31,7 @@ pub spec fn has_problem(book: Book, nth: Int, kind: Kind) -> Bool {
 
   match kind {
     :premature => is_premature(book.story, nth)
+    :stale => is_stale(book.story, nth)
     :unfair => fairness.is_unfair(book.story, nth)
     :unused => plants_unused_clue(book, nth)
   }
@@ -44,6 +50,7 @@ pub spec fn problems(book: Book, done: Int) -> [Problem] {
   if done <= 0 { return [] }
   problems(book, done - 1)
     + problem_at(book, done - 1, :premature)
+    + problem_at(book, done - 1, :stale)
     + problem_at(book, done - 1, :unfair)
     + problem_at(book, done - 1, :unused)
 }
@@ -61,15 +68,15 @@ pub spec fn are_reported(book: Book, due: [Problem], found: [Finding]) -> Bool {
   }
 }
 
-// In a book with no problems, nobody in any scene knows too much, every revelation is fair, and
-// every clue that the reader sees is used.
+// In a book with no problems, nobody in any scene knows too much or relies on what they don't
+// believe, every revelation is fair, and every clue that the reader sees is used.
 pub proof fn no_problem_hides(book: Book) {
   spec events = book.story.pages()
 
   require problems(book, events.size).size == 0
 
   claim every scene in book.story.scenes {
-    every at in 0..scene.events.size { not knowing.is_premature(book.story, scene, at) }
+    every at in 0..scene.events.size { not knowing.is_unfounded(book.story, scene, at) }
   }
 
   claim every nth in 0..events.size { not fairness.is_unfair(book.story, nth) }
@@ -81,7 +88,8 @@ pub proof fn no_problem_hides(book: Book) {
   timeline.spots_line_up(book.story.scenes, book.story.scenes.size)
   prove every nth, spot in timeline.spots(book.story.scenes, book.story.scenes.size) {
     not has_problem(book, nth, :premature)
-      and not knowing.is_premature(book.story, book.story.scenes[spot.index], spot.at)
+      and not has_problem(book, nth, :stale)
+      and not knowing.is_unfounded(book.story, book.story.scenes[spot.index], spot.at)
   }
 }
 
