@@ -3,13 +3,16 @@
 import ./story { Character, Event, Fact, Story }
 import ./timeline
 
-pub spec fn shows(event: Event) -> Bool {
-  not event.is_hidden and event.action is not :lie(_, _) and event.action is not :act(_)
+// A lie about a fact shows nothing, but a lie that tells a falsehood shows that falsehood.
+pub spec fn shows(story: Story, event: Event) -> Bool {
+  not event.is_hidden
+    and event.action is not :act(_)
+    and (event.action is not :lie(_, _) or story.is_false(event.fact))
 }
 
 // One of the first `done` events showed it to the reader.
-pub spec fn was_shown(events: [Event], done: Int, fact: Fact) -> Bool {
-  any at, event in events { at < done and event.fact == fact and shows(event) }
+pub spec fn was_shown(story: Story, done: Int, fact: Fact) -> Bool {
+  any at, event in story.pages() { at < done and event.fact == fact and shows(story, event) }
 }
 
 // The index of the scene that has the event at this position.
@@ -35,7 +38,7 @@ pub spec fn is_own_word(story: Story, at: Int, nth: Int) -> Bool {
 // The fact counts as seen when the revelation at this position is judged.
 pub spec fn counts(story: Story, at: Int, fact: Fact) -> Bool {
   any nth, event in story.pages() {
-    nth < at and event.fact == fact and shows(event) and not is_own_word(story, at, nth)
+    nth < at and event.fact == fact and shows(story, event) and not is_own_word(story, at, nth)
   }
 }
 
@@ -61,12 +64,15 @@ pub spec fn is_full_reading(story: Story, at: Int, facts: Set<Fact>) -> Bool {
 }
 
 // It's a deduction on the page, or the reader's first word of something that has to be deduced.
+// A falsehood is never one.
 pub spec fn is_revelation(story: Story, at: Int) -> Bool {
   event = story.pages().get(at) else return false
   is_announcement = event.action is :say(_, _)
     and story.deductions.has(event.fact)
-    and not was_shown(story.pages(), at, event.fact)
-  not event.is_hidden and (event.action is :deduce(_) or is_announcement)
+    and not was_shown(story, at, event.fact)
+  not event.is_hidden
+    and not story.is_false(event.fact)
+    and (event.action is :deduce(_) or is_announcement)
 }
 
 // A reader could have taken in all that counts from the earlier pages, deduced all that follows,
@@ -88,7 +94,7 @@ pub proof fn planted_clues_are_enough(story: Story, at: Int, clues: [Fact]) {
     any nth, event in story.pages() {
       nth < at
         and event.fact == clue
-        and shows(event)
+        and shows(story, event)
         and (event.action is :witness(_) or scene_of(story, nth) != scene_of(story, at))
     }
   }
@@ -119,13 +125,18 @@ pub spec fn is_within_reach(story: Story, at: Int, fact: Fact) -> Bool {
   }
 }
 
+// Some page, earlier or later, shows a fact that refutes it.
+pub spec fn is_exposed(story: Story, falsehood: Fact) -> Bool {
+  any fact in story.refuters_of(falsehood) { was_shown(story, story.pages().size, fact) }
+}
+
 pub spec fn is_clue_to(story: Story, clue: Fact, fact: Fact) -> Bool {
   story.deductions.get(fact) is some(ways) and any clues in ways { clues.has(clue) }
 }
 
 // Someone deduces its fact, or says it on the page.
 pub spec fn concludes(event: Event) -> Bool {
-  event.action is :deduce(_) or (event.action is :say(_, _) and shows(event))
+  event.action is :deduce(_) or (event.action is :say(_, _) and not event.is_hidden)
 }
 
 // These facts include those that the clue is a clue to, those that they are clues to, and so on.

@@ -12,6 +12,7 @@ pub table Kind | label: Str {
   stale        | "stale belief"
   unfair       | "unfair revelation"
   unused       | "unused clue"
+  unexposed    | "unexposed falsehood"
 }
 
 pub data Finding { kind: Kind, place: Place, message: Text, notes: List<Text> }
@@ -47,6 +48,10 @@ pub fn find(book: Book) -> List<Finding> {
     if not step.reading.missing.is_empty() { findings.push(unfair(step, showings)) }
     if step.reading.is_first_showing and unused_clues.has(step.event.fact) {
       findings.push(unused(step))
+    }
+
+    if step.reading.is_first_showing and is_unexposed(book.story, step.event.fact, showings) {
+      findings.push(unexposed(step))
     }
   }
 
@@ -140,6 +145,10 @@ fn first_showings(steps: [Step]) -> Map<Fact, Place> {
   Map.of(firsts, step => (step.event.fact, step.event.place))
 }
 
+fn is_unexposed(story: Story, fact: Fact, showings: Map<Fact, Place>) -> Bool {
+  story.is_false(fact) and not story.refuters_of(fact).any(refuter => showings.has(refuter))
+}
+
 fn premature(story: Story, step: Step, lessons: Lessons) -> Finding {
   is_false_lie = step.event.action is :lie(_, _) and story.is_false(step.event.fact)
   needed = if is_false_lie { story.refuters_of(step.event.fact) } else { step.outcome.missing[..] }
@@ -200,6 +209,15 @@ fn unused(step: Step) -> Finding {
     kind: :unused,
     place: step.event.place,
     message: "\"{step.event.fact}\" is planted here, and nothing is ever deduced from it",
+    notes: [],
+  }
+}
+
+fn unexposed(step: Step) -> Finding {
+  Finding {
+    kind: :unexposed,
+    place: step.event.place,
+    message: "the reader is shown \"{step.event.fact}\" here, and never anything that refutes it",
     notes: [],
   }
 }

@@ -341,6 +341,38 @@ test "a stale belief's note gives the first refuting fact that's known in its sc
     """))
 }
 
+test "an unexposed falsehood is reported at its first showing, after any other problem there"
+    with scenarios {
+  one = """
+    @scene 1934-03-03 08:00 The hall
+    @present Maid, Dunn
+    @acts Dunn: on the train
+    @lies Maid: on the train
+    @says Dunn: on the train
+    @deduces Dunn: cora did it
+    """
+  two = """
+    @offstage 1934-03-03 12:00 The station
+    @present Maid
+    @witness no trains
+    @says Maid: on the train
+    """
+  with_alibi(one, two, () => expect_output("check cast.md ch1.md ch2.md", 1, """
+    ch1.md:3: premature knowledge: Dunn acts on "on the train" at 1934-03-03 08:00 without knowing it
+      Dunn doesn't learn "on the train" until ch1.md:4, at 1934-03-03 08:00
+    ch1.md:4: premature knowledge: Maid lies about "on the train" at 1934-03-03 08:00 without knowing it's false
+      Maid never learns "at the house"
+      Maid doesn't learn "no trains" until ch2.md:3, at 1934-03-03 12:00
+    ch1.md:4: unexposed falsehood: the reader is shown "on the train" here, and never anything that refutes it
+    ch1.md:6: premature knowledge: Dunn deduces "cora did it" at 1934-03-03 08:00 without knowing "quarrel"
+      Dunn never learns "quarrel"
+    ch1.md:6: unexposed falsehood: the reader is shown "cora did it" here, and never anything that refutes it
+    ch2.md:4: stale belief: Maid relies on "on the train" at 1934-03-03 12:00, knowing it's false
+      Maid learns "no trains" at ch2.md:3, at 1934-03-03 12:00
+    6 problems in 3 scenes.
+    """))
+}
+
 test "a fact can't be deduced from a falsehood" with scenarios {
   one = "# One\n@fact julian is innocent\n@deduction julian is innocent: quarrel, on the train\n"
   with_alibi(

@@ -13,15 +13,14 @@ pub data Reading {
 }
 
 pub spec fn is_right(story: Story, at: Int, reading: Reading) -> Bool {
-  events = story.pages()
-  event = events.get(at) else return false
+  event = story.pages().get(at) else return false
   reading.is_first_showing
-      == (fairness.shows(event) and not fairness.was_shown(events, at, event.fact))
+      == (fairness.shows(story, event) and not fairness.was_shown(story, at, event.fact))
     and (reading.missing.size > 0) == fairness.is_unfair(story, at)
     and (reading.missing.size == 0 or fairness.lacks(story, at, reading.missing))
     and every clue: Fact {
       reading.only_said.has(clue)
-        == (reading.missing.has(clue) and fairness.was_shown(events, at, clue))
+        == (reading.missing.has(clue) and fairness.was_shown(story, at, clue))
     }
 }
 
@@ -74,7 +73,7 @@ fn Reader.read_event(edit self, story: Story, event: Event, at: ProofOnly<Int>) 
   claim is_right(story, at, result)
 
   spec before = self
-  is_first_showing = shows_fact(event) and not @has_seen(event.fact)
+  is_first_showing = shows_fact(story, event) and not @has_seen(event.fact)
   var missing = List<Fact>()
   if revealer(story, event, is_first_showing) is some(who) {
     @work_out_for(story, who)
@@ -86,7 +85,7 @@ fn Reader.read_event(edit self, story: Story, event: Event, at: ProofOnly<Int>) 
 
   prove (missing.size > 0) == fairness.is_unfair(story, at)
   only_said = missing.filter(clue => @has_seen(clue))
-  if shows_fact(event) { @take_in(story, event) }
+  if shows_fact(story, event) { @take_in(story, event) }
   proof one_more_event(story, index, at, event, before, self)
   Reading { is_first_showing, missing, only_said }
 }
@@ -94,7 +93,7 @@ fn Reader.read_event(edit self, story: Story, event: Event, at: ProofOnly<Int>) 
 fn Reader.has_seen(self, fact: Fact) -> Bool { @settled.has(fact) or @hearsay.has(fact) }
 
 fn Reader.take_in(edit self, story: Story, event: Event) {
-  proved require is_sound(story, self) and fairness.shows(event)
+  proved require is_sound(story, self) and fairness.shows(story, event)
   claim is_sound(story, self) and has_taken_in(story, event, old self, self)
 
   if event.action is :say(speaker, _)
@@ -146,16 +145,19 @@ fn Reader.work_out_for(edit self, story: Story, who: Character) {
   prove every other, reached in @with_hearsay { before.forces(story, other, reached) }
 }
 
-fn shows_fact(event: Event) -> Bool {
+fn shows_fact(story: Story, event: Event) -> Bool {
   match event.action {
     :witness(_) | :say(_, _) | :deduce(_) | :narrate => not event.is_hidden
-    :lie(_, _) | :act(_) => false
+    :lie(_, _) => not event.is_hidden and story.is_false(event.fact)
+    :act(_) => false
   }
 }
 
 // A detective who deduces in private and announces it later is making a revelation too, and so is
-// a culprit who confesses. What the reader sees at first hand rests on no clues.
+// a culprit who confesses. What the reader sees at first hand rests on no clues, and a
+// false solution needn't be fair.
 fn revealer(story: Story, event: Event, is_first_showing: Bool) -> Character? {
+  if story.is_false(event.fact) { return none }
   match event.action {
     :deduce(who) if not event.is_hidden => who
     :say(who, _) if is_first_showing and story.deductions.has(event.fact) => who

@@ -1,4 +1,4 @@
-import ./samples { event, mystery, scene }
+import ./samples { event, mystery, scene, with_falsehoods }
 import ./story { Action, Character }
 
 fn hidden(seen: Event) -> Event { Event { ..seen, is_hidden: true } }
@@ -112,4 +112,13 @@ test "facts that only follow from each other are out of reach" {
   var circular = mystery([scene(1, [event(:deduce("Ann"), "motive")])])
   circular.deductions["will"] = [["motive"]]
   expect follow(circular)[0].missing == [Fact("will")]
+}
+
+test "all but an act shows a falsehood on the page, and it's never unfair" {
+  action: Action =
+    each(:witness(["Ann"]), :say("Ann", []), :lie("Ann", []), :deduce("Ann"), :act("Ann"))
+  only = Event { ..event(action, "suicide"), is_hidden: each(false, true) }
+  reading = follow(with_falsehoods([scene(1, [only])]))[0]
+  expect reading.is_first_showing == (not only.is_hidden and action is not :act(_))
+  expect reading.missing.is_empty()
 }

@@ -17,11 +17,20 @@ pub spec fn is_stale(story: Story, nth: Int) -> Bool {
   knowing.stale_belief(story, story.scenes[spot.index], spot.at) is not none
 }
 
+// It's the reader's first sight of a falsehood that's never exposed.
+pub spec fn shows_unexposed_falsehood(story: Story, nth: Int) -> Bool {
+  event = story.pages().get(nth) else return false
+  fairness.shows(story, event)
+    and not fairness.was_shown(story, nth, event.fact)
+    and story.is_false(event.fact)
+    and not fairness.is_exposed(story, event.fact)
+}
+
 // It's the reader's first sight of a clue that's never used.
 pub spec fn plants_unused_clue(book: Book, nth: Int) -> Bool {
   event = book.story.pages().get(nth) else return false
-  fairness.shows(event)
-    and not fairness.was_shown(book.story.pages(), nth, event.fact)
+  fairness.shows(book.story, event)
+    and not fairness.was_shown(book.story, nth, event.fact)
     and book.story.clues.has(event.fact)
     and not fairness.is_used(book.story, book.story.pages(), event.fact)
 }
@@ -34,6 +43,7 @@ pub spec fn has_problem(book: Book, nth: Int, kind: Kind) -> Bool {
     :stale => is_stale(book.story, nth)
     :unfair => fairness.is_unfair(book.story, nth)
     :unused => plants_unused_clue(book, nth)
+    :unexposed => shows_unexposed_falsehood(book.story, nth)
   }
 }
 
@@ -53,6 +63,7 @@ pub spec fn problems(book: Book, done: Int) -> [Problem] {
     + problem_at(book, done - 1, :stale)
     + problem_at(book, done - 1, :unfair)
     + problem_at(book, done - 1, :unused)
+    + problem_at(book, done - 1, :unexposed)
 }
 
 pub spec fn problem_at(book: Book, nth: Int, kind: Kind) -> [Problem] {
@@ -69,7 +80,8 @@ pub spec fn are_reported(book: Book, due: [Problem], found: [Finding]) -> Bool {
 }
 
 // In a book with no problems, nobody in any scene knows too much or relies on what they don't
-// believe, every revelation is fair, and every clue that the reader sees is used.
+// believe, every revelation is fair, every clue that the reader sees is used, and every falsehood
+// that they see is exposed.
 pub proof fn no_problem_hides(book: Book) {
   spec events = book.story.pages()
 
@@ -81,7 +93,15 @@ pub proof fn no_problem_hides(book: Book) {
 
   claim every nth in 0..events.size { not fairness.is_unfair(book.story, nth) }
   claim every clue in book.story.clues {
-    if fairness.was_shown(events, events.size, clue) { fairness.is_used(book.story, events, clue) }
+    if fairness.was_shown(book.story, events.size, clue) {
+      fairness.is_used(book.story, events, clue)
+    }
+  }
+
+  claim every falsehood, _ in book.story.refuters {
+    if fairness.was_shown(book.story, events.size, falsehood) {
+      fairness.is_exposed(book.story, falsehood)
+    }
   }
 
   none_so_far(book, events.size)
@@ -100,8 +120,14 @@ proof fn none_so_far(book: Book, done: Int) {
   }
 
   claim every clue in book.story.clues {
-    if fairness.was_shown(book.story.pages(), done, clue) {
+    if fairness.was_shown(book.story, done, clue) {
       fairness.is_used(book.story, book.story.pages(), clue)
+    }
+  }
+
+  claim every falsehood, _ in book.story.refuters {
+    if fairness.was_shown(book.story, done, falsehood) {
+      fairness.is_exposed(book.story, falsehood)
     }
   }
 

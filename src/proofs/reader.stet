@@ -40,7 +40,7 @@ spec fn counts_for(story: Story, index: Int, done: Int, who: Character, fact: Fa
   any nth, event in story.pages() {
     nth < done
       and event.fact == fact
-      and fairness.shows(event)
+      and fairness.shows(story, event)
       and not (is_word_of(story, event, who) and fairness.scene_of(story, nth) == index)
   }
 }
@@ -49,7 +49,7 @@ spec fn counts_for(story: Story, index: Int, done: Int, who: Character, fact: Fa
 spec fn is_up_to(story: Story, index: Int, done: Int, reader: Reader) -> Bool {
   opaque
   (every fact: Fact {
-    reader.has_seen(fact) == fairness.was_shown(story.pages(), done, fact)
+    reader.has_seen(fact) == fairness.was_shown(story, done, fact)
   })
     and every who: Character {
       every fact: Fact {
@@ -61,13 +61,15 @@ spec fn is_up_to(story: Story, index: Int, done: Int, reader: Reader) -> Bool {
 spec fn has_taken_in(story: Story, event: Event, before: Reader, after: Reader) -> Bool {
   (every fact: Fact {
     after.has_seen(fact)
-      == (before.has_seen(fact) or (fact == event.fact and fairness.shows(event)))
+      == (before.has_seen(fact) or (fact == event.fact and fairness.shows(story, event)))
   })
     and every who: Character {
       every fact: Fact {
         after.counts(who, fact)
           == (before.counts(who, fact)
-            or (fact == event.fact and fairness.shows(event) and not is_word_of(story, event, who)))
+            or (fact == event.fact
+              and fairness.shows(story, event)
+              and not is_word_of(story, event, who)))
       }
     }
 }
