@@ -296,6 +296,29 @@ const alibi_cast = """
   @witness at the house
   """
 
+const alibi_told = """
+  @scene 1934-03-03 08:00 The hall
+  @present Julian, Maid
+  @lies Julian: on the train
+  @scene 1934-03-03 10:00 The kitchen
+  @present Hale, Dunn, Maid
+  @says Maid: on the train
+  @witness quarrel
+  @deduces Dunn: cora did it
+  """
+
+const alibi_broken = """
+  @scene 1934-03-03 12:00 The station
+  @present Dunn
+  @witness no trains
+  @scene 1934-03-03 14:00 The inn
+  @present Dunn, Hale
+  @acts Dunn: on the train
+  @says Dunn: cora did it
+  @deduces Dunn: cora did it
+  @deduces Hale: cora did it
+  """
+
 fn with_alibi(one: Str, two: Str, scene: fn()) {
   files: [(Str, [u8])] = [("cast.md", alibi_cast), ("ch1.md", one), ("ch2.md", two)]
   scenarios.run(main, autostart: false, files: files, scene)
@@ -370,6 +393,43 @@ test "an unexposed falsehood is reported at its first showing, after any other p
     ch2.md:4: stale belief: Maid relies on "on the train" at 1934-03-03 12:00, knowing it's false
       Maid learns "no trains" at ch2.md:3, at 1934-03-03 12:00
     6 problems in 3 scenes.
+    """))
+}
+
+test "the sergeant relies on an alibi that he has already broken" with scenarios {
+  with_alibi(alibi_told, alibi_broken, () => expect_output("check cast.md ch1.md ch2.md", 1, """
+    ch1.md:8: unexposed falsehood: the reader is shown "cora did it" here, and never anything that refutes it
+    ch2.md:6: stale belief: Dunn relies on "on the train" at 1934-03-03 14:00, knowing it's false
+      Dunn learns "no trains" at ch2.md:3, at 1934-03-03 12:00
+    ch2.md:8: stale belief: Dunn relies on "on the train" at 1934-03-03 14:00, knowing it's false
+      Dunn learns "no trains" at ch2.md:3, at 1934-03-03 12:00
+    3 problems in 5 scenes.
+    """))
+}
+
+test "a falsehood may be exposed on an earlier page, and believed in a simultaneous scene"
+    with scenarios {
+  one = """
+    @scene 1934-03-05 20:00 Julian confesses
+    @present Dunn, Julian
+    @says Julian: at the house
+    @scene 1934-03-03 10:00 The station
+    @present Dunn
+    @witness no trains
+    """
+  two = """
+    @scene 1934-03-02 21:15 Flashback: a man in Julian's coat
+    @present Dunn, Maid
+    @witness on the train
+    @hidden witness Dunn: quarrel
+    @scene 1934-03-03 10:00 The telephone
+    @present Dunn, Hale
+    @deduces Dunn: cora did it
+    @says Dunn: on the train, cora did it
+    @acts Hale: on the train
+    """
+  with_alibi(one, two, () => expect_output("check cast.md ch1.md ch2.md", 0, """
+    No problems in 5 scenes.
     """))
 }
 

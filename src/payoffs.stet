@@ -1,5 +1,6 @@
-// Finds the clues that none of the story's conclusions rests on.
+// Finds the clues that none of the story's conclusions rests on, and that expose no falsehood.
 import ./fairness { has_all_leads, is_clue_to, leads_to }
+import ./reader
 import ./story { Event, Fact, Story }
 
 // For each clue, the facts that it's a clue to.
@@ -25,6 +26,7 @@ pub fn unused_clues(story: Story, events: [Event], clues: Set<Fact>) -> Set<Fact
 
   leads = find_leads(story)
   conclusions = Set.of(events.filter(event => is_payoff(event)).map(event => event.fact))
+  exposing = find_exposing(story, events)
   var unused = Set<Fact>()
   for clue in clues {
     invariant every done: Fact {
@@ -32,7 +34,9 @@ pub fn unused_clues(story: Story, events: [Event], clues: Set<Fact>) -> Set<Fact
         == (clues.has(done) and not _rest.has(done) and not fairness.is_used(story, events, done))
     }
 
-    if not reaches_another(story, leads, clue, conclusions) { unused.add(clue) }
+    if not exposing.has(clue) and not reaches_another(story, leads, clue, conclusions) {
+      unused.add(clue)
+    }
   }
 
   unused
@@ -40,6 +44,23 @@ pub fn unused_clues(story: Story, events: [Event], clues: Set<Fact>) -> Set<Fact
 
 fn is_payoff(event: Event) -> Bool {
   event.action is :deduce(_) or (event.action is :say(_, _) and not event.is_hidden)
+}
+
+// The facts that refute a falsehood that the reader is shown.
+fn find_exposing(story: Story, events: [Event]) -> Set<Fact> {
+  claim every fact: Fact {
+    result.has(fact) == any event in events {
+      fairness.shows(story, event) and story.refuters_of(event.fact).has(fact)
+    }
+  }
+
+  shown = Set.of(events.filter(event => reader.shows_fact(story, event)).map(event => event.fact))
+  var exposing = Set<Fact>()
+  for falsehood, refuters in story.refuters {
+    if shown.has(falsehood) { exposing.extend(refuters) }
+  }
+
+  exposing
 }
 
 fn find_leads(story: Story) -> Leads {

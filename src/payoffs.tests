@@ -1,9 +1,9 @@
-import ./samples { event, mystery }
+import ./samples { event, mystery, with_falsehoods }
 import ./story { Action }
 
 fn used(only: Event) -> Text {
   facts = Set.of<Fact>(["boots", "diary", "killer", "motive", "will"])
-  facts.difference(unused_clues(mystery([]), [only], facts))
+  facts.difference(unused_clues(with_falsehoods([]), [only], facts))
     .map(fact => "{fact}")
     .sorted()
     .join(" ")
@@ -32,4 +32,15 @@ test "a conclusion in a loop of deductions uses the rest of the loop, and not it
   concluded = event(each(:deduce("Ann"), :say("Ann", [])), "will")
   expect unused_clues(circular, [concluded], clues).keys() == [Fact("will")]
   expect unused_clues(circular, [concluded, event(:deduce("Ann"), "killer")], clues).is_empty()
+}
+
+test "a falsehood that's shown uses what refutes it, and one that's concluded uses its clues" {
+  lie = event(:lie("Ann", []), "suicide")
+  deduced = event(:deduce("Ann"), "suicide")
+  expect used(event(:witness(["Ann"]), "alibi")) == "boots diary"
+  expect used(event(:act("Ann"), "alibi")) == ""
+  expect used(lie) == "killer"
+  expect used(Event { ..lie, is_hidden: true }) == ""
+  expect used(each(deduced, event(:say("Ann", []), "suicide"))) == "killer will"
+  expect used(Event { ..deduced, is_hidden: true }) == "will"
 }

@@ -145,7 +145,7 @@ fn Reader.work_out_for(edit self, story: Story, who: Character) {
   prove every other, reached in @with_hearsay { before.forces(story, other, reached) }
 }
 
-fn shows_fact(story: Story, event: Event) -> Bool {
+pub fn shows_fact(story: Story, event: Event) -> Bool {
   match event.action {
     :witness(_) | :say(_, _) | :deduce(_) | :narrate => not event.is_hidden
     :lie(_, _) => not event.is_hidden and story.is_false(event.fact)
