@@ -219,6 +219,13 @@ pub spec fn has_learned_by(story: Story, until: StoryTime?, who: Character, fact
   }
 }
 
+// By then, they've come to believe the falsehood, and know nothing that refutes it.
+pub spec fn believes_by(story: Story, until: StoryTime?, who: Character, falsehood: Fact) -> Bool {
+  story.is_false(falsehood)
+    and has_learned_by(story, until, who, falsehood)
+    and not any fact in story.refuters_of(falsehood) { has_learned_by(story, until, who, fact) }
+}
+
 pub spec fn is_by(time: StoryTime, until: StoryTime?) -> Bool {
   if until is some(last) { time <= last } else { true }
 }

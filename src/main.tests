@@ -433,6 +433,43 @@ test "a falsehood may be exposed on an earlier page, and believed in a simultane
     """))
 }
 
+test "knows lists the falsehoods that are still believed, between the facts and the lies"
+    with scenarios {
+  two = """
+    @scene 1934-03-03 12:00 The station
+    @present Dunn, Julian
+    @lies Julian: at the house, on the train
+    @witness no trains
+    @scene 1934-03-05 20:00 The confession
+    @present Dunn, Julian
+    @says Julian: at the house
+    """
+  with_alibi(
+    alibi_told,
+    two,
+    () => expect_output("knows Dunn cast.md ch1.md ch2.md --at '1934-03-03 12:00'", 0, """
+      As of 1934-03-03 12:00, Dunn knows 2 facts.
+        1934-03-03 10:00  ch1.md:7  witnessed by Hale, Dunn, Maid  quarrel
+        1934-03-03 12:00  ch2.md:4  witnessed by Dunn, Julian      no trains
+      Dunn believes these, which are false:
+        1934-03-03 10:00  ch1.md:8  deduced by Dunn  cora did it
+      Dunn has been lied to about these, and doesn't know the truth:
+        1934-03-03 12:00  ch2.md:3  lied about by Julian  at the house: Julian was at the house at ten
+      """),
+  )
+}
+
+test "reader lists falsehoods after the facts" with scenarios {
+  with_alibi(alibi_told, alibi_broken, () => expect_output("reader cast.md ch1.md ch2.md", 0, """
+    The reader is shown 2 facts.
+      1934-03-03 10:00  ch1.md:7  witnessed by Hale, Dunn, Maid  quarrel
+      1934-03-03 12:00  ch2.md:3  witnessed by Dunn              no trains
+    The reader is shown these, which are false:
+      1934-03-03 08:00  ch1.md:3  lied about by Julian  on the train: Julian caught the 9.15
+      1934-03-03 10:00  ch1.md:8  deduced by Dunn       cora did it
+    """))
+}
+
 test "a fact can't be deduced from a falsehood" with scenarios {
   one = "# One\n@fact julian is innocent\n@deduction julian is innocent: quarrel, on the train\n"
   with_alibi(

@@ -10,6 +10,7 @@ import ./timeline { Step }
 
 data Memory {
   lessons: Map<Fact, Step>,  // What they know, and where they learned it.
+  beliefs: Map<Fact, Step>,  // The falsehoods that they still believe, and where each began.
   lies: List<Step>,          // The lies that they've heard about facts that they don't know.
 }
 
@@ -19,16 +20,26 @@ spec fn is_lie_to(event: Event, who: Character) -> Bool {
 
 fn recall(story: Story, who: Character, until: StoryTime?) -> Memory {
   claim every fact: Fact {
-    result.lessons.has(fact) == knowing.has_learned_by(story, until, who, fact)
+    result.lessons.has(fact)
+      == (not story.is_false(fact) and knowing.has_learned_by(story, until, who, fact))
+  }
+
+  claim every fact: Fact {
+    result.beliefs.has(fact) == knowing.believes_by(story, until, who, fact)
   }
 
   claim every fact, step in result.lessons {
     step.teaches(who, fact) and knowing.is_by(step.time, until)
   }
 
+  claim every fact, step in result.beliefs {
+    step.teaches(who, fact) and knowing.is_by(step.time, until)
+  }
+
   claim every event: Event {
     (any step in result.lies { step.event == event })
       == (is_lie_to(event, who)
+        and not story.is_false(event.fact)
         and not knowing.has_learned_by(story, until, who, event.fact)
         and happens_by(story, until, event))
   }
@@ -54,33 +65,38 @@ fn recall(story: Story, who: Character, until: StoryTime?) -> Memory {
   }
 
   proof steps_tell_all(story, steps, until, who)
-  lies.retain(step => not lessons.has(step.event.fact))
-  Memory { lessons, lies }
+  lies.retain(step => not story.is_false(step.event.fact) and not lessons.has(step.event.fact))
+  var beliefs = copy lessons
+  beliefs.retain((fact, _) => {
+    story.is_false(fact) and not story.refuters_of(fact).any(refuter => lessons.has(refuter))
+  })
+
+  lessons.retain((fact, _) => not story.is_false(fact))
+  Memory { lessons, beliefs, lies }
 }
 
 spec fn happens_by(story: Story, until: StoryTime?, event: Event) -> Bool {
   any scene in story.scenes { knowing.is_by(scene.time, until) and scene.events.has(event) }
 }
 
-// Lists what someone knows once the scenes at `until` are over, or at the end of the story.
+// Lists what someone knows and believes once the scenes at `until` are over, or at the story's end.
 pub fn knows(book: Book, who: Character, until: StoryTime?) -> List<Text> {
-  Memory { lessons, lies } = recall(book.story, who, until)
+  Memory { lessons, beliefs, lies } = recall(book.story, who, until)
   when = if until is some(time) { "As of {time}" } else { "By the end" }
   var lines: List<Text> = ["{when}, {who} knows {lessons.size.with_noun("fact", "facts")}."]
   lines += columns(lessons.values().map(step => fact_row(book, step)))
-  if not lies.is_empty() {
-    lines.push("{who} has been lied to about these, and doesn't know the truth:")
-    lines += columns(lies.map(step => fact_row(book, step)))
-  }
-
-  lines
+  lines += section(book, "{who} believes these, which are false:", beliefs.values())
+  lines + section(book, "{who} has been lied to about these, and doesn't know the truth:", lies)
 }
 
-// Lists each fact where the reader is first shown it.
+// Lists each fact, and then each falsehood, where the reader is first shown it.
 pub fn reader(book: Book) -> List<Text> {
   showings = timeline.in_page_order(book.story).filter(step => step.reading.is_first_showing)
-  ["The reader is shown {showings.size.with_noun("fact", "facts")}."]
-    + columns(showings.map(step => fact_row(book, step)))
+  facts = showings.filter(step => not book.story.is_false(step.event.fact))
+  falsehoods = showings.filter(step => book.story.is_false(step.event.fact))
+  ["The reader is shown {facts.size.with_noun("fact", "facts")}."]
+    + columns(facts.map(step => fact_row(book, step)))
+    + section(book, "The reader is shown these, which are false:", falsehoods)
 }
 
 // Lists all that happens to a fact, in story order.
@@ -92,6 +108,11 @@ pub fn history(book: Book, fact: Fact) -> List<Text> {
   }
 
   [title(book, fact)] + columns(steps.map(step => history_row(step))) + [showing]
+}
+
+// A section with no rows is left out.
+fn section(book: Book, heading: Text, steps: [Step]) -> List<Text> {
+  if steps.is_empty() { [] } else { [heading] + columns(steps.map(step => fact_row(book, step))) }
 }
 
 fn fact_row(book: Book, step: Step) -> List<Text> {
