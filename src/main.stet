@@ -18,9 +18,9 @@ const lost_output: u8 = 3
 
 // Follows facts from character to character through a novel. Give its files in page order.
 type Command =
-  | check(files: Files)  // report premature knowledge, unfair revelations and unused clues
+  | check(files: Files)  // report slips in who knows what, unfair revelations and loose ends
   | knows(name: Text, files: Files, Until)  // list what a character knows, and how they learned it
-  | trace(fact: Text, files: Files)  // follow one fact from character to character
+  | trace(fact: Text, files: Files)  // follow a fact or falsehood from character to character
   | reader(files: Files)  // list what the reader is shown, in page order
 
 data Until {

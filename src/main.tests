@@ -470,6 +470,35 @@ test "reader lists falsehoods after the facts" with scenarios {
     """))
 }
 
+test "trace follows a falsehood, and says how long each believer keeps it" with scenarios {
+  two = """
+    @scene 1934-03-03 12:00 The station
+    @present Dunn
+    @witness no trains
+    @scene 1934-03-03 14:00 The inn
+    @present Dunn, Hale
+    @acts Dunn: on the train
+    @present Julian
+    @hidden says Hale to Julian: on the train
+    @says Dunn to Hale: no trains
+    """
+  with_alibi(
+    alibi_told,
+    two,
+    () => expect_output("trace 'On The Train' cast.md ch2.md ch1.md", 0, """
+      on the train: Julian caught the 9.15
+        1934-03-03 08:00  ch1.md:3  lied about by Julian to Maid (new to Maid)
+        1934-03-03 10:00  ch1.md:6  told by Maid to Hale, Dunn (new to Hale, Dunn)
+        1934-03-03 14:00  ch2.md:6  acted on by Dunn (stale)
+        1934-03-03 14:00  ch2.md:8  told by Hale to Julian (hidden from the reader)
+      The reader is first shown it at ch1.md:3.
+      Maid still believes it at the end.
+      Hale believes it until ch2.md:9, at 1934-03-03 14:00.
+      Dunn believes it until ch2.md:3, at 1934-03-03 12:00.
+      """),
+  )
+}
+
 test "a fact can't be deduced from a falsehood" with scenarios {
   one = "# One\n@fact julian is innocent\n@deduction julian is innocent: quarrel, on the train\n"
   with_alibi(

@@ -99,15 +99,39 @@ pub fn reader(book: Book) -> List<Text> {
     + section(book, "The reader is shown these, which are false:", falsehoods)
 }
 
-// Lists all that happens to a fact, in story order.
+// Lists all that happens to a fact or a falsehood, in story order.
 pub fn history(book: Book, fact: Fact) -> List<Text> {
-  steps = timeline.in_story_order(book.story).filter(step => step.event.fact == fact)
+  all_steps = timeline.in_story_order(book.story)
+  steps = all_steps.filter(step => step.event.fact == fact)
   showing = match steps.first_where(step => step.reading.is_first_showing) {
     some(step) => "The reader is first shown it at {step.event.place}."
     none => "The reader is never shown it."
   }
 
-  [title(book, fact)] + columns(steps.map(step => history_row(step))) + [showing]
+  lines = [title(book, fact)] + columns(steps.map(step => history_row(step))) + [showing]
+  if book.story.is_false(fact) {
+    lines + belief_endings(book.story, all_steps, fact)
+  } else {
+    lines
+  }
+}
+
+// Says how long each believer goes on believing a falsehood. The steps are in story order.
+fn belief_endings(story: Story, steps: [Step], falsehood: Fact) -> List<Text> {
+  refuters = Set.of(story.refuters_of(falsehood))
+  var believers = Set<Character>(), endings = Map<Character, Text>()
+  for step in steps {
+    if step.event.fact == falsehood { believers.extend(step.outcome.learners) }
+    if not refuters.has(step.event.fact) { continue }
+    for who in step.outcome.learners {
+      if not endings.has(who) { endings[who] = "{step.event.place}, at {step.time}" }
+    }
+  }
+
+  believers.map(who => match endings.get(who) {
+    some(ending) => "{who} believes it until {ending}."
+    none => "{who} still believes it at the end."
+  })
 }
 
 // A section with no rows is left out.
@@ -122,7 +146,8 @@ fn fact_row(book: Book, step: Step) -> List<Text> {
 fn history_row(step: Step) -> List<Text> {
   var remarks = List<Text>()
   if not step.outcome.learners.is_empty() { remarks.push("new to {listed(step.outcome.learners)}") }
-  if not step.outcome.missing.is_empty() { remarks.push("premature") }
+  if step.outcome.is_premature() { remarks.push("premature") }
+  if step.outcome.stale is not none { remarks.push("stale") }
   if step.event.is_hidden { remarks.push("hidden from the reader") }
   var what = source(step.event.action)
   if step.event.action is :say(_, listeners) | :lie(_, listeners) and not listeners.is_empty() {
