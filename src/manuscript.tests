@@ -93,7 +93,8 @@ test "no character that leaves no mark on the page can hide a tag" {
 
 test "a book whose tag is joined onto the line above is refused at that line" (seed: u32) {
   var rng = random.new(seed)
-  var lines = novels.random_novel(edit rng).chapters.flat_map(chapter => chapter.text)
+  var lines =
+    novels.random_novel(edit rng, each(false, true)).chapters.flat_map(chapter => chapter.text)
   lines.insert(0, "# One")
   tagged = List.filled_by(lines.size, at => at).filter(at => lines[at].starts_with("@"))
   at = rng.choice(tagged) else return

@@ -4,16 +4,20 @@ import random
 import tasks
 import ./findings
 import ./manuscript { Book, File }
-import ./novels { Line, Rule, Scene, clock, facts, hours, is_clue, people, random_novel, title }
+import ./novels {
+  Line, Refutation, Rule, Scene, clock, facts, falsehoods, hours, is_clue, is_false, people,
+  random_novel, title,
+}
 import ./queries
 import ./story_time
 
-// Both lists are in page order.
-data Model { rules: List<Rule>, scenes: List<Scene> }
+// The lists are in page order.
+data Model { rules: List<Rule>, refutations: List<Refutation>, scenes: List<Scene> }
 
 fn Model.new(novel: novels.Novel) -> Model {
   Model {
     rules: novel.chapters.flat_map(chapter => chapter.rules),
+    refutations: novel.chapters.flat_map(chapter => chapter.refutations),
     scenes: novel.chapters.flat_map(chapter => chapter.scenes),
   }
 }
@@ -22,17 +26,33 @@ fn Model.follows(self, fact: Int, known: Set<Int>) -> Bool {
   @rules.any(rule => rule.fact == fact and rule.clues.all(clue => known.has(clue)))
 }
 
-// What someone knows after these lines of a scene at this hour.
+fn Model.refuters(self, fact: Int) -> List<Int> {
+  Set.of(@refutations.filter(it => it.refuted.has(fact)).map(it => it.fact)).keys()
+}
+
+fn Model.is_refuted(self, fact: Int, known: Set<Int>) -> Bool {
+  @refutations.any(it => known.has(it.fact) and it.refuted.has(fact))
+}
+
+fn Model.drop_refuted(self, edit known: Set<Int>) {
+  known = known.filter(fact => not @is_refuted(fact, known))
+}
+
+// What someone knows or believes after these lines of a scene at this hour.
 fn Model.known(self, who: Int, hour: Int, lines: [Line]) -> Set<Int> {
   var known = Set<Int>()
   for scene in @scenes {
     if scene.hour < hour { known.add_all(@known(who, scene.hour, scene.lines)) }
   }
 
+  @drop_refuted(edit known)
   for line in lines {
-    is_given = line.verb is :witness | :says and line.hearers.has(who)
+    is_given = line.hearers.has(who) and (line.verb != :lies or is_false(line.fact))
     is_deduced = line.verb == :deduces and line.actor == who and @follows(line.fact, known)
-    if is_given or is_deduced { known.add(line.fact) }
+    if is_given or is_deduced {
+      known.add(line.fact)
+      @drop_refuted(edit known)
+    }
   }
 
   known
@@ -58,7 +78,8 @@ fn Model.leads_to(self, clue: Int, fact: Int, steps_left: Int) -> Bool {
 fn Model.is_used(self, clue: Int) -> Bool {
   @scenes.any(scene => scene.lines.any(line => {
     is_concluded = line.verb == :deduces or (line.verb == :says and line.is_seen)
-    is_concluded and line.fact != clue and @leads_to(clue, line.fact, facts)
+    (is_concluded and line.fact != clue and @leads_to(clue, line.fact, facts + falsehoods))
+      or (shows(line) and @refuters(line.fact).has(clue))
   }))
 }
 
@@ -86,14 +107,18 @@ fn counted_for(revealer: Int, shown_before_scene: Set<Int>, lines: [Line]) -> Se
   seen
 }
 
-fn shows(line: Line) -> Bool { line.is_seen and line.verb is not :lies | :acts }
+fn shows(line: Line) -> Bool {
+  line.is_seen and line.verb != :acts and (line.verb != :lies or is_false(line.fact))
+}
 
 // A line, and all that came of it.
 data Entry {
   line: Line,
   hour: Int,
   learners: List<Int>,
-  actor_lacks: List<Int>,
+  actor_knows: Set<Int>,
+  actor_lacks: List<Int>,  // This is empty if the line is stale.
+  stale: Int?,
   reader_lacks: List<Int>,
   shown_before: Set<Int>,
   is_first_showing: Bool,
@@ -108,16 +133,31 @@ fn Model.page_order(self) -> List<Entry> {
         .filter(who => not @known(who, scene.hour, scene.lines[..at]).has(line.fact))
         .filter(who => @known(who, scene.hour, scene.lines[..at + 1]).has(line.fact))
       known = @known(line.actor, scene.hour, scene.lines[..at])
-      actor_lacks: List<Int> = match line.verb {
+      var actor_lacks: List<Int> = match line.verb {
+        :lies if is_false(line.fact) => if @is_refuted(line.fact, known) {
+          []
+        } else {
+          @refuters(line.fact)
+        }
         :says | :lies | :acts => [line.fact].filter(fact => not known.has(fact))
         :deduces => @lacked(line.fact, known)
         :witness | :narrates => []
       }
 
+      relied_on: List<Int> = if line.verb is :says | :acts | :deduces {
+        [line.fact] + actor_lacks
+      } else {
+        []
+      }
+
+      stale = relied_on.first_where(fact => @is_refuted(fact, known))
+      if stale is not none { actor_lacks.clear() }
       is_shown = shows(line)
       is_first_showing = is_shown and not shown.has(line.fact)
       var reader_lacks = List<Int>()
-      if (line.verb == :deduces and is_shown) or (line.verb == :says and is_first_showing) {
+      is_revealed =
+        (line.verb == :deduces and is_shown) or (line.verb == :says and is_first_showing)
+      if is_revealed and not is_false(line.fact) {
         seen = counted_for(line.actor, shown_before_scene, scene.lines[..at])
         reader_lacks = @lacked(line.fact, @within_reach(seen))
       }
@@ -126,7 +166,9 @@ fn Model.page_order(self) -> List<Entry> {
         line,
         hour: scene.hour,
         learners,
+        actor_knows: known,
         actor_lacks,
+        stale,
         reader_lacks,
         shown_before: shown,
         is_first_showing,
@@ -149,10 +191,18 @@ fn Model.check(self) -> List<Text> {
   for entry in entries {
     line = entry.line
     if not entry.actor_lacks.is_empty() { lines += premature(entry, entries) }
+    if entry.stale is some(falsehood) { lines += @stale(entry, falsehood, entries) }
     if not entry.reader_lacks.is_empty() { lines += unfair(entry, entries) }
     if entry.is_first_showing and is_clue(line.fact) and not @is_used(line.fact) {
       lines.push(
         "{line.place}: unused clue: \"f{line.fact}\" is planted here, and nothing is ever deduced from it"
+      )
+    }
+
+    is_exposed = @refuters(line.fact).any(fact => first_showing(entries, fact) is not none)
+    if entry.is_first_showing and is_false(line.fact) and not is_exposed {
+      lines.push(
+        "{line.place}: unexposed falsehood: the reader is shown \"f{line.fact}\" here, and never anything that refutes it"
       )
     }
   }
@@ -170,7 +220,12 @@ fn premature(entry: Entry, entries: [Entry]) -> List<Text> {
     else => line.verb.name
   }
 
-  lack = if line.verb == :deduces { quoted(entry.actor_lacks) } else { "it" }
+  lack: Text = match line.verb {
+    :deduces => quoted(entry.actor_lacks)
+    :lies if is_false(line.fact) => "it's false"
+    else => "it"
+  }
+
   notes = entry.actor_lacks.map(fact => {
     lessons = entries.filter(other => other.line.fact == fact and other.learners.has(line.actor))
     match lessons.min_by(lesson => lesson.hour) {
@@ -183,6 +238,17 @@ fn premature(entry: Entry, entries: [Entry]) -> List<Text> {
   [
     "{line.place}: premature knowledge: P{line.actor} {verb} \"f{line.fact}\" at {clock(entry.hour)} without knowing {lack}",
   ] + notes
+}
+
+fn Model.stale(self, entry: Entry, falsehood: Int, entries: [Entry]) -> List<Text> {
+  who = entry.line.actor
+  known_refuters = @refuters(falsehood).filter(fact => entry.actor_knows.has(fact))
+  lessons = entries.filter(other => known_refuters.has(other.line.fact) and other.learners.has(who))
+  first = lessons.min_by(lesson => lesson.hour) else panic("they learned one of them")
+  [
+    "{entry.line.place}: stale belief: P{who} relies on \"f{falsehood}\" at {clock(entry.hour)}, knowing it's false",
+    "  P{who} learns \"f{first.line.fact}\" at {first.line.place}, at {clock(first.hour)}",
+  ]
 }
 
 fn unfair(entry: Entry, entries: [Entry]) -> List<Text> {
@@ -209,8 +275,16 @@ fn Model.knows(self, who: Int, until: Int?) -> List<Text> {
   }
 
   when = if until is none { "By the end" } else { "As of {clock(last_hour)}" }
-  lines = ["{when}, P{who} knows {counted(known.size, "fact")}."] + fact_table(lessons)
-  lies = entries.filter(entry => {
+  var lines: List<Text> = [
+    "{when}, P{who} knows {counted(known.count(fact => not is_false(fact)), "fact")}.",
+  ]
+  lines += fact_table(about_facts(lessons))
+  beliefs = lessons.filter(entry => is_false(entry.line.fact) and known.has(entry.line.fact))
+  if not beliefs.is_empty() {
+    lines += ["P{who} believes these, which are false:"] + fact_table(beliefs)
+  }
+
+  lies = about_facts(entries).filter(entry => {
     entry.line.verb == :lies and entry.line.hearers.has(who) and not known.has(entry.line.fact)
   })
 
@@ -220,17 +294,33 @@ fn Model.knows(self, who: Int, until: Int?) -> List<Text> {
 
 fn Model.reader(self) -> List<Text> {
   showings = @page_order().filter(entry => entry.is_first_showing)
-  ["The reader is shown {counted(showings.size, "fact")}."] + fact_table(showings)
+  (truths, untruths) = (about_facts(showings), showings.filter(entry => is_false(entry.line.fact)))
+  lines = ["The reader is shown {counted(truths.size, "fact")}."] + fact_table(truths)
+  if untruths.is_empty() { return lines }
+  lines + ["The reader is shown these, which are false:"] + fact_table(untruths)
+}
+
+fn about_facts(entries: [Entry]) -> List<Entry> {
+  entries.filter(entry => not is_false(entry.line.fact))
 }
 
 fn Model.trace(self, fact: Int) -> List<Text> {
-  entries = @story_order().filter(entry => entry.line.fact == fact)
+  all = @story_order()
+  entries = all.filter(entry => entry.line.fact == fact)
   showing = match first_showing(entries, fact) {
     some(place) => "The reader is first shown it at {place}."
     none => "The reader is never shown it."
   }
 
-  [title(fact)] + aligned(entries.map(entry => trace_row(entry))) + [showing]
+  lines = [title(fact)] + aligned(entries.map(entry => trace_row(entry))) + [showing]
+  if not is_false(fact) { return lines }
+  refuting = all.filter(entry => @refuters(fact).has(entry.line.fact))
+  lines + Set.of(entries.flat_map(entry => entry.learners)).map(who => {
+    match refuting.first_where(entry => entry.learners.has(who)) {
+      some(end) => "P{who} believes it until {end.line.place}, at {clock(end.hour)}."
+      none => "P{who} still believes it at the end."
+    }
+  })
 }
 
 fn trace_row(entry: Entry) -> List<Text> {
@@ -239,6 +329,7 @@ fn trace_row(entry: Entry) -> List<Text> {
   if line.verb != :witness and not line.hearers.is_empty() { what += " to {listed(line.hearers)}" }
   if not entry.learners.is_empty() { remarks.push("new to {listed(entry.learners)}") }
   if not entry.actor_lacks.is_empty() { remarks.push("premature") }
+  if entry.stale is not none { remarks.push("stale") }
   if not line.is_seen { remarks.push("hidden from the reader") }
   if not remarks.is_empty() { what += " ({remarks.join("; ")})" }
   [clock(entry.hour), line.place, what]
@@ -291,14 +382,14 @@ fn knows_report(book: Book, who: Int, until: Int?) -> List<Text> {
 
 test "check prints what the model does" (seed: u32) {
   var rng = random.new(seed)
-  novel = random_novel(edit rng)
+  novel = random_novel(edit rng, each(false, true))
   book = manuscript.read(novel.files())
   expect findings.report(book, findings.find(book)) == Model(novel).check()
 }
 
 test "knows prints what the model does, in any order of chapters" (seed: u32) {
   var rng = random.new(seed)
-  novel = random_novel(edit rng)
+  novel = random_novel(edit rng, each(false, true))
   var files = novel.files()
   book = manuscript.read(files)
   rng.shuffle(edit files)
@@ -313,9 +404,9 @@ test "knows prints what the model does, in any order of chapters" (seed: u32) {
 
 test "trace and reader print what the model does" (seed: u32) {
   var rng = random.new(seed)
-  novel = random_novel(edit rng)
+  novel = random_novel(edit rng, each(false, true))
   book = manuscript.read(novel.files())
-  fact = rng.below(facts)
+  fact = rng.below(novel.subjects)
   expect queries.history(book, book.names.fact("f{fact}")) == Model(novel).trace(fact)
   expect queries.reader(book) == Model(novel).reader()
 }
@@ -326,7 +417,7 @@ test "a damaged manuscript is checked or refused, with no crash or hang" (
   inserted: Text,
 ) {
   var rng = random.new(seed)
-  whole = random_novel(edit rng).files().map(file => file.text).join("\n")
+  whole = random_novel(edit rng, each(false, true)).files().map(file => file.text).join("\n")
   before = whole.first_bytes(Int(position) % whole.size)
   text = before + inserted + whole.last_bytes(whole.size - before.size - rng.below(4))
   _ = tasks.isolated(limits: tasks.Limits { cpu: :total(1s), memory: 1 << 28 }, () => {

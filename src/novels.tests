@@ -1,5 +1,6 @@
 // Writes random manuscripts that use every form of tag, and records what each tag means. Characters
-// and facts are numbers here, and are called P0, P1… and f0, f1… in the text.
+// and facts are numbers here, and are called P0, P1… and f0, f1… in the text. Falsehoods are
+// numbered after the facts.
 import random { Rng }
 import ./manuscript { File }
 
@@ -7,6 +8,7 @@ import ./manuscript { File }
 // people for a speaker to name two listeners and leave someone out.
 pub const people = 4
 pub const facts = 6
+pub const falsehoods = 3
 pub const hours = 4
 
 // Besides LF and CR, these are all that Unicode says must break a line.
@@ -15,6 +17,7 @@ const soft_breaks: List<Text> = ["\u{b}", "\u{c}", "\u{85}", "\u{2028}", "\u{202
 pub type Verb = witness | says | lies | deduces | acts | narrates
 
 pub data Rule { fact: Int, clues: List<Int> }
+pub data Refutation { fact: Int, refuted: List<Int> }
 
 // What one tag does to one of its facts.
 pub data Line { verb: Verb, actor: Int, hearers: List<Int>, fact: Int, is_seen: Bool, place: Text }
@@ -26,25 +29,30 @@ pub data Chapter {
   line_ending: Text = "\n",
   text: List<Text> = [],  // Each item is a numbered line, which may have soft breaks in it.
   rules: List<Rule> = [],
+  refutations: List<Refutation> = [],
   scenes: List<Scene> = [],
 }
 
-pub data Novel { chapters: List<Chapter> }
+// `subjects` counts its facts and its falsehoods.
+pub data Novel { chapters: List<Chapter>, subjects: Int }
 
-data Declaration { tag: Text, rule: Rule? = none }
+data Declaration { tag: Text, rule: Rule? = none, refutation: Refutation? = none }
 
 type Writer {
   rng: Rng,
+  subjects: Int,
   rules: List<Rule>,
   undeclared: List<Declaration>,
   chapter: Chapter = Chapter { name: "" },
   present: List<Int> = [],
 }
 
-pub fn is_clue(fact: Int) -> Bool { fact % 2 == 0 }
+pub fn is_clue(fact: Int) -> Bool { fact % 2 == 0 and not is_false(fact) }
+
+pub fn is_false(fact: Int) -> Bool { fact >= facts }
 
 pub fn title(fact: Int) -> Text {
-  if fact < 3 { "f{fact}" } else { "f{fact}: Seen, at 9:0{fact}" }
+  if fact < 3 or fact == facts { "f{fact}" } else { "f{fact}: Seen, at 9:0{fact}" }
 }
 
 pub fn clock(hour: Int) -> Text { "1931-10-03 0{hour}:00" }
@@ -56,10 +64,13 @@ pub fn Novel.files(self) -> List<File> {
   })
 }
 
-pub fn random_novel(edit rng: Rng) -> Novel {
-  undeclared = random_declarations(edit rng)
+pub fn random_novel(edit rng: Rng, has_falsehoods: Bool) -> Novel {
+  subjects = if has_falsehoods { facts + falsehoods } else { facts }
+  var undeclared = random_declarations(edit rng)
+  if has_falsehoods { undeclared += random_falsehoods(edit rng) }
+  rng.shuffle(edit undeclared)
   rules = undeclared.filter_map(declaration => declaration.rule)
-  var writer = Writer { rng: random.new(rng.next()), rules, undeclared }
+  var writer = Writer { rng: random.new(rng.next()), subjects, rules, undeclared }
   var chapters = List<Chapter>()
   last = rng.below(5)
   for index in 0..=last {
@@ -71,7 +82,7 @@ pub fn random_novel(edit rng: Rng) -> Novel {
   }
 
   rng.shuffle(edit chapters)
-  Novel { chapters }
+  Novel { chapters, subjects }
 }
 
 fn random_declarations(edit rng: Rng) -> List<Declaration> {
@@ -84,15 +95,47 @@ fn random_declarations(edit rng: Rng) -> List<Declaration> {
     fact = rng.below(facts)
     var clues = List<Int>()
     for _ in 0..=rng.below(3) { clues.push((fact + 1 + rng.below(facts - 1)) % facts) }
-    all.push(Declaration {
-      tag: "@deduction f{fact}: {clues.map(clue => "f{clue}").join(", ")}",
-      rule: Rule { fact, clues: Set.of(clues).keys() },
-    })
+    all.push(deduction(fact, clues))
   }
 
-  rng.shuffle(edit all)
   all
 }
+
+fn random_falsehoods(edit rng: Rng) -> List<Declaration> {
+  var all = List<Declaration>()
+  for falsehood in facts..facts + falsehoods {
+    all.push(Declaration { tag: "@falsehood {title(falsehood)}" })
+    for _ in 0..=rng.below(2) {
+      fact = rng.below(facts)
+      refuted: List<Int> = [falsehood] + List.filled_by(rng.below(2), _ => any_falsehood(edit rng))
+      all.push(Declaration {
+        tag: "@refutes f{fact}: {fact_list(refuted)}",
+        refutation: Refutation { fact, refuted },
+      })
+    }
+
+    for _ in 0..rng.below(3) {
+      clues = List.filled_by(1 + rng.below(3), _ => {
+        if rng.chance(0.5) { any_falsehood(edit rng) } else { rng.below(facts) }
+      })
+
+      if not clues.has(falsehood) { all.push(deduction(falsehood, clues)) }
+    }
+  }
+
+  all
+}
+
+fn any_falsehood(edit rng: Rng) -> Int { facts + rng.below(falsehoods) }
+
+fn deduction(fact: Int, clues: [Int]) -> Declaration {
+  Declaration {
+    tag: "@deduction f{fact}: {fact_list(clues)}",
+    rule: Rule { fact, clues: Set.of(clues).keys() },
+  }
+}
+
+fn fact_list(some_facts: [Int]) -> Text { some_facts.map(fact => "f{fact}").join(", ") }
 
 // Declarations and prose may come before any line, even in the middle of a scene.
 fn Writer.write(edit self, line: Str) {
@@ -111,6 +154,7 @@ fn Writer.declare(edit self) {
   declaration = @undeclared.pop() else return
   @put(declaration.tag)
   if declaration.rule is some(rule) { @chapter.rules.push(rule) }
+  if declaration.refutation is some(refutation) { @chapter.refutations.push(refutation) }
 }
 
 // Picks one to three, which may repeat.
@@ -171,7 +215,8 @@ fn Writer.write_explanation(edit self, is_offstage: Bool) -> List<Line> {
 fn Writer.write_any(edit self, is_offstage: Bool) -> List<Line> {
   verb = Verb.all[@rng.below(if is_offstage { 5 } else { 6 })]
   deducible = @rules.map(rule => rule.fact)
-  choices = if verb == :deduces { deducible } else { List.filled_by(facts, fact => fact) }
+  count = if verb == :narrates { facts } else { @subjects }  // Nobody can narrate a falsehood.
+  choices = if verb == :deduces { deducible } else { List.filled_by(count, fact => fact) }
   if choices.is_empty() { return [] }  // A @deduces would be refused.
   about = @some_of(choices)
   actor = @someone()
