@@ -41,3 +41,36 @@ awk 'BEGIN {
 "$PROGRAM" check gathering.md > out || test $? = 1
 grep -qF 'unfair revelation: "s2000" relies on "f2000"' out
 test "$(tail -n 1 out)" = "1 problem in 1 scene."
+
+# In 5,000 scenes, also printed in reverse, P0 builds a chain of 2,000 false solutions on an alibi
+# that 100 facts refute, and spreads each. The reader sees just the last of those facts, which P0
+# learns near the end, before relying on the alibi once more.
+awk 'BEGIN {
+  for (i = 0; i < 50; i++) print "@character P" i
+  for (i = 0; i < 100; i++) print "@clue r" i "\n@refutes r" i ": x0"
+  print "@fact truth"
+  for (i = 0; i < 4998; i++) print "@falsehood x" i "\n@refutes truth: x" i
+  for (i = 2000; i > 0; i--) print "@deduction x" i ": x" (i - 1)
+  print "@scene 4999-01-01 12:00\n@present P0\n@acts P0: x0, x2000\n@narrates truth"
+  print "@scene 4998-01-01 12:00\n@present P0\n@witness r99"
+  for (i = 4997; i >= 0; i--) {
+    printf "@scene %04d-01-01 12:00\n@present P0", i
+    for (j = 1; j < 10; j++) printf ", P%d", 1 + (i + j) % 49
+    print ""
+    if (i == 0 || i > 2000) print "@witness P0: x" i
+    else print "@deduces P0: x" i
+    print "@says P0: x0, x" i "\n@acts P" 1 + (i + 1) % 49 ": x0, x" i
+  }
+}' > alibis.md
+
+"$PROGRAM" check alibis.md > out || test $? = 1
+grep -qF 'stale belief: P0 relies on "x0" at 4999-01-01 12:00' out
+test "$(tail -n 1 out)" = "1 problem in 5,000 scenes."
+"$PROGRAM" knows P0 alibis.md > out
+test "$(head -n 1 out)" = "By the end, P0 knows 1 fact."
+test "$(grep -c '  x[0-9]*$' out)" = 4997
+"$PROGRAM" reader alibis.md > out
+test "$(grep -c '  x[0-9]*$' out)" = 4998
+"$PROGRAM" trace x0 alibis.md > out
+grep -q '^P0 believes it until .*, at 4998-01-01 12:00\.$' out
+test "$(grep -c 'still believes it at the end' out)" = 49
