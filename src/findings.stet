@@ -1,4 +1,7 @@
 // Finds a book's problems, and words them for its authors.
+part proofs/findings
+
+import ./fairness
 import ./knowledge { Stale }
 import ./manuscript { Book }
 import ./payoffs
@@ -32,6 +35,7 @@ pub fn find(book: Book) -> List<Finding> {
   showings = first_showings(steps)
   unused_clues = payoffs.unused_clues(book.story, book.story.events(), book.story.clues)
 
+  proof shown_facts(book.story, steps, showings)
   var findings = List<Finding>()
   for nth, step in steps {
     invariant verdict.are_reported(book, verdict.problems(book, nth), findings)
@@ -43,6 +47,8 @@ pub fn find(book: Book) -> List<Finding> {
     prove verdict.has_problem(book, nth, :unfair) == not step.reading.missing.is_empty()
     prove verdict.has_problem(book, nth, :unused)
       == (step.reading.is_first_showing and unused_clues.has(step.event.fact))
+    prove verdict.has_problem(book, nth, :unexposed)
+      == (step.reading.is_first_showing and is_unexposed(book.story, step.event.fact, showings))
     if step.outcome.is_premature() { findings.push(premature(book.story, step, lessons)) }
     if step.outcome.stale is some(belief) { findings.push(stale(step, belief, lessons)) }
     if not step.reading.missing.is_empty() { findings.push(unfair(step, showings)) }

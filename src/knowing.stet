@@ -127,16 +127,20 @@ pub spec fn learns(story: Story, scene: Scene, at: Int, who: Character) -> Bool 
     and not has_learned(story, scene, at, who, event.fact)
 }
 
-// Both stories have the same scenes and the same deductions, in any order.
+// Both stories have the same scenes, deductions and refutations, in any order.
 pub spec fn is_reordering(a: Story, b: Story) -> Bool { has_all_of(a, b) and has_all_of(b, a) }
 
 spec fn has_all_of(whole: Story, part: Story) -> Bool {
-  (every scene in part.scenes { whole.scenes.has(scene) }) and every fact, ways in part.deductions {
-    every clues in ways { whole.deductions.get(fact) is some(all) and all.has(clues) }
-  }
+  (every scene in part.scenes { whole.scenes.has(scene) })
+    and (every fact, ways in part.deductions {
+      every clues in ways { whole.deductions.get(fact) is some(all) and all.has(clues) }
+    })
+    and every falsehood, refuters in part.refuters {
+      whole.refuters.get(falsehood) is some(all) and every fact in refuters { all.has(fact) }
+    }
 }
 
-// Reordering chapters never changes what anyone knows, at any point in any scene.
+// Reordering chapters never changes what anyone knows or believes, at any point in any scene.
 pub proof fn order_never_matters(
   a: Story,
   b: Story,
@@ -147,39 +151,55 @@ pub proof fn order_never_matters(
 ) {
   require is_reordering(a, b)
   claim has_learned(a, scene, done, who, fact) == has_learned(b, scene, done, who, fact)
+  claim holds(a, scene, done, who, fact) == holds(b, scene, done, who, fact)
 
-  more_scenes_teach_no_less(a, b, scene, done, who, fact)
-  more_scenes_teach_no_less(b, a, scene, done, who, fact)
+  prove every other: Fact {
+    has_learned(a, scene, done, who, other) == has_learned(b, scene, done, who, other)
+  } by {
+    same_lessons(a, b, scene, done, who, other)
+  }
+
+  same_minds(a, b, scene, done, who)
 }
 
-proof fn more_scenes_teach_no_less(
-  whole: Story,
-  part: Story,
-  scene: Scene,
-  done: Int,
-  who: Character,
-  fact: Fact,
-) {
-  require has_all_of(whole, part)
-  claim if has_learned(part, scene, done, who, fact) { has_learned(whole, scene, done, who, fact) }
+proof fn same_lessons(a: Story, b: Story, scene: Scene, done: Int, who: Character, fact: Fact) {
+  require is_reordering(a, b)
+  claim has_learned(a, scene, done, who, fact) == has_learned(b, scene, done, who, fact)
   decreases (Int(scene.time), max(done, 0))
 
   if done <= 0 {
-    prove every earlier in part.scenes {
-      if earlier.time < scene.time and has_learned(part, earlier, earlier.events.size, who, fact) {
-        has_learned(whole, earlier, earlier.events.size, who, fact)
+    prove every earlier in a.scenes {
+      if earlier.time < scene.time {
+        has_learned(a, earlier, earlier.events.size, who, fact)
+          == has_learned(b, earlier, earlier.events.size, who, fact)
       }
     } by {
-      more_scenes_teach_no_less(whole, part, earlier, earlier.events.size, who, fact)
+      same_lessons(a, b, earlier, earlier.events.size, who, fact)
     }
   } else {
-    prove every clue: Fact {
-      if has_learned(part, scene, done - 1, who, clue) {
-        has_learned(whole, scene, done - 1, who, clue)
-      }
+    prove every other: Fact {
+      has_learned(a, scene, done - 1, who, other) == has_learned(b, scene, done - 1, who, other)
     } by {
-      more_scenes_teach_no_less(whole, part, scene, done - 1, who, clue)
+      same_lessons(a, b, scene, done - 1, who, other)
     }
+
+    same_minds(a, b, scene, done - 1, who)
+    prove has_clues(a, scene, done - 1, who, fact) == has_clues(b, scene, done - 1, who, fact)
+  }
+}
+
+proof fn same_minds(a: Story, b: Story, scene: Scene, done: Int, who: Character) {
+  require is_reordering(a, b)
+  require every fact: Fact {
+    has_learned(a, scene, done, who, fact) == has_learned(b, scene, done, who, fact)
+  }
+
+  claim every fact: Fact {
+    sees_through(a, scene, done, who, fact) == sees_through(b, scene, done, who, fact)
+  }
+
+  claim every fact: Fact {
+    holds(a, scene, done, who, fact) == holds(b, scene, done, who, fact)
   }
 }
 

@@ -132,24 +132,10 @@ fn outcome_of(story: Story, scene: Scene, at: Size, minds: Minds) -> Outcome {
   proved require at < scene.events.size and is_up_to(story, scene, at, minds)
   claim is_right(story, scene, at, result)
 
+  proof same_beliefs(story, scene, at, minds)
   event = scene.events[at]
   fact = event.fact
-  missing: List<Fact> = match event.action {
-    :lie(who, _) if story.is_false(fact) => if minds.sees_through(story, who, fact) {
-      []
-    } else {
-      [fact]
-    }
-    :say(who, _) | :lie(who, _) | :act(who) => if minds.holds(story, who, fact) {
-      []
-    } else {
-      [fact]
-    }
-    :deduce(who) if minds.sees_through(story, who, fact) => [fact]
-    :deduce(who) => story.missing_clues(fact, clue => minds.holds(story, who, clue))
-    :witness(_) | :narrate => []
-  }
-
+  missing = find_missing(story, scene, at, minds)
   informed: List<Character> = match event.action {
     :witness(people) | :say(_, people) => people
     :lie(_, people) => if story.is_false(fact) { people } else { [] }
@@ -166,5 +152,38 @@ fn outcome_of(story: Story, scene: Scene, at: Size, minds: Minds) -> Outcome {
     none
   }
 
+  prove stale?.falsehood == knowing.stale_belief(story, scene, at)
+  prove every who: Character { learners.has(who) == knowing.learns(story, scene, at, who) }
   Outcome { learners, missing, stale }
+}
+
+fn find_missing(story: Story, scene: Scene, at: Size, minds: Minds) -> List<Fact> {
+  proved require at < scene.events.size and is_up_to(story, scene, at, minds)
+  claim (result.size > 0) == knowing.is_unfounded(story, scene, at)
+  claim knowing.lacks(story, scene, at, result)
+  claim knowing.stale_belief(story, scene, at)
+    == if scene.events[at].action.actor() is some(who) {
+      result.first_where(fact => knowing.sees_through(story, scene, at, who, fact))
+    } else {
+      none
+    }
+
+  proof same_beliefs(story, scene, at, minds)
+  event = scene.events[at]
+  fact = event.fact
+  match event.action {
+    :lie(who, _) if story.is_false(fact) => if minds.sees_through(story, who, fact) {
+      []
+    } else {
+      [fact]
+    }
+    :say(who, _) | :lie(who, _) | :act(who) => if minds.holds(story, who, fact) {
+      []
+    } else {
+      [fact]
+    }
+    :deduce(who) if minds.sees_through(story, who, fact) => [fact]
+    :deduce(who) => story.missing_clues(fact, clue => minds.holds(story, who, clue))
+    :witness(_) | :narrate => []
+  }
 }

@@ -177,6 +177,8 @@ fn build_story(known: Names, take clues: Set<Fact>, tagged: [Tagged]) -> Story {
     staging.are_deductions(known, tagged, tagged.size, result.deductions)
   }
 
+  claim if succeeds { identical(result.clues, old clues) }
+
   var story = Story { deductions: Map(), clues, scenes: [] }, mistakes = List<Mistake>()
   var stage: Stage? = none
   for at, (place, _) in tagged {
@@ -204,12 +206,20 @@ fn find_refuters(known: Names, tagged: [Tagged]) -> Refuters {
   claim if succeeds { staging.are_refuters(known, tagged, tagged.size, result) }
 
   var refuters: Refuters = Map(), mistakes = List<Mistake>()
-  for (_, tag) in tagged {
+  for at, (_, tag) in tagged {
+    invariant staging.are_falsehoods(tagged[..at], refuters)
+    invariant every _, found in refuters { found.size == 0 }
+
     if tag is :fact(name, _, :falsehood) { refuters[Fact(name)] = [] }
   }
 
-  for (place, tag) in tagged {
-    sift_tag(edit refuters, known, tag) catch e {
+  for at, (place, tag) in tagged {
+    invariant staging.are_falsehoods(tagged, refuters)
+    invariant mistakes.is_empty()
+      == every done in 0..at { staging.keeps_truth_apart(known, tagged, tagged[done].1) }
+    invariant if mistakes.is_empty() { staging.are_refuters(known, tagged, at, refuters) }
+
+    sift_tag(edit refuters, known, tag, proof_only(tagged)) catch e {
       message = match e {
         names.BadName(bad) => bad.message
         Misplaced(why) => explain(why)
@@ -224,7 +234,20 @@ fn find_refuters(known: Names, tagged: [Tagged]) -> Refuters {
 }
 
 // Records a @refutes, and checks the names in each tag that cares whether they're false.
-fn sift_tag(edit refuters: Refuters, known: Names, tag: Tag) {
+fn sift_tag(edit refuters: Refuters, known: Names, tag: Tag, tagged: ProofOnly<[Tagged]>) {
+  proved require staging.are_falsehoods(tagged, refuters)
+  claim succeeds == staging.keeps_truth_apart(known, tagged, tag)
+  claim staging.are_falsehoods(tagged, refuters)
+  claim if succeeds {
+    every falsehood, found in refuters {
+      every fact: Fact {
+        found.has(fact)
+          == ((old refuters)[falsehood].has(fact)
+            or staging.says_refutes(known, tag, fact, falsehood))
+      }
+    }
+  }
+
   if tag is :deduction(name, clues) and not refuters.has(known.fact(name)) {
     if first_falsehood(refuters, known, clues) is some(clue) { fail Misplaced.false_clue(clue) }
   }
@@ -236,10 +259,34 @@ fn sift_tag(edit refuters: Refuters, known: Names, tag: Tag) {
   if tag is :refutes(name, named) {
     refuter = known.fact(name)
     if refuters.has(refuter) { fail Misplaced.false_refuter(refuter) }
-    for fact in find_facts(known, named) {
-      edit found = refuters.get(fact) else fail Misplaced.refutes_truth(fact)
-      found.push_unique(refuter)
+    add_refuter(edit refuters, refuter, find_facts(known, named))
+  }
+}
+
+fn add_refuter(edit refuters: Refuters, refuter: Fact, refuted: [Fact]) {
+  claim succeeds == every fact in refuted { (old refuters).has(fact) }
+  claim every fact: Fact { refuters.has(fact) == (old refuters).has(fact) }
+  claim if succeeds {
+    every falsehood, found in refuters {
+      every fact: Fact {
+        found.has(fact)
+          == ((old refuters)[falsehood].has(fact) or (fact == refuter and refuted.has(falsehood)))
+      }
     }
+  }
+
+  for at, falsehood in refuted {
+    invariant every fact: Fact { refuters.has(fact) == (old refuters).has(fact) }
+    invariant every fact in refuted[..at] { refuters.has(fact) }
+    invariant every other, found in refuters {
+      every fact: Fact {
+        found.has(fact)
+          == ((old refuters)[other].has(fact) or (fact == refuter and refuted[..at].has(other)))
+      }
+    }
+
+    edit found = refuters.get(falsehood) else fail Misplaced.refutes_truth(falsehood)
+    found.push_unique(refuter)
   }
 }
 
@@ -248,6 +295,12 @@ fn first_falsehood(refuters: Refuters, known: Names, named: [Text]) -> Fact? {
 }
 
 fn unrefuted_falsehoods(refuters: Refuters, tagged: [Tagged]) -> List<Mistake> {
+  claim result.is_empty() == every (_, tag) in tagged {
+    if tag is :fact(name, _, :falsehood) {
+      refuters.get(Fact(name)) is some(found) and found.size > 0
+    }
+  }
+
   var mistakes = List<Mistake>()
   for (place, tag) in tagged {
     if tag is :fact(name, _, :falsehood) and refuters[Fact(name)].is_empty() {

@@ -55,8 +55,18 @@ fn find_exposing(story: Story, events: [Event]) -> Set<Fact> {
   }
 
   shown = Set.of(events.filter(event => reader.shows_fact(story, event)).map(event => event.fact))
+  prove every fact: Fact {
+    shown.has(fact) == any event in events { fairness.shows(story, event) and event.fact == fact }
+  }
+
   var exposing = Set<Fact>()
   for falsehood, refuters in story.refuters {
+    invariant every fact: Fact {
+      exposing.has(fact) == any done: Fact {
+        shown.has(done) and not _rest.has(done) and story.refuters_of(done).has(fact)
+      }
+    }
+
     if shown.has(falsehood) { exposing.extend(refuters) }
   }
 

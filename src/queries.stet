@@ -66,13 +66,30 @@ fn recall(story: Story, who: Character, until: StoryTime?) -> Memory {
 
   proof steps_tell_all(story, steps, until, who)
   lies.retain(step => not story.is_false(step.event.fact) and not lessons.has(step.event.fact))
-  var beliefs = copy lessons
-  beliefs.retain((fact, _) => {
-    story.is_false(fact) and not story.refuters_of(fact).any(refuter => lessons.has(refuter))
-  })
+  prove every fact: Fact {
+    lessons.has(fact) == knowing.has_learned_by(story, until, who, fact)
+  }
 
+  prove every fact, step in lessons { step.teaches(who, fact) and knowing.is_by(step.time, until) }
+  beliefs = still_believed(story, lessons)
   lessons.retain((fact, _) => not story.is_false(fact))
   Memory { lessons, beliefs, lies }
+}
+
+// Of all that someone has learned, the falsehoods that none of it refutes.
+fn still_believed(story: Story, lessons: Map<Fact, Step>) -> Map<Fact, Step> {
+  claim every fact: Fact {
+    result.has(fact)
+      == (story.is_false(fact)
+        and lessons.has(fact)
+        and not any refuter in story.refuters_of(fact) { lessons.has(refuter) })
+  }
+
+  claim every fact, step in result { lessons.get(fact) == step }
+
+  lessons.filter((fact, _) => {
+    story.is_false(fact) and not story.refuters_of(fact).any(refuter => lessons.has(refuter))
+  })
 }
 
 spec fn happens_by(story: Story, until: StoryTime?, event: Event) -> Bool {

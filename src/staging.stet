@@ -97,15 +97,18 @@ pub spec fn says_refutes(known: Names, tag: Tag, fact: Fact, falsehood: Fact) ->
     and any other in refuted { known.find_fact(other) == falsehood }
 }
 
+pub spec fn are_falsehoods(tags: [Tagged], refuters: Refuters) -> Bool {
+  every fact: Fact { refuters.has(fact) == is_falsehood(tags, fact) }
+}
+
 // These are all of the book's falsehoods, each with just what the first `done` tags say refutes it.
 pub spec fn are_refuters(known: Names, tags: [Tagged], done: Int, refuters: Refuters) -> Bool {
-  (every fact: Fact { refuters.has(fact) == is_falsehood(tags, fact) })
-    and every falsehood, found in refuters {
-      every fact: Fact {
-        found.has(fact)
-          == any at, (_, tag) in tags { at < done and says_refutes(known, tag, fact, falsehood) }
-      }
+  are_falsehoods(tags, refuters) and every falsehood, found in refuters {
+    every fact: Fact {
+      found.has(fact)
+        == any at, (_, tag) in tags { at < done and says_refutes(known, tag, fact, falsehood) }
     }
+  }
 }
 
 pub type Setting = between_scenes | on_page | offstage
@@ -258,7 +261,7 @@ pub spec fn can_follow(known: Names, tags: [Tagged], at: Int) -> Bool {
 }
 
 // Nobody learns anything from a tag unless they're in the room at that line, and nobody at all
-// learns from a @lies, an @acts or a @narrates.
+// learns from an @acts, a @narrates or a @lies about a true fact.
 pub proof fn only_the_present_learn(
   known: Names,
   tags: [Tagged],
@@ -274,6 +277,8 @@ pub proof fn only_the_present_learn(
   spec cue = outlines(tags, tags.size)[index].cues[at]
   claim is_present(known, tags, cue.at, who)
   claim tags[cue.at].1 is :event(:witness(_) | :says(_, _) | :deduces(_), _, _)
+    or (tags[cue.at].1 is :event(:lies(_, _), _, _)
+      and story.is_false(story.scenes[index].events[at].fact))
 }
 
 // Each fact of each event tag that can be followed is in one of the scenes.

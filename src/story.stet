@@ -75,6 +75,12 @@ pub fn Story.missing_clues(self, fact: Fact, has: fn(Fact) -> Bool) -> List<Fact
     result == [fact]
   }
 
+  // Of ways that lack as many, it takes the first.
+  claim if @deductions.get(fact) is some(all)
+      and all.min_by(clues => clues.count(clue => not has(clue))) is some(first) {
+    result == first.filter(clue => not has(clue))
+  }
+
   ways = @deductions.get(fact) else return [fact]
   nearest = ways.min_by(clues => clues.count(clue => not has(clue))) else return [fact]
   nearest.filter(clue => not has(clue))

@@ -56,3 +56,18 @@ spec fn are_lessons(
     }
   }
 }
+
+proof fn same_beliefs(story: Story, scene: Scene, done: Int, minds: Minds) {
+  require is_up_to(story, scene, done, minds)
+  claim every who: Character {
+    every fact: Fact {
+      minds.sees_through(story, who, fact) == knowing.sees_through(story, scene, done, who, fact)
+    }
+  }
+
+  claim every who: Character {
+    every fact: Fact {
+      minds.holds(story, who, fact) == knowing.holds(story, scene, done, who, fact)
+    }
+  }
+}
