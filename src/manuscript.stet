@@ -2,6 +2,7 @@
 part proofs/manuscript
 
 import unicode
+import ./deceit
 import ./names { Names }
 import ./staging
 import ./story { Action, Character, Clues, Event, Fact, Place, Refuters, Scene, Story }
@@ -55,6 +56,8 @@ pub fn read(files: [File]) -> Book {
     declare_names(all) returns declared and identical(result.names, declared.names)
   }
 
+  claim if succeeds { deceit.keeps_facts_apart(result.story) }
+
   tagged = find_tags(files)
 
   // Names are declared for the whole book, so that moving a chapter can't undeclare one.
@@ -63,6 +66,7 @@ pub fn read(files: [File]) -> Book {
   book.story.refuters = find_refuters(book.names, tagged)
   refuse_any(unrefuted_falsehoods(book.story.refuters, tagged))
   refuse_any(undeclared_deductions(book.story))
+  proof facts_stay_apart(book.names, tagged, book.story)
   book
 }
 
