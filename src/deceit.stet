@@ -122,24 +122,9 @@ pub proof fn characters_owe_no_fact(
       characters_owe_no_fact(story, cut, index, done - 1, who, clue)
     }
 
-    one_more_event(story, scene.events, done - 1)
     prove knowing.has_clues(story, scene, done - 1, who, fact)
       == knowing.has_clues(cut, cut.scenes[index], before, who, fact)
   }
-}
-
-proof fn one_more_event(story: Story, events: [Event], at: Int) {
-  require 0 <= at < events.size
-
-  spec before = about_facts(story, events[..at]).size
-  claim if story.is_false(events[at].fact) {
-    about_facts(story, events[..at + 1]).size == before
-  } else {
-    about_facts(story, events[..at + 1]).size == before + 1
-      and about_facts(story, events).get(before) == events[at]
-  }
-
-  prove events == events[..at + 1] + events[at + 1..]
 }
 
 // No falsehood supplies a fact to the reader. Even someone who is handed every falsehood, and only
@@ -156,8 +141,6 @@ pub proof fn the_reader_owes_no_fact(story: Story, at: Int, facts: Set<Fact>, fa
   }
 
   claim if fairness.is_within_reach(story, at, fact) { facts.has(fact) }
-
-  prove fairness.is_full_reading(story, at, facts)
 }
 
 spec fn follows_from_truths(story: Story, facts: Set<Fact>, fact: Fact) -> Bool {

@@ -152,8 +152,6 @@ fn outcome_of(story: Story, scene: Scene, at: Size, minds: Minds) -> Outcome {
     none
   }
 
-  prove stale?.falsehood == knowing.stale_belief(story, scene, at)
-  prove every who: Character { learners.has(who) == knowing.learns(story, scene, at, who) }
   Outcome { learners, missing, stale }
 }
 

@@ -218,7 +218,6 @@ fn find_refuters(known: Names, tagged: [Tagged]) -> Refuters {
   }
 
   for at, (place, tag) in tagged {
-    invariant staging.are_falsehoods(tagged, refuters)
     invariant mistakes.is_empty()
       == every done in 0..at { staging.keeps_truth_apart(known, tagged, tagged[done].1) }
     invariant if mistakes.is_empty() { staging.are_refuters(known, tagged, at, refuters) }

@@ -74,7 +74,6 @@ proof fn facts_stay_apart(known: Names, tagged: [Tagged], story: Story) {
     }
   } by {
     positions = staging.deductions_of(known, tagged, tagged.size, fact)
-    prove staging.are_ways(known, tagged, positions, story.deductions.get(fact))
     prove staging.is_way(known, tagged, positions[nth], clues)
     prove staging.keeps_truth_apart(known, tagged, tagged[positions[nth]].1)
   }
