@@ -15,7 +15,7 @@
    that they've seen through or without its clues, or lies about one that they haven't seen through.
    Nobody else is.
 5. A revelation is reported exactly when the reader can't work it out from earlier pages, leaving
-   aside clues that only the revealer has told them, in that scene. A falsehood is never one.
+   aside clues that only the revealer has told them, in that scene. A falsehood isn't a revelation.
 6. A clue that the reader is shown is reported if it leads to no conclusion but itself, and refutes
    no falsehood that the reader is shown.
 7. A line that begins with @ is never skipped. If it can't be followed, the book gets no verdict.
@@ -68,10 +68,12 @@
 - If someone learns a fact in two simultaneous scenes, a note from `check` names the one that's
   printed first. `knows` and `trace` put such scenes in the order of their files' names.
 - `trace` may call a fact new to someone in each of two simultaneous scenes.
-- `knows` lists a lie only if the character heard it, and only while they don't know the truth.
+- `knows` lists a lie about a fact only if the character heard it, and only while they don't know
+  the truth.
 - If several files are named twice, only the first repeat is reported, before any file is read.
 - A stale belief's note names a refuting fact that they know in that scene, and not one from a
-  simultaneous scene alone. Of those learned at the same time, it takes the one that's printed first.
+  simultaneous scene alone. Of those learned at the same time, it takes the one that's printed
+  first.
 - Someone may come to believe a falsehood in one scene and see through it in a simultaneous one.
   `trace` then lists them as believing it until that other scene's line.
 - A falsehood is only exposed by a refuting fact that's shown. It isn't enough that the reader could
@@ -80,4 +82,4 @@
   falsehood, and such a `@says` or `@deduces` still uses its clues.
 - A clue isn't used just because it leads to a fact that refutes a falsehood. Someone has to deduce
   that fact, or say it on the page.
-- Where a fact or a falsehood would do, an undeclared name gets "no @fact or @clue declares".
+- An undeclared falsehood gets the same error as an undeclared fact, "no @fact or @clue declares".

@@ -6,17 +6,19 @@ order, so flashbacks work. It reports:
 
 - **premature knowledge:** someone says, lies about or acts on a fact before they know it, or
   deduces one without its clues.
+- **stale beliefs:** someone relies on a false story that they've already seen through.
 - **unfair revelations:** a fact is deduced on the page, or a fact that has a `@deduction` is first
   said there, and the earlier pages aren't enough for the reader to work it out. A `@clue` doesn't
   count if the reader has only heard it from whoever makes the revelation, in that same scene.
 - **unused clues:** the reader is shown a clue that leads to nothing else that anyone deduces, or
-  says on the page.
+  says on the page, and that refutes no falsehood that the reader is shown.
+- **unexposed falsehoods:** the reader is shown a false story, and never a fact that refutes it.
 
 ## Running it
 Build it with `stet build -o tmp/whoknew`. Give each command the book's files in page order.
 Take care with `ch*.md`, which puts ch10.md before ch2.md. A file that's named twice is refused, but
 names are compared just as they're spelled, so with `ch1.md ./ch1.md` it's still read twice.
-The story in example/ has one problem of each kind:
+The story in example/ has three problems:
 
     $ cd example
     $ ../tmp/whoknew check cast.md ch1.md ch2.md
@@ -28,7 +30,7 @@ The story in example/ has one problem of each kind:
     3 problems in 4 scenes.
 
 Three more commands list what a character knows (at the end, or with `--at` once the scenes at that
-time are over), all that happens to one fact, and what the reader is shown:
+time are over), all that happens to one fact or falsehood, and what the reader is shown:
 
     $ ../tmp/whoknew knows Vera cast.md ch1.md ch2.md --at "1931-10-04 12:00"
     $ ../tmp/whoknew trace "wet boots" cast.md ch1.md ch2.md
@@ -54,6 +56,8 @@ Declarations can go anywhere, in any file:
 | `@clue wet boots: Ash's boots were wet` | Declares a fact that has to be used. The description is optional. |
 | `@fact ash did it: Ash killed him` | Declares any other fact, such as a solution or a red herring. |
 | `@deduction ash did it: wet boots, new will` | It takes all of these to deduce the fact. Repeat the tag for another way to do so. |
+| `@falsehood on the train: Ash caught the 9.15` | Declares something untrue. It's named, described and listed like a fact, and can't share a fact's name. |
+| `@refutes no trains: on the train, cora did it` | This one fact or clue disproves each falsehood listed. Every falsehood needs at least one. |
 
 A scene runs to the next scene, Markdown heading or break, or to the end of its file. A break is a
 line of only three or more of the same mark, `*`, `-` or `_`, spaced or not, such as `* * *`. A
@@ -70,13 +74,13 @@ fact can take a list.
 | `@present Vera, Ash` and `@leaves Ash` | These people are here from this line on, or no longer are. |
 | `@witness wet boots` | Everyone present learns it. With `@witness Vera: wet boots`, only Vera does. |
 | `@says Vera: wet boots` | Everyone else present learns it. With `@says Vera to Ash: …`, only Ash does. |
-| `@lies Ash: wet boots` | Ash knows it and lies about it, so nobody learns it. It takes `to` as well. |
+| `@lies Ash: wet boots` | Ash knows it and lies about it, so nobody learns it. It takes `to` as well. To follow what he says in its place, see "False stories". |
 | `@deduces Vera: ash did it` | Vera learns it, if she knows the clues. Nobody else does until she says it. |
 | `@acts Ash: new will` | Ash behaves as if he knows it, so he has to. Nobody learns it. |
 | `@narrates new will` | Only the reader learns it. |
 | `@hidden witness Vera: new will` | It happens, but is kept from the reader. It also goes before `says`, `lies`, `deduces` and `acts`. |
 
-The reader is shown whatever is witnessed, said, deduced or narrated on the page.
+The reader is shown any fact that's witnessed, said, deduced or narrated on the page.
 
 A detective can't pull a clue out of her pocket as she explains. If only her own `@says` in that
 scene has shown a `@clue`, it doesn't count for what she reveals there. It does once it's witnessed,
@@ -89,38 +93,85 @@ A narrated solution isn't judged, and nor is a witnessed one. If you want it jud
 A whole scene counts as happening at its time, so split a long one if another cuts into it. Scenes
 with the same time are simultaneous, and neither can use what's learned in the other.
 
+## False stories
+Someone **sees through** a falsehood once they know any fact that refutes it, even before they hear
+it. Unless they have, they **believe** it from when they witness it (it's staged), hear it by
+`@says` or `@lies`, or deduce it from what they know and believe. They believe even a speaker who's
+reported. Only seeing through it ends a belief, even one that was deduced from another falsehood.
+
+A `@deduction` of a falsehood, such as a false solution, may use facts and falsehoods. A book is
+refused if it narrates a falsehood, has a `@deduction` of a fact or a clue from one, or has the
+wrong kind of name on either side of a `@refutes`.
+
+| Tag, for a falsehood | What `check` asks |
+|-|-|
+| `@says` and `@acts` | They believe it. It's stale if they've seen through it, and otherwise premature if they don't. |
+| `@lies` | They've seen through it, or else it's premature. |
+| `@deduces` | They know or believe its clues. It's stale if they've seen through it, or through a falsehood in the way that lacks the fewest, which counts as lacking. Then it gives them nothing. |
+
+    ch2.md:6: stale belief: Dunn relies on "on the train" at 1934-03-03 14:00, knowing it's false
+      Dunn learns "no trains" at ch2.md:3, at 1934-03-03 12:00
+
+The reader is shown a falsehood that's witnessed, said, lied or deduced on the page, and some page,
+earlier or later, has to show a fact that refutes it. A falsehood is never an unfair revelation.
+Deducing it, or saying it on the page, uses its clues as for a fact.
+
+`knows` and `reader` count only facts, and list falsehoods after them: those that the character
+still believes at that time, or those that the reader is shown. `trace` marks who comes to believe a
+falsehood with `new to`, and ends by saying how long each of them believes it.
+
 ## What's proved, and what's tested
 Most proofs start from a book's list of tags. They hold for every book, in any run that finishes.
 
 **What the tags mean** (defined in src/staging.stet)
 - If a line begins with `@`, its tag is in the list or the book is refused.
-- A book that's accepted has just the names, clues and deductions that it declares, and just the
-  scenes and events that its tags describe, in their order and hidden as they say.
+- A book that's accepted has just the names, clues, falsehoods, deductions and refutations that it
+  declares, and just the scenes and events that its tags describe, in their order and hidden as they
+  say.
 - Someone is present from their `@present` until their `@leaves` or the end of the scene. An event
   reaches everyone in its list, or with no list, everyone present but the speaker. Nobody learns
   anything while they're out of the room.
 - A book is refused for an undeclared name, someone who's absent, a scene's tag outside any scene,
   a speaker as their own listener, a fact as its own clue, a `@witness` with nobody present, or
   `@narrates` offstage. The pass that looks for these refuses nothing else.
+- A book is refused for a narrated falsehood, a fact that's deduced from one, or a `@refutes` with
+  an undeclared name or the wrong kind. That pass refuses nothing else either. In a book that's
+  accepted, something refutes every falsehood.
 
 **Who knows what** (src/knowing.stet)
 - A character learns a fact exactly when they first witness it, are told it, or make a declared
   deduction from what they already know. Someone who only hears lies about it never knows it.
-- Putting the same scenes and deductions in another order never changes what anyone knows. Start
-  each chapter with its own `@scene`, so that moving it moves only whole scenes.
-- `knows` finds exactly the facts that someone knows by the time given, and exactly the lies that
-  they've heard by then about the other facts.
+- A character comes to believe a falsehood exactly when they first witness it, hear it, or deduce it
+  from what they know and believe, without having seen through it. They believe it until they do.
+- Putting the same scenes, deductions and refutations in another order never changes what anyone
+  knows or believes. Start each chapter with its own `@scene`, so that moving it moves only whole
+  scenes.
+- `knows` finds exactly the facts that someone knows by the time given, the falsehoods that they
+  believe then, and the lies that they've heard by then about the other facts.
+
+**What a falsehood can't do** (src/deceit.stet)
+- Nobody believes one unless they witnessed, heard or deduced it earlier in that scene or at an
+  earlier time, and nobody believes one while they know a fact that refutes it.
+- It never supplies a fact. Everyone would know the same facts at each point if every falsehood were
+  cut from the book, and no deduction that uses one puts a fact within the reader's reach.
 
 **What `check` reports** (src/verdict.stet and src/fairness.stet)
 - It finds each problem once, in page order, with the right kind and line, and finds nothing else.
   Each gets a line in the report, and the report's exit code is 1 if there are any, and otherwise 0.
-- An event is premature exactly when its actor lacks the knowledge for it.
-- A revelation is unfair exactly when no declared way to deduce it is open to the reader, from what
-  earlier pages showed and all that follows from that, leaving aside clues that only the revealer
-  has said, in that scene. A lie shows the reader nothing. It's never unfair if each clue of some
-  way was witnessed earlier on the page, or shown in a scene that's printed earlier.
+- An event is stale exactly when its actor says, acts on or deduces a falsehood that they've seen
+  through, or makes a deduction and has seen through a clue of the first way that lacks the fewest.
+  The falsehood that's found is the event's own, or else the first such clue.
+- Any other event is premature exactly when its actor lacks the knowledge or the belief for it, or
+  lies about a falsehood without having seen through it.
+- A revelation of a fact is unfair exactly when no declared way to deduce it is open to the reader,
+  from what earlier pages showed and all that follows from that, leaving aside clues that only the
+  revealer has said, in that scene. A lie shows the reader no fact. It's never unfair if each clue
+  of some way was witnessed earlier on the page, or shown in a scene that's printed earlier.
 - A clue that the reader is shown is unused exactly when no chain of declared deductions leads from
-  it to another fact that is deduced, or said on the page.
+  it to another fact or a falsehood that is deduced, or said on the page, and it refutes no
+  falsehood that the reader is shown.
+- A falsehood that the reader is shown is unexposed exactly when no page shows a fact that refutes
+  it.
 - The clues that a character or the reader is found to lack are those of a way that lacks the
   fewest. The lines looked up for the notes are where each fact is first learned or first shown.
   A clue that the reader lacks is marked as the revealer's word exactly when it was shown earlier.
@@ -138,12 +189,13 @@ Most proofs start from a book's list of tags. They hold for every book, in any r
 - Refusing a malformed tag, a time that needs its am or pm, a `@deduces` with no `@deduction`, and a
   name that's declared twice or has "to" in it, and that these checks refuse nothing else.
 - All wording and layout, including putting the right clues and lines into a finding's message, the
-  order of what `knows` lists, and how ties are broken.
-- What `trace` and `reader` pick from the proved results.
+  order of what `knows` lists, and how other ties are broken. So is which refuting facts a note
+  names, and in what order.
+- What `trace` and `reader` pick from the proved results, including where each belief ends.
 - The rest of the command line, reading the files, and printing a report and exiting with its code.
 
 The tests compare every line of all four commands' reports with a plain model (src/model.tests), on
-random manuscripts that use every form of tag, in shuffled files. They also try each kind of
-refusal, run each command on a book of 5,000 scenes, and check a scene with 2,000 revelations. No
-rule is left to a check at run time. That the program never crashes or hangs isn't proved, and is
-tested on damaged manuscripts.
+random manuscripts that use every form of tag, in shuffled files, with and without falsehoods. They
+also try each kind of refusal, run each command on two books of 5,000 scenes, one of facts and one
+of falsehoods, and check a scene with 2,000 revelations. No rule is left to a check at run time.
+That the program never crashes or hangs isn't proved, and is tested on damaged manuscripts.
