@@ -1,15 +1,16 @@
 # Notes
 
 ## Open questions about the spec
-- A premature lie's notes name the refuting facts "in declared order". Is that the order of the
-  `@refutes` tags, or of the facts' own `@fact` and `@clue` tags? For now it's the `@refutes` tags'.
+- May a chapter's first scene be timed by a gap? The ticket counts a gap from "the scene before it
+  in the book". But then moving a chapter would change what people know, with no time retyped, which
+  rule 3 forbids. So for now it's refused, in the first scene of a file or after any heading.
 
 ## Rules that must always hold
 1. A character learns a fact only by witnessing it, being told it, or making a declared deduction
    from things that they already know.
 2. Hearing a lie never supplies the truth, to a character or to the reader.
 3. Reordering chapters without changing story times never changes what any character knows or
-   believes.
+   believes. So a gap never counts from a scene in another file, or from one above a heading.
 4. Whoever says, lies about or acts on a fact too early is reported, and so is whoever deduces one
    without its clues. So is whoever says or acts on a falsehood that they don't believe, deduces one
    that they've seen through or without its clues, or lies about one that they haven't seen through.
@@ -23,6 +24,9 @@
 9. Nobody believes a falsehood that never reached them, or while they know a fact that refutes it.
 10. No falsehood ever supplies a fact, to a character or the reader.
 11. A falsehood that the reader is shown is reported unless some page shows a fact that refutes it.
+12. A book that's accepted gets the same answers as it would with every gap written out as its full
+    time.
+13. Gaps make no difference to the reports on a book that has none.
 
 ## Other rules that a user would notice
 - A listener learns even from someone who couldn't have known, so the slip is reported once, at the
@@ -83,3 +87,7 @@
 - A clue isn't used just because it leads to a fact that refutes a falsehood. Someone has to deduce
   that fact, or say it on the page.
 - An undeclared falsehood gets the same error as an undeclared fact, "no @fact or @clue declares".
+- A premature lie's notes name the refuting facts in the order of their `@refutes` tags.
+- A gap's title is refused if its first word is a part even with punctuation after it, as in
+  `+1h 30m, the hall`, or is several parts, as in `+1d 2h30m`. `£5m` and `3D` aren't parts.
+- When a gap is refused, the gaps that count from it aren't reported as well.
