@@ -6,6 +6,7 @@ import ./deceit
 import ./names { Names }
 import ./staging
 import ./story { Action, Character, Clues, Event, Fact, Place, Refuters, Scene, Story }
+import ./story_time { StoryTime }
 import ./tags { Deed, Tag, Tagged }
 
 pub data File { name: Text, text: Text }
@@ -58,7 +59,7 @@ pub fn read(files: [File]) -> Book {
 
   claim if succeeds { deceit.keeps_facts_apart(result.story) }
 
-  tagged = find_tags(files)
+  tagged = write_out_gaps(find_tags(files))
 
   // Names are declared for the whole book, so that moving a chapter can't undeclare one.
   var book = declare_names(tagged)
@@ -132,6 +133,40 @@ fn tags_on(file: Text, lines: [Line], edit mistakes: List<Mistake>) -> List<Tagg
   found.push((Place { file, line: lines.last()?.number else 0 }, :end_of_file))
   found
 }
+
+// What the next gap would count from.
+type Start = no_scene | scene(StoryTime) | refused_gap
+
+// Gives each scene that's timed by a gap its full time, so that no later pass sees a gap.
+fn write_out_gaps(take tagged: List<Tagged>) -> List<Tagged> {
+  var start = Start.no_scene, mistakes = List<Mistake>()
+  for at in 0..tagged.size {
+    (place, tag) = tagged[at]
+    match tag {
+      // A chapter has to keep its times wherever it's moved, so no gap reaches back out of one.
+      :heading | :end_of_file => start = :no_scene
+      :scene(time, _) => start = :scene(time)
+      :scene_after(gap, is_offstage) => match start {
+        :scene(before) if gap.after(before) is some(time) => {
+          tagged[at].1 = :scene(time, is_offstage)
+          start = :scene(time)
+        }
+        :refused_gap => {}
+        else => {
+          message = if start is :no_scene { no_scene_before } else { tags.gap_too_long }
+          mistakes.push(Mistake { place, message })
+          start = :refused_gap
+        }
+      }
+      else => {}
+    }
+  }
+
+  refuse_any(mistakes)
+  tagged
+}
+
+const no_scene_before = "this gap has no scene to count from. The first scene in a file or after a heading needs its full time"
 
 fn declare_names(tagged: [Tagged]) -> Book {
   claim if succeeds {
@@ -379,6 +414,7 @@ fn add_tag(edit story: Story, edit stage: Stage?, known: Names, tagged: [Tagged]
       story.scenes.push(Scene { time, events: [] })
       stage = Stage { is_offstage }
     }
+    :scene_after(_, _) => panic("every gap has been written out")
     :present(people) => {
       edit open = stage else fail Misplaced.outside_scene
       open.admit(known, people)

@@ -193,6 +193,61 @@ test "a broken scene tag is reported once, and not at each of its events" {
     == ["ch1:1: expected @scene YYYY-MM-DD HH:MM [TITLE]"]
 }
 
+fn times(texts: [Str]) -> List<Text> {
+  read_chapters(texts).story.scenes.map(scene => "{scene.time}")
+}
+
+test "a gap counts from the scene that's printed before it, whatever kind that is" {
+  text = opening + """
+    @offstage +10m
+    @scene +0m
+    @scene 1931-10-01 09:00 A flashback
+    @scene +1d
+    """
+  expect times([text]) == [
+    "1931-10-03 21:00", "1931-10-03 21:10", "1931-10-03 21:10", "1931-10-01 09:00",
+    "1931-10-02 09:00",
+  ]
+}
+
+test "prose, a break or a declaration before a gap makes no difference" {
+  between = each("Rain.", "* * *", "Rain.\n* * *", "Rain.\n\n---", "___\n___", "@fact will")
+  expect times(["{opening}{between}\n@scene +10m"]) == ["1931-10-03 21:00", "1931-10-03 21:10"]
+}
+
+test "a scene that's timed by a gap starts empty, and may be offstage" {
+  expect mistakes([opening + "@scene +1m\n@acts Ann: boots"]) == ["ch1:4: Ann isn't present"]
+  text = opening + "@offstage +1m\n@present Ann\n@witness boots\n@scene +1m\n@narrates boots"
+  expect events(text).map(event => event.is_hidden) == [true, false]
+}
+
+test "a gap can't count from another chapter, which may be moved" {
+  expect mistakes(["@scene +10m"]) == ["ch1:1: {no_scene_before}"]
+  expect mistakes([opening, "@offstage +10m"]) == ["ch2:1: {no_scene_before}"]
+  heading = each("# Two\n", "\n### Two", "Two\n===", "Two\n---")
+  expect mistakes(["{opening}{heading}\n@scene +10m"]) == ["ch1:5: {no_scene_before}"]
+}
+
+test "a refused gap is reported once, and not at its events or the gaps that count from it" {
+  text = """
+    @scene +1m
+    @present Ann
+    @scene +1m
+    @scene 9999-12-31 23:59
+    @scene +1m
+    @scene +1m
+    # Two
+    @scene +1m
+    """
+  expect mistakes([text])
+    == ["ch1:1: {no_scene_before}", "ch1:5: {tags.gap_too_long}", "ch1:8: {no_scene_before}"]
+}
+
+test "a gap is too long however many digits it has" {
+  gap = "+{"9".repeat(each(10..=25))}{each("d", "h", "m")}"
+  expect mistakes(["{opening}@scene {gap}"]) == ["ch1:3: {tags.gap_too_long}"]
+}
+
 test "a name is declared once, and can't be mistaken for a speaker and a listener" {
   expect mistakes(["@fact Boots"]) == ["cast:4: \"boots\" is already declared, at ch1:1"]
   expect mistakes(["@character Maid {each("to", "To", "TO")} Ann"])

@@ -256,7 +256,8 @@ pub spec fn can_follow(known: Names, tags: [Tagged], at: Int) -> Bool {
       and is_possible(known, tags, at, deed)
       and every name in facts { known.find_fact(name) is not none }
     :heading | :scene_break | :end_of_file | :character(_) | :fact(_, _, _) | :scene(_, _) => true
-    :refutes(_, _) => true  // `keeps_truth_apart` covers its names.
+    :scene_after(_, _) => false  // Its gap has to be written out first.
+    :refutes(_, _) => true       // `keeps_truth_apart` covers its names.
   }
 }
 

@@ -1,5 +1,6 @@
 // Reads one line of a manuscript. Names aren't looked up here.
 import unicode
+import ./gaps { Gap }
 import ./story { Place }
 import ./story_time { StoryTime }
 
@@ -12,6 +13,7 @@ pub type Tag =
   | deduction(fact: Text, clues: List<Text>)
   | refutes(fact: Text, falsehoods: List<Text>)
   | scene(time: StoryTime, is_offstage: Bool)
+  | scene_after(gap: Gap, is_offstage: Bool)  // It becomes a `scene` once its time is worked out.
   | present(names: List<Text>)
   | leaves(names: List<Text>)
   | event(deed: Deed, facts: List<Text>, is_hidden: Bool)
@@ -50,6 +52,8 @@ table Keyword | form: Str {
 }
 
 pub data BadTag { message: Text }
+
+pub const gap_too_long = "this gap would pass 9999-12-31 23:59"
 
 // Returns none for prose.
 pub fn parse(line: Str) -> Tag? {
@@ -148,6 +152,8 @@ fn parse_body(keyword: Keyword, body: Str) -> Tag? {
     :falsehood => declaration(:falsehood, head, tail)
     :deduction => :deduction(try name(head), try names(try tail))
     :refutes => :refutes(try name(head), try names(try tail))
+    :scene | :offstage if body.starts_with("+") =>
+      :scene_after(leading_gap(body), keyword == :offstage)
     :scene | :offstage => :scene(try leading_time(body), keyword == :offstage)
     :present => :present(try names(body))
     :leaves => :leaves(try names(body))
@@ -172,6 +178,14 @@ fn declaration(kind: FactKind, head: Str, description: Str?) -> Tag? {
 }
 
 fn event(deed: Deed, facts: Str) -> Tag? { :event(deed, try names(facts), false) }
+
+fn leading_gap(body: Str) -> Gap {
+  (word, _) = body.cut(' ')
+  parsed = gaps.parse(word) catch _ { fail BadTag { message: gap_too_long } }
+  parsed else fail BadTag {
+    message: "expected a gap such as +10m or +1d2h30m, with d, h and m in that order and no spaces",
+  }
+}
 
 fn leading_time(body: Str) -> StoryTime? {
   words = body.split(' ').list()

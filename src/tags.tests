@@ -25,6 +25,17 @@ test "scenes" {
   expect parse("@leaves Bob") == :leaves(["Bob"])
 }
 
+test "a scene may be timed by a gap, and then its title may begin with am or pm" {
+  keyword = each("scene", "offstage")
+  title = each("", " The hall: later", " PM results", " am", " p.m.")
+  expect parse("@{keyword} +1d2h30m{title}") == :scene_after(Gap(1590), keyword == "offstage")
+}
+
+test "a malformed gap is refused" {
+  gap = each("+10", "+m", "+30m1h", "-10m", "10m", "+", "+ 10m", "+10M", "+10m:")
+  expect parse("@{each("scene", "offstage")} {gap}{each("", " The hall")}") fails BadTag { .. }
+}
+
 test "a time on the 12-hour clock is read as it's meant, or else refused" {
   hour = each(0..24)
   mark = each("Xm", "XM", "x.m.", "X.M.", "x.m", "x. m.", "(xm)", "XM,", "xm:")
