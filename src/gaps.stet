@@ -30,6 +30,9 @@ pub fn parse(word: Str) -> Gap? {
   Gap(total)
 }
 
+// It would be a gap if it had a + before it.
+pub fn is_parts(text: Str) -> Bool { parts(text) is not none }
+
 // Returns none unless the text is one or more parts, in order.
 fn parts(text: Str) -> List<Part>? {
   var found = List<Part>(), rest = text

@@ -669,6 +669,23 @@ test "a malformed gap is refused at its line" with scenarios {
   )
 }
 
+test "+1h 30m isn't taken for an hour and a title" with scenarios {
+  one = """
+    @scene 1934-03-03 09:00
+    @present Hale
+    @witness body
+    @scene +1h 30 Acacia Road
+    @scene +1h 30m The hall
+    """
+  with_inquest(
+    one,
+    () => expect_refusal(
+      "check cast.md ch1.md",
+      "ch1.md:5: error: write a gap with no spaces, as in +1h30m. If that's the title, reword it",
+    ),
+  )
+}
+
 test "a gap can't pass the end of 9999" with scenarios {
   with_inquest("@scene 9999-12-31 23:00\n@scene +59m\n@scene +1m\n", () => {
     expect_refusal("reader cast.md ch1.md", "ch1.md:3: error: this gap would pass 9999-12-31 23:59")

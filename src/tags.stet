@@ -180,11 +180,23 @@ fn declaration(kind: FactKind, head: Str, description: Str?) -> Tag? {
 fn event(deed: Deed, facts: Str) -> Tag? { :event(deed, try names(facts), false) }
 
 fn leading_gap(body: Str) -> Gap {
-  (word, _) = body.cut(' ')
-  parsed = gaps.parse(word) catch _ { fail BadTag { message: gap_too_long } }
+  words = body.split(' ').list()
+  if words.get(1) is some(first) and is_stray_part(first) {
+    fail BadTag {
+      message: "write a gap with no spaces, as in +1h30m. If that's the title, reword it",
+    }
+  }
+
+  parsed = gaps.parse(words[0]) catch _ { fail BadTag { message: gap_too_long } }
   parsed else fail BadTag {
     message: "expected a gap such as +10m or +1d2h30m, with d, h and m in that order and no spaces",
   }
+}
+
+// As a title's first word, this was probably meant to belong to the gap before it.
+fn is_stray_part(word: Str) -> Bool {
+  (bare, _) = unicode.split_suffix_where(word, unicode.is_punctuation_or_symbol)
+  gaps.is_parts(bare)
 }
 
 fn leading_time(body: Str) -> StoryTime? {

@@ -31,6 +31,19 @@ test "a scene may be timed by a gap, and then its title may begin with am or pm"
   expect parse("@{keyword} +1d2h30m{title}") == :scene_after(Gap(1590), keyword == "offstage")
 }
 
+test "a gap's title can't begin with what would be more of the gap" {
+  word = each("30m", "0m", "2h", "1d", "{"9".repeat(30)}m", "2h30m", "30m,", "30m:", "30m.")
+  expect parse(
+    "@{each("scene", "offstage")} +1d{each(" ", "\t\u{a0}")}{word}{each("", " Hall")}"
+  ) fails BadTag { .. }
+}
+
+test "a title that only looks like a part is accepted" {
+  title = each("30 Acacia Road", "30M", "3D", "m", "30min", "221b", "£5m ransom", "After 30m")
+  expect parse("@scene +1h {title}") == :scene_after(Gap(60), false)
+  expect parse("@scene 1931-10-03 21:00 30m later") is some(:scene(_, false))
+}
+
 test "a malformed gap is refused" {
   gap = each("+10", "+m", "+30m1h", "-10m", "10m", "+", "+ 10m", "+10M", "+10m:")
   expect parse("@{each("scene", "offstage")} {gap}{each("", " The hall")}") fails BadTag { .. }
