@@ -215,6 +215,11 @@ test "prose, a break or a declaration before a gap makes no difference" {
   expect times(["{opening}{between}\n@scene +10m"]) == ["1931-10-03 21:00", "1931-10-03 21:10"]
 }
 
+test "a row under a break isn't a heading, so a gap counts across both" {
+  rows = "{each("* * *", "---", "___")}\n{each("---", "===")}"
+  expect times(["{opening}{rows}\n@scene +10m"]) == ["1931-10-03 21:00", "1931-10-03 21:10"]
+}
+
 test "a scene that's timed by a gap starts empty, and may be offstage" {
   expect mistakes([opening + "@scene +1m\n@acts Ann: boots"]) == ["ch1:4: Ann isn't present"]
   text = opening + "@offstage +1m\n@present Ann\n@witness boots\n@scene +1m\n@narrates boots"

@@ -127,7 +127,8 @@ pub fn underlines(line: Str, above: Str) -> Bool {
   marks = unicode.trim_where(line, is_invisible)
   title = unicode.trim_where(above, is_invisible)
   is_row = marks.bytes.all(mark => mark == '=') or marks.bytes.all(mark => mark == '-')
-  is_row and not marks.is_empty() and not title.is_empty() and not title.starts_with("@")
+  is_prose = not title.is_empty() and not title.starts_with("@") and not is_scene_break(title)
+  is_row and not marks.is_empty() and is_prose
 }
 
 fn keyword_of(word: Str) -> Keyword? { Keyword.from_name(word.lower_ascii()) }
