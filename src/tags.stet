@@ -153,7 +153,7 @@ fn parse_body(keyword: Keyword, body: Str) -> Tag? {
     :falsehood => declaration(:falsehood, head, tail)
     :deduction => :deduction(try name(head), try names(try tail))
     :refutes => :refutes(try name(head), try names(try tail))
-    :scene | :offstage if body.starts_with("+") =>
+    :scene | :offstage if is_meant_as_gap(body) =>
       :scene_after(leading_gap(body), keyword == :offstage)
     :scene | :offstage => :scene(try leading_time(body), keyword == :offstage)
     :present => :present(try names(body))
@@ -179,6 +179,11 @@ fn declaration(kind: FactKind, head: Str, description: Str?) -> Tag? {
 }
 
 fn event(deed: Deed, facts: Str) -> Tag? { :event(deed, try names(facts), false) }
+
+fn is_meant_as_gap(body: Str) -> Bool {
+  (word, _) = body.cut(' ')
+  word.starts_with("+") or (word.strip_prefix("-") is some(rest) and gaps.is_parts(rest))
+}
 
 fn leading_gap(body: Str) -> Gap {
   words = body.split(' ').list()

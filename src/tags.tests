@@ -44,6 +44,16 @@ test "a title that only looks like a part is accepted" {
   expect parse("@scene 1931-10-03 21:00 30m later") is some(:scene(_, false))
 }
 
+test "a gap that counts backward is refused as a gap, and a bad date as a date" {
+  expect parse("@scene -10m The hall") fails BadTag {
+    message: "expected a gap such as +10m or +1d2h30m, with d, h and m in that order and no spaces",
+  }
+
+  expect parse("@scene -0044-03-15 12:00") fails BadTag {
+    message: "expected @scene YYYY-MM-DD HH:MM [TITLE]",
+  }
+}
+
 test "a malformed gap is refused" {
   gap = each("+10", "+m", "+30m1h", "-10m", "10m", "+", "+ 10m", "+10M", "+10m:")
   expect parse("@{each("scene", "offstage")} {gap}{each("", " The hall")}") fails BadTag { .. }
