@@ -45,6 +45,7 @@ type Writer {
   undeclared: List<Declaration>,
   chapter: Chapter = Chapter { name: "" },
   present: List<Int> = [],
+  last_hour: Int? = none,  // That of the scene before, if a gap may count from it.
 }
 
 pub fn is_clue(fact: Int) -> Bool { fact % 2 == 0 and not is_false(fact) }
@@ -76,6 +77,7 @@ pub fn random_novel(edit rng: Rng, has_falsehoods: Bool) -> Novel {
   for index in 0..=last {
     line_ending: Text = ["\n", "\r\n", "\r"][rng.below(3)]
     writer.chapter = Chapter { name: "ch{index}", line_ending }
+    writer.last_hour = none
     for _ in 0..rng.below(4) { writer.write_scene() }
     while index == last and not writer.undeclared.is_empty() { writer.declare() }
     chapters.push(writer.chapter)
@@ -169,12 +171,27 @@ fn Writer.spell(edit self, letters: Str, numbers: [Int]) -> Text {
   numbers.map(number => "{Char(letters[@rng.below(2)])}{number}").join(", ")
 }
 
+// Gives a scene's time as a gap in half of the cases that allow one.
+fn Writer.spell_time(edit self, hour: Int) -> Text {
+  before = replace(edit @last_hour, hour) else return clock(hour)
+  if before > hour or @rng.chance(0.5) { return clock(hour) }
+  gap = hour - before
+  forms: List<Text> = ["+{gap}h", "+{gap * 60}m", "+0d{gap / 2}h{(gap - gap / 2) * 60}m"]
+  forms[@rng.below(forms.size)]
+}
+
 fn Writer.write_scene(edit self) {
-  if @rng.chance(0.3) { @write(["## Later", "* * *"][@rng.below(2)]) }
+  if @rng.chance(0.3) {
+    is_heading = @rng.chance(0.5)
+    @write(if is_heading { "## Later" } else { "* * *" })
+    if is_heading { @last_hour = none }
+  }
+
   hour = @rng.below(hours)
   is_offstage = @rng.chance(0.2)
   setting = if @rng.chance(0.5) { " The library: again" } else { "" }
-  @write("@{if is_offstage { "offstage" } else { "scene" }} {clock(hour)}{setting}")
+  time = @spell_time(hour)
+  @write("@{if is_offstage { "offstage" } else { "scene" }} {time}{setting}")
   @present.clear()
   var lines = List<Line>()
   for _ in 0..@rng.below(12) {
