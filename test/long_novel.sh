@@ -74,3 +74,39 @@ test "$(grep -c '  x[0-9]*$' out)" = 4998
 "$PROGRAM" trace x0 alibis.md > out
 grep -q '^P0 believes it until .*, at 4998-01-01 12:00\.$' out
 test "$(grep -c 'still believes it at the end' out)" = 49
+
+# A rumor passes along 5,000 scenes, each timed from the one before. Every report has to be the same
+# as for the book with its times written out. The last scene goes back to before the rumor began.
+mkdir gaps full
+for form in gaps full; do
+  awk -v form=$form 'BEGIN {
+    for (i = 0; i <= 5000; i++) print "@character P" i
+    print "@fact rumor\n@scene 1899-12-30 22:00\n@present P0\n@witness rumor"
+    split("31 28 31 30 31 30 31 31 30 31 30 31", days)
+    year = 1899; month = 12; day = 30; minute = 22 * 60
+    for (i = 1; i < 4999; i++) {
+      minute += (i % 40) * 1440 + (i % 30) * 60 + i % 101
+      for (; minute >= 1440; minute -= 1440) {
+        is_leap = year % 4 == 0 && (year % 100 != 0 || year % 400 == 0)
+        if (++day > days[month] + (month == 2 && is_leap)) { day = 1; month++ }
+        if (month > 12) { month = 1; year++ }
+      }
+      printf "* * *\n@%s ", i % 7 ? "scene" : "offstage"
+      if (form == "gaps") printf "+%dd%dh%dm\n", i % 40, i % 30, i % 101
+      else printf "%04d-%02d-%02d %02d:%02d\n", year, month, day, minute / 60, minute % 60
+      print "@present P" (i - 1) ", P" i "\n@says P" (i - 1) ": rumor"
+    }
+    print "@scene 1899-12-30 21:00\n@present P4998\n@acts P4998: rumor"
+  }' > $form/book.md
+
+  (
+    cd $form
+    "$PROGRAM" check book.md > check || test $? = 1
+    "$PROGRAM" knows P4998 book.md > knows
+    "$PROGRAM" trace rumor book.md > trace
+    "$PROGRAM" reader book.md > reader
+  )
+done
+
+for report in check knows trace reader; do cmp gaps/$report full/$report; done
+test "$(tail -n 1 gaps/check)" = "1 problem in 5,000 scenes."
