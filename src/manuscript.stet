@@ -52,9 +52,12 @@ pub spec fn is_book_of(tagged: [Tagged], book: Book) -> Bool {
 // that one slip isn't reported again at every tag that depends on it.
 pub fn read(files: [File]) -> Book {
   // A book with a tag that can't be read or followed gets no verdict.
-  claim if succeeds { find_tags(files) returns all and is_book_of(all, result) }
-  claim if succeeds and find_tags(files) returns all {
-    declare_names(all) returns declared and identical(result.names, declared.names)
+  claim if succeeds {
+    find_tags(files) returns all and write_out_gaps(all) returns timed and is_book_of(timed, result)
+  }
+
+  claim if succeeds and find_tags(files) returns all and write_out_gaps(all) returns timed {
+    declare_names(timed) returns declared and identical(result.names, declared.names)
   }
 
   claim if succeeds { deceit.keeps_facts_apart(result.story) }
@@ -69,6 +72,14 @@ pub fn read(files: [File]) -> Book {
   refuse_any(undeclared_deductions(book.story))
   proof facts_stay_apart(book.names, tagged, book.story)
   book
+}
+
+// A book that's accepted is the very same book as it would be with every gap written out.
+pub proof fn gaps_change_no_answer(files: [File], in_full: [File]) {
+  require find_tags(files) returns all
+    and find_tags(in_full) returns written
+    and staging.is_written_out(all, written)
+  claim if read(files) returns book { read(in_full) returns same and identical(book, same) }
 }
 
 fn refuse_any(take mistakes: List<Mistake>) {
@@ -139,8 +150,31 @@ type Start = no_scene | scene(StoryTime) | refused_gap
 
 // Gives each scene that's timed by a gap its full time, so that no later pass sees a gap.
 fn write_out_gaps(take tagged: List<Tagged>) -> List<Tagged> {
+  claim succeeds == staging.can_time(old tagged, (old tagged).size)
+  claim if succeeds { staging.is_written_out(old tagged, result) }
+
+  // A book without gaps is left just as it was.
+  claim if every (_, tag) in old tagged { tag is not :scene_after(_, _) } {
+    succeeds and identical(result, old tagged)
+  }
+
   var start = Start.no_scene, mistakes = List<Mistake>()
   for at in 0..tagged.size {
+    invariant tagged.size == (old tagged).size
+    invariant every later in at..tagged.size { identical(tagged[later], (old tagged)[later]) }
+    invariant mistakes.is_empty() == staging.can_time(old tagged, at)
+    invariant if mistakes.is_empty() {
+      every done in 0..at { staging.is_in_full(old tagged, done, tagged[done]) }
+    }
+
+    invariant if mistakes.is_empty() {
+      match start {
+        :no_scene => staging.clock(old tagged, at) is none
+        :scene(time) => staging.clock(old tagged, at) == Int(time)
+        :refused_gap => false
+      }
+    }
+
     (place, tag) = tagged[at]
     match tag {
       // A chapter has to keep its times wherever it's moved, so no gap reaches back out of one.

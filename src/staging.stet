@@ -111,6 +111,43 @@ pub spec fn are_refuters(known: Names, tags: [Tagged], done: Int, refuters: Refu
   }
 }
 
+// The time of the latest scene among the first `done` tags, in minutes since the start of year 0.
+// It's none until a chapter has had a scene with a full time.
+pub spec fn clock(tags: [Tagged], done: Int) -> Int? {
+  decreases max(done, 0)
+
+  (_, tag) = try tags.get(done - 1)
+  match tag {
+    :scene(time, _) => Int(time)
+    :scene_after(gap, _) => (try clock(tags, done - 1)) + Int(gap)
+    :heading | :end_of_file => none
+    else => clock(tags, done - 1)
+  }
+}
+
+// Each gap among the first `done` tags has a scene to count from, and ends before the year 10,000.
+pub spec fn can_time(tags: [Tagged], done: Int) -> Bool {
+  every at, (_, tag) in tags {
+    if at < done and tag is :scene_after(_, _) {
+      clock(tags, at + 1) is some(minutes) and minutes < 25 * 146_097 * 24 * 60  // 25 × 400 years
+    }
+  }
+}
+
+// This is the tag at this position, with its full time in place of any gap.
+pub spec fn is_in_full(tags: [Tagged], at: Int, written: Tagged) -> Bool {
+  (place, tag) = tags.get(at) else return false
+  :scene_after(_, is_offstage) = tag else return identical(written, tags[at])
+  written is (same_place, :scene(time, same_kind))
+    and identical(same_place, place)
+    and same_kind == is_offstage
+    and clock(tags, at + 1) == Int(time)
+}
+
+pub spec fn is_written_out(tags: [Tagged], written: [Tagged]) -> Bool {
+  written.size == tags.size and every at, tag in written { is_in_full(tags, at, tag) }
+}
+
 pub type Setting = between_scenes | on_page | offstage
 
 // Where the book is after its first `done` tags.
@@ -295,4 +332,19 @@ pub proof fn no_event_is_dropped(known: Names, tags: [Tagged], done: Int, cue: C
     last = outlines(tags, done - 1).size - 1
     prove outlines(tags, done)[last].cues[outlines(tags, done - 1)[last].cues.size + cue.nth] == cue
   }
+}
+
+// Moving a chapter never changes its times. They're what they would be if it were the whole book.
+pub proof fn chapter_keeps_its_times(
+  before: [Tagged],
+  chapter: [Tagged],
+  after: [Tagged],
+  done: Int,
+) {
+  require before.last() is none | some((_, :heading | :end_of_file))
+  require 0 <= done <= chapter.size
+  claim clock(before + chapter + after, before.size + done) == clock(chapter, done)
+  decreases done
+
+  if done > 0 { chapter_keeps_its_times(before, chapter, after, done - 1) }
 }
