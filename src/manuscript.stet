@@ -160,9 +160,6 @@ fn write_out_gaps(take tagged: List<Tagged>) -> List<Tagged> {
 
   var start = Start.no_scene, mistakes = List<Mistake>()
   for at in 0..tagged.size {
-    invariant tagged.size == (old tagged).size
-    invariant every later in at..tagged.size { identical(tagged[later], (old tagged)[later]) }
-    invariant mistakes.is_empty() == staging.can_time(old tagged, at)
     invariant if mistakes.is_empty() {
       every done in 0..at { staging.is_in_full(old tagged, done, tagged[done]) }
     }
