@@ -65,8 +65,8 @@
   if it's a break, such as `---`.
 - These tags are refused: a `@deduces` with no `@deduction`, a fact as its own clue, a speaker as
   their own listener, a `@witness` with nobody present, and `@narrates` in an `@offstage` scene.
-- A scene is refused if its title begins with an am or a pm that would change its hour, as in
-  `11:00 PM` or `12:30 a.m.`. It isn't converted, since "PM" may be a post-mortem.
+- A scene with a full time is refused if its title begins with an am or a pm that would change its
+  hour, as in `11:00 PM` or `12:30 a.m.`. It isn't converted, since "PM" may be a post-mortem.
 - Mistakes in tags are reported a kind at a time, starting with malformed lines, so mending some may
   bring up others.
 - If someone learns a fact in two simultaneous scenes, a note from `check` names the one that's

@@ -71,6 +71,7 @@ fact can take a list.
 |-|-|
 | `@scene 1931-10-03 21:00 The library` | Starts a scene at this story time, on the 24-hour clock. The title is optional. |
 | `@offstage 1931-10-03 23:00 The murder` | Starts a scene that the reader never sees. Use it for backstory too. |
+| `@scene +10m The hall` or `@offstage +1d2h30m` | Starts a scene that long after the one before it. See "Gaps". |
 | `@present Vera, Ash` and `@leaves Ash` | These people are here from this line on, or no longer are. |
 | `@witness wet boots` | Everyone present learns it. With `@witness Vera: wet boots`, only Vera does. |
 | `@says Vera: wet boots` | Everyone else present learns it. With `@says Vera to Ash: …`, only Ash does. |
@@ -92,6 +93,27 @@ A narrated solution isn't judged, and nor is a witnessed one. If you want it jud
 
 A whole scene counts as happening at its time, so split a long one if another cuts into it. Scenes
 with the same time are simultaneous, and neither can use what's learned in the other.
+
+## Gaps
+A scene can be timed from the one that's printed before it, so that retyping one time moves them all:
+
+    @scene 1934-03-03 09:00 The inquest
+    @scene +10m The hall
+    @offstage +1d2h30m
+
+The scene before may be offstage, a flashback or itself timed by a gap, and prose or a break between
+the two makes no difference. Reports print the full time that's worked out, here 1934-03-03 09:10
+and 1934-03-04 11:40, and `--at` takes only a full time.
+
+A gap is `+` and then whole numbers of days, hours and minutes, as `d`, `h` and `m`, in that order
+and with no spaces. Leave out any that you don't need. `+90m` is fine, and `+0m` makes two scenes
+simultaneous. A gap is refused if it's malformed, if it would pass 9999-12-31 23:59, or if its title
+begins with what looks like more of it, as in `+1h 30m`. The title may begin with am or pm.
+
+**The first scene in a file, or after any Markdown heading, needs its full time.** A gap is refused
+there, since moving the chapter would change what people know. A `---` just under a line of prose
+makes a heading, so leave a blank line above one that's a break. A plain title isn't a heading, so a
+gap after one still counts from the scene above.
 
 ## False stories
 Someone **sees through** a falsehood once they know any fact that refutes it, even before they hear
@@ -128,6 +150,11 @@ Most proofs start from a book's list of tags. They hold for every book, in any r
 - A book that's accepted has just the names, clues, falsehoods, deductions and refutations that it
   declares, and just the scenes and events that its tags describe, in their order and hidden as they
   say.
+- A scene that's timed by a gap comes that many minutes after the scene before it. The pass that
+  works this out refuses a book exactly when a gap has no scene before it since the last heading or
+  file's end, or would pass 9999-12-31 23:59. A chapter's times are the same wherever it's put.
+- A book that's accepted has the very same scenes, events and names as it would with each gap's tag
+  given its full time. That pass leaves the tags of a book without gaps just as they were.
 - Someone is present from their `@present` until their `@leaves` or the end of the scene. An event
   reaches everyone in its list, or with no list, everyone present but the speaker. Nobody learns
   anything while they're out of the room.
@@ -180,14 +207,15 @@ Most proofs start from a book's list of tags. They hold for every book, in any r
 - A book isn't accepted if two of its files' names are spelled the same.
 
 **These are only tested:**
-- Splitting files into lines, reading a line's words into a tag, and times. So is finding a tag
-  after spaces or invisible characters, finding headings and breaks, and which spellings are the
-  same name.
+- Splitting files into lines, reading a line's words into a tag, reading a gap as minutes, and
+  reading and printing times by the calendar. So is finding a tag after spaces or invisible
+  characters, finding headings and breaks, and which spellings are the same name.
 - Refusing a tag inside a line, and leaving one that's switched off as prose.
 - That the list keeps the tags in page order, with each file's end marked and nothing added, and so
   that reordering files gives the same scenes.
-- Refusing a malformed tag, a time that needs its am or pm, a `@deduces` with no `@deduction`, and a
-  name that's declared twice or has "to" in it, and that these checks refuse nothing else.
+- Refusing a malformed tag or gap, a gap with too many digits to count, a title that looks like more
+  of its gap, a time that needs its am or pm, a `@deduces` with no `@deduction`, and a name that's
+  declared twice or has "to" in it, and that these checks refuse nothing else.
 - All wording and layout, including putting the right clues and lines into a finding's message, the
   order of what `knows` lists, and how other ties are broken. So is which refuting facts a note
   names, and in what order.
@@ -196,6 +224,7 @@ Most proofs start from a book's list of tags. They hold for every book, in any r
 
 The tests compare every line of all four commands' reports with a plain model (src/model.tests), on
 random manuscripts that use every form of tag, in shuffled files, with and without falsehoods. They
-also try each kind of refusal, run each command on two books of 5,000 scenes, one of facts and one
-of falsehoods, and check a scene with 2,000 revelations. No rule is left to a check at run time.
+also try each kind of refusal, run each command on three books of 5,000 scenes (one of facts, one
+of falsehoods, and one of gaps, which is compared with the same book in full times), and check a
+scene with 2,000 revelations. No rule is left to a check at run time.
 That the program never crashes or hangs isn't proved, and is tested on damaged manuscripts.
