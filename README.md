@@ -95,7 +95,7 @@ A whole scene counts as happening at its time, so split a long one if another cu
 with the same time are simultaneous, and neither can use what's learned in the other.
 
 ## Gaps
-A scene can be timed from the one that's printed before it, so that retyping one time moves them all:
+A scene can be timed from the one that's printed before it, so retyping one time moves them all:
 
     @scene 1934-03-03 09:00 The inquest
     @scene +10m The hall
