@@ -143,36 +143,39 @@ still believes at that time, or those that the reader is shown. `trace` marks wh
 falsehood with `new to`, and ends by saying how long each of them believes it.
 
 ## What's proved, and what's tested
-Most proofs start from a book's list of tags. They hold for every book, in any run that finishes.
+The proofs hold for every book, in any run that finishes. Most of them start once the text has been
+read into a list of tags. That reading is only tested, as the last list below says.
 
 **What the tags mean** (defined in src/staging.stet)
-- If a line begins with `@`, its tag is in the list or the book is refused.
+- A line that begins with `@` is never skipped. It's read as a tag, or the book is refused.
 - A book that's accepted has just the names, clues, falsehoods, deductions and refutations that it
   declares, and just the scenes and events that its tags describe, in their order and hidden as they
   say.
-- A scene that's timed by a gap comes that many minutes after the scene before it. The pass that
-  works this out refuses a book exactly when a gap has no scene before it since the last heading or
-  file's end, or would pass 9999-12-31 23:59. A chapter's times are the same wherever it's put.
-- A book that's accepted has the very same scenes, events and names as it would with each gap's tag
-  given its full time. That pass leaves the tags of a book without gaps just as they were.
+- A scene that's timed by a gap comes that many minutes after the scene before it. Working out these
+  times refuses a gap exactly when it would pass 9999-12-31 23:59, or has no scene above it since
+  the last heading or the start of its file.
+- A book that's accepted has the same scenes, events and names as it would with every gap written as
+  a full time. Working out gaps changes nothing in a book that has none.
+- A chapter that has its own file, or begins with a Markdown heading, has the same times wherever
+  it's put. That isn't so under a plain title, where an opening gap counts from the scene above.
 - Someone is present from their `@present` until their `@leaves` or the end of the scene. An event
   reaches everyone in its list, or with no list, everyone present but the speaker. Nobody learns
   anything while they're out of the room.
 - A book is refused for an undeclared name, someone who's absent, a scene's tag outside any scene,
   a speaker as their own listener, a fact as its own clue, a `@witness` with nobody present, or
-  `@narrates` offstage. The pass that looks for these refuses nothing else.
+  `@narrates` offstage. The check for these refuses nothing else.
 - A book is refused for a narrated falsehood, a fact that's deduced from one, or a `@refutes` with
-  an undeclared name or the wrong kind. That pass refuses nothing else either. In a book that's
-  accepted, something refutes every falsehood.
+  an undeclared name or the wrong kind. The check for these refuses nothing else either. In a book
+  that's accepted, something refutes every falsehood.
 
 **Who knows what** (src/knowing.stet)
 - A character learns a fact exactly when they first witness it, are told it, or make a declared
   deduction from what they already know. Someone who only hears lies about it never knows it.
 - A character comes to believe a falsehood exactly when they first witness it, hear it, or deduce it
   from what they know and believe, without having seen through it. They believe it until they do.
-- Putting the same scenes, deductions and refutations in another order never changes what anyone
-  knows or believes. Start each chapter with its own `@scene`, so that moving it moves only whole
-  scenes.
+- Reordering scenes, deductions and refutations never changes what anyone knows or believes, as long
+  as each scene stays whole and keeps its story time. So that a chapter is safe to move, start it
+  with its own `@scene` and a full time.
 - `knows` finds exactly the facts that someone knows by the time given, the falsehoods that they
   believe then, and the lies that they've heard by then about the other facts.
 
@@ -185,23 +188,25 @@ Most proofs start from a book's list of tags. They hold for every book, in any r
 **What `check` reports** (src/verdict.stet and src/fairness.stet)
 - It finds each problem once, in page order, with the right kind and line, and finds nothing else.
   Each gets a line in the report, and the report's exit code is 1 if there are any, and otherwise 0.
-- An event is stale exactly when its actor says, acts on or deduces a falsehood that they've seen
-  through, or makes a deduction and has seen through a clue of the first way that lacks the fewest.
-  The falsehood that's found is the event's own, or else the first such clue.
-- Any other event is premature exactly when its actor lacks the knowledge or the belief for it, or
-  lies about a falsehood without having seen through it.
-- A revelation of a fact is unfair exactly when no declared way to deduce it is open to the reader,
-  from what earlier pages showed and all that follows from that, leaving aside clues that only the
-  revealer has said, in that scene. A lie shows the reader no fact. It's never unfair if each clue
-  of some way was witnessed earlier on the page, or shown in a scene that's printed earlier.
+- A belief is stale exactly when someone says, acts on or deduces a falsehood that they've seen
+  through, or uses such a falsehood as a clue. The one that's blamed is the one in the tag, or else
+  the first such clue. If there are several ways to deduce something, they're judged on the first
+  that lacks the fewest clues.
+- Anything else that someone does is premature exactly when they lack the knowledge or the belief
+  for it, or lie about a falsehood without having seen through it.
+- A revelation of a fact is unfair exactly when the reader lacks a clue of every declared way to
+  deduce it. The reader has what earlier pages showed and all that follows from that, leaving aside
+  clues that only the revealer has said, in that scene. A lie shows the reader no fact.
+- A revelation is never unfair if each clue of some way to deduce it was witnessed earlier on the
+  page, or shown in a scene that's printed earlier.
 - A clue that the reader is shown is unused exactly when no chain of declared deductions leads from
   it to another fact or a falsehood that is deduced, or said on the page, and it refutes no
   falsehood that the reader is shown.
 - A falsehood that the reader is shown is unexposed exactly when no page shows a fact that refutes
   it.
-- The clues that a character or the reader is found to lack are those of a way that lacks the
-  fewest. The lines looked up for the notes are where each fact is first learned or first shown.
-  A clue that the reader lacks is marked as the revealer's word exactly when it was shown earlier.
+- The clues that are found missing, for a character or the reader, are those of a way that lacks the
+  fewest. The lines that are found for the notes are where each fact is first learned or first
+  shown. A missing clue is put down to the revealer's word exactly when it was shown earlier.
 
 **The files** (src/main.stet)
 - A book isn't accepted if two of its files' names are spelled the same.
@@ -219,7 +224,8 @@ Most proofs start from a book's list of tags. They hold for every book, in any r
 - All wording and layout, including putting the right clues and lines into a finding's message, the
   order of what `knows` lists, and how other ties are broken. So is which refuting facts a note
   names, and in what order.
-- What `trace` and `reader` pick from the proved results, including where each belief ends.
+- That `knows` prints all that it finds, and what `trace` and `reader` pick from the proved results,
+  including where each belief ends.
 - The rest of the command line, reading the files, and printing a report and exiting with its code.
 
 The tests compare every line of all four commands' reports with a plain model (src/model.tests), on
