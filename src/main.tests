@@ -657,6 +657,54 @@ test "moving a chapter that opens with a gap can't change what anyone knows" wit
   })
 }
 
+test "a gap can't count from above a plain CHAPTER TWO" with scenarios {
+  one = """
+    CHAPTER ONE
+    @scene 1934-03-03 09:00
+    @present Hale
+    @witness body
+    CHAPTER TWO
+    @scene +1h
+    @present Hale, Dunn
+    @says Hale: body
+    CHAPTER THREE
+    @scene 1934-03-04 09:00
+    @present Dunn
+    @acts Dunn: body
+    """
+  with_inquest(
+    one,
+    () => expect_refusal(
+      "check cast.md ch1.md",
+      "ch1.md:6: error: this gap can't count from above line 5, which begins with \"chapter\". A chapter's first scene needs its full time",
+    ),
+  )
+}
+
+test "a chapter line doesn't end a scene, and lookalikes stay prose" with scenarios {
+  one = """
+    **Chapter 1**
+    @scene 1934-03-03 09:00 30 Acacia Road
+    @present Hale
+    "Chapter and verse," said Hale.
+    @witness body
+    **Chapter 2**
+    @scene 1934-03-03 10:00
+    @present Dunn
+    Chapters of accidents followed.
+    The chapter house was cold. Write to dunn@acts.example, \\@acts, or @sayso.
+    @acts Dunn: body
+    @scene +1h30m Flat 221b
+    @present Hale, Dunn
+    @says Hale: body
+    """
+  with_inquest(one, () => expect_output("check cast.md ch1.md", 1, """
+    ch1.md:11: premature knowledge: Dunn acts on "body" at 1934-03-03 10:00 without knowing it
+      Dunn doesn't learn "body" until ch1.md:14, at 1934-03-03 11:30
+    1 problem in 3 scenes.
+    """))
+}
+
 test "a malformed gap is refused at its line" with scenarios {
   one =
     "@scene 1934-03-03 09:00\n@present Hale\n@witness body\n@scene +1h\n@scene +30m1h The hall\n"
