@@ -233,6 +233,68 @@ test "a gap can't count from another chapter, which may be moved" {
   expect mistakes(["{opening}{heading}\n@scene +10m"]) == ["ch1:5: {no_scene_before}"]
 }
 
+fn random_chapter_line(edit rng: random.Rng) -> Text {
+  before = ["", "**", "_", "> ", "\u{feff}  ", "#", "~ ~ ", "“", "'", "❦\u{fe0f}\u{a0}", "<!-- "]
+  after = ["", " 2", "\tTwo**", ".", ": The hall", "—Two", "_2", "\u{a0}II", "’ 2", "** 2"]
+  var line: Text = before[rng.below(before.size)]
+  for letter in "chapter".chars {
+    line.push_char(if rng.chance(0.5) { unicode.upper_char(letter) } else { letter })
+    if rng.chance(0.05) {
+      line += if rng.chance(0.5) { "**" } else { "\u{ad}" }
+    }
+  }
+
+  line + after[rng.below(after.size)]
+}
+
+fn random_chapter(edit rng: random.Rng) -> Text {
+  var lines = [random_chapter_line(edit rng)] + List<Text>()
+  for _ in 0..=rng.below(3) {
+    if rng.chance(0.3) { lines.push(["Rain.", "", "* * *"][rng.below(3)]) }
+    time = if rng.chance(0.3) { "+{rng.below(99)}h" } else { novels.clock(rng.below(10)) }
+    lines.push("@{if rng.chance(0.3) { "offstage" } else { "scene" }} {time}")
+  }
+
+  lines.join("\n")
+}
+
+fn times_if_accepted(text: Str) -> List<Text>? {
+  some(times([text])) catch _ { none }
+}
+
+test "a chapter that opens with a chapter line has the times that it has by itself" (seed: u32) {
+  var rng = random.new(seed)
+  chapters = List.filled_by(1 + rng.below(4), _ => random_chapter(edit rng))
+  alone = chapters.filter_map(chapter => times_if_accepted(chapter))
+  expect times_if_accepted(chapters.join("\n"))
+    == if alone.size == chapters.size { some(alone.flat_map(own => own)) } else { none }
+}
+
+test "a chapter line stops a gap wherever it stands, and doesn't end a scene" (seed: u32) {
+  var rng = random.new(seed)
+  text = "{opening}{random_chapter_line(edit rng)}\n@acts Ann: boots\n"
+  expect mistakes([text]).is_empty()
+  expect mistakes([text + "@scene +1h\n@scene +1h"]).map(mistake => Text(mistake.cut(' ').0))
+    == ["ch1:5:"]
+}
+
+test "a gap counts across any other plain title" {
+  title = each(
+    "Chapters",
+    "Chapter's end",
+    "Chapter2",
+    "Chapte",
+    "Chap ter",
+    "C\u{327}hapter 2",
+    "The chapter house",
+    "2. Chapter",
+    "PART TWO",
+    "***Two***",
+    "@fact chapter",
+  )
+  expect times(["{opening}{title}\n@scene +10m"]) == ["1931-10-03 21:00", "1931-10-03 21:10"]
+}
+
 test "a refused gap is reported once, and not at its events or the gaps that count from it" {
   text = """
     @scene +1m

@@ -201,6 +201,11 @@ fn Writer.write_scene(edit self) {
       for who in arriving { @present.push_unique(who) }
     }
 
+    if @rng.chance(0.05) {
+      @write("Chapter and verse, she said.")
+      @last_hour = none
+    }
+
     is_explanation = not @rules.is_empty() and @rng.chance(0.3)
     lines += if is_explanation { @write_explanation(is_offstage) } else { @write_any(is_offstage) }
     if @rng.chance(0.25) {
