@@ -1,16 +1,16 @@
 # Notes
 
 ## Open questions about the spec
-- May a chapter's first scene be timed by a gap? The ticket counts a gap from "the scene before it
-  in the book". But then moving a chapter would change what people know, with no time retyped, which
-  rule 3 forbids. So for now it's refused, in the first scene of a file or after any heading.
+None.
 
 ## Rules that must always hold
 1. A character learns a fact only by witnessing it, being told it, or making a declared deduction
    from things that they already know.
 2. Hearing a lie never supplies the truth, to a character or to the reader.
 3. Reordering chapters without changing story times never changes what any character knows or
-   believes. So a gap never counts from a scene in another file, or from one above a heading.
+   believes. So a gap never counts from a scene in another file, or from one above a heading or a
+   line of prose whose first word is "chapter". A chapter that opens with such a line keeps its
+   scenes' times wherever it's moved.
 4. Whoever says, lies about or acts on a fact too early is reported, and so is whoever deduces one
    without its clues. So is whoever says or acts on a falsehood that they don't believe, deduces one
    that they've seen through or without its clues, or lies about one that they haven't seen through.
@@ -90,4 +90,6 @@
 - A premature lie's notes name the refuting facts in the order of their `@refutes` tags.
 - A gap's title is refused if its first word is a part even with punctuation after it, as in
   `+1h 30m, the hall`, or is several parts, as in `+1d 2h30m`. `£5m` and `3D` aren't parts.
+- Punctuation or a symbol may end the word "chapter", as in `Chapter—Two`, or be inside it, as in
+  `**C**hapter 2`. `Chapter2`, `Chapter's` and `2. Chapter` don't stop a gap.
 - When a gap is refused, the gaps that count from it aren't reported as well.

@@ -101,19 +101,23 @@ A scene can be timed from the one that's printed before it, so retyping one time
     @scene +10m The hall
     @offstage +1d2h30m
 
-The scene before may be offstage, a flashback or itself timed by a gap, and prose or a break between
-the two makes no difference. Reports print the full time that's worked out, here 1934-03-03 09:10
-and 1934-03-04 11:40, and `--at` takes only a full time.
+The scene before may be offstage, a flashback or itself timed by a gap, and ordinary prose or a
+break between the two makes no difference. Reports print the full time that's worked out, here
+1934-03-03 09:10 and 1934-03-04 11:40, and `--at` takes only a full time.
 
 A gap is `+` and then whole numbers of days, hours and minutes, as `d`, `h` and `m`, in that order
 and with no spaces. Leave out any that you don't need. `+90m` is fine, and `+0m` makes two scenes
 simultaneous. A gap is refused if it's malformed, if it would pass 9999-12-31 23:59, or if its title
 begins with what looks like more of it, as in `+1h 30m`. The title may begin with am or pm.
 
-**The first scene in a file, or after any Markdown heading, needs its full time.** A gap is refused
-there, since moving the chapter would change what people know. A `---` just under a line of prose
-makes a heading, so leave a blank line above one that's a break. A plain title isn't a heading, so a
-gap after one still counts from the scene above.
+**The first scene in a file, or after any Markdown heading or chapter line, needs its full time.** A
+gap is refused there, since moving the chapter would change what people know. A `---` just under a
+line of prose makes a heading, so leave a blank line above one that's a break.
+
+A chapter line is any line of prose whose first word is "chapter", in any case and ignoring
+punctuation and symbols, such as `CHAPTER TWO`, `**Chapter 2**` or `"Chapter and verse," he said`.
+It doesn't end a scene. **Any other plain title, such as `PART TWO` or `II`, is just prose.** A gap
+after one counts from the scene above, so moving that chapter changes its times with no warning.
 
 ## False stories
 Someone **sees through** a falsehood once they know any fact that refutes it, even before they hear
@@ -153,11 +157,12 @@ read into a list of tags. That reading is only tested, as the last list below sa
   say.
 - A scene that's timed by a gap comes that many minutes after the scene before it. Working out these
   times refuses a gap exactly when it would pass 9999-12-31 23:59, or has no scene above it since
-  the last heading or the start of its file.
+  the last heading, the last chapter line or the start of its file.
 - A book that's accepted has the same scenes, events and names as it would with every gap written as
   a full time. Working out gaps changes nothing in a book that has none.
-- A chapter that has its own file, or begins with a Markdown heading, has the same times wherever
-  it's put. That isn't so under a plain title, where an opening gap counts from the scene above.
+- A chapter that has its own file, or begins with a Markdown heading or a chapter line, has the same
+  times wherever it's put. That isn't so under any other plain title, where an opening gap counts
+  from the scene above.
 - Someone is present from their `@present` until their `@leaves` or the end of the scene. An event
   reaches everyone in its list, or with no list, everyone present but the speaker. Nobody learns
   anything while they're out of the room.
@@ -214,7 +219,7 @@ read into a list of tags. That reading is only tested, as the last list below sa
 **These are only tested:**
 - Splitting files into lines, reading a line's words into a tag, reading a gap as minutes, and
   reading and printing times by the calendar. So is finding a tag after spaces or invisible
-  characters, finding headings and breaks, and which spellings are the same name.
+  characters, finding headings, breaks and chapter lines, and which spellings are the same name.
 - Refusing a tag inside a line, and leaving one that's switched off as prose.
 - That the list keeps the tags in page order, with each file's end marked and nothing added, and so
   that reordering files gives the same scenes.

@@ -146,7 +146,7 @@ fn tags_on(file: Text, lines: [Line], edit mistakes: List<Mistake>) -> List<Tagg
 }
 
 // What the next gap would count from.
-type Start = no_scene | scene(StoryTime) | refused_gap
+type Start = no_scene | chapter_line(line: Int) | scene(StoryTime) | refused_gap
 
 // Gives each scene that's timed by a gap its full time, so that no later pass sees a gap.
 fn write_out_gaps(take tagged: List<Tagged>) -> List<Tagged> {
@@ -166,7 +166,7 @@ fn write_out_gaps(take tagged: List<Tagged>) -> List<Tagged> {
 
     invariant if mistakes.is_empty() {
       match start {
-        :no_scene => staging.clock(old tagged, at) is none
+        :no_scene | :chapter_line(_) => staging.clock(old tagged, at) is none
         :scene(time) => staging.clock(old tagged, at) == Int(time)
         :refused_gap => false
       }
@@ -176,6 +176,7 @@ fn write_out_gaps(take tagged: List<Tagged>) -> List<Tagged> {
     match tag {
       // A chapter has to keep its times wherever it's moved, so no gap reaches back out of one.
       :heading | :end_of_file => start = :no_scene
+      :chapter_line if start is not :no_scene => start = :chapter_line(place.line)
       :scene(time, _) => start = :scene(time)
       :scene_after(gap, is_offstage) => match start {
         :scene(before) if gap.after(before) is some(time) => {
@@ -184,8 +185,7 @@ fn write_out_gaps(take tagged: List<Tagged>) -> List<Tagged> {
         }
         :refused_gap => {}
         else => {
-          message = if start is :no_scene { no_scene_before } else { tags.gap_too_long }
-          mistakes.push(Mistake { place, message })
+          mistakes.push(Mistake { place, message: explain_gap(start) })
           start = :refused_gap
         }
       }
@@ -195,6 +195,15 @@ fn write_out_gaps(take tagged: List<Tagged>) -> List<Tagged> {
 
   refuse_any(mistakes)
   tagged
+}
+
+// Says why a gap can't count from here.
+fn explain_gap(start: Start) -> Text {
+  match start {
+    :no_scene => no_scene_before
+    :chapter_line(line) => "this gap can't count from above line {line}, which begins with \"chapter\". A chapter's first scene needs its full time"
+    else => tags.gap_too_long
+  }
 }
 
 const no_scene_before = "this gap has no scene to count from. The first scene in a file or after a heading needs its full time"
@@ -431,7 +440,7 @@ fn add_tag(edit story: Story, edit stage: Stage?, known: Names, tagged: [Tagged]
   proof one_more_tag(known, tagged, at, story.deductions)
   (place, tag) = tagged[at]
   match tag {
-    :character(_) | :fact(_, _, _) | :refutes(_, _) => {}
+    :chapter_line | :character(_) | :fact(_, _, _) | :refutes(_, _) => {}
     :heading | :scene_break | :end_of_file => stage = none
     :deduction(name, clue_names) => {
       fact = known.fact(name)

@@ -278,6 +278,13 @@ test "a chapter line stops a gap wherever it stands, and doesn't end a scene" (s
     == ["ch1:5:"]
 }
 
+test "a refused gap is only blamed on a chapter line if that's what stopped it" {
+  expect mistakes(["Chapter 1\n@scene +1h\nChapter 2\n\nChapter 3\n@scene +1h"])
+    == ["ch1:2: {no_scene_before}", "ch1:6: {explain_gap(:chapter_line(5))}"]
+  heading = each("# Two\nChapter 2", "Chapter 2\n# Two", "Chapter 2\n===", "\n# Chapter 2")
+  expect mistakes(["{opening}{heading}\n@scene +1h"]) == ["ch1:5: {no_scene_before}"]
+}
+
 test "a gap counts across any other plain title" {
   title = each(
     "Chapters",

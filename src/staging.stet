@@ -120,7 +120,7 @@ pub spec fn clock(tags: [Tagged], done: Int) -> Int? {
   match tag {
     :scene(time, _) => Int(time)
     :scene_after(gap, _) => (try clock(tags, done - 1)) + Int(gap)
-    :heading | :end_of_file => none
+    :heading | :chapter_line | :end_of_file => none
     else => clock(tags, done - 1)
   }
 }
@@ -292,7 +292,8 @@ pub spec fn can_follow(known: Names, tags: [Tagged], at: Int) -> Bool {
     :event(deed, facts, _) => is_in_scene
       and is_possible(known, tags, at, deed)
       and every name in facts { known.find_fact(name) is not none }
-    :heading | :scene_break | :end_of_file | :character(_) | :fact(_, _, _) | :scene(_, _) => true
+    :heading | :scene_break | :end_of_file | :chapter_line => true
+    :character(_) | :fact(_, _, _) | :scene(_, _) => true
     :scene_after(_, _) => false  // Its gap has to be written out first.
     :refutes(_, _) => true       // `keeps_truth_apart` covers its names.
   }
@@ -341,7 +342,7 @@ pub proof fn chapter_keeps_its_times(
   after: [Tagged],
   done: Int,
 ) {
-  require before.last() is none | some((_, :heading | :end_of_file))
+  require before.last() is none | some((_, :heading | :chapter_line | :end_of_file))
   require 0 <= done <= chapter.size
   claim clock(before + chapter + after, before.size + done) == clock(chapter, done)
   decreases done

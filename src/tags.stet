@@ -5,9 +5,10 @@ import ./story { Place }
 import ./story_time { StoryTime }
 
 pub type Tag =
-  | heading      // A Markdown heading, which ends a scene.
-  | scene_break  // So does a row such as * * *.
-  | end_of_file  // And so does this. It's put after a file's last tag, and is never on a line.
+  | heading       // A Markdown heading, which ends a scene.
+  | scene_break   // So does a row such as * * *.
+  | end_of_file   // And so does this. It's put after a file's last tag, and is never on a line.
+  | chapter_line  // Prose that begins with "chapter". It stops a gap, but doesn't end a scene.
   | character(name: Text)
   | fact(name: Text, description: Text, kind: FactKind)
   | deduction(fact: Text, clues: List<Text>)
@@ -55,11 +56,11 @@ pub data BadTag { message: Text }
 
 pub const gap_too_long = "this gap would pass 9999-12-31 23:59"
 
-// Returns none for prose.
+// Returns none for prose, unless it's a chapter line.
 pub fn parse(line: Str) -> Tag? {
   // A line that begins with @ is never taken for prose, a heading or a break.
   claim if succeeds and line.starts_with("@") {
-    result is some(tag) and tag is not :heading | :scene_break | :end_of_file
+    result is some(tag) and tag is not :heading | :scene_break | :end_of_file | :chapter_line
   }
 
   // Files that were joined together may have a byte-order mark in the middle.
@@ -73,7 +74,9 @@ pub fn parse(line: Str) -> Tag? {
 
   if is_heading(text) { return :heading }
   if is_scene_break(text) { return :scene_break }
-  words = unicode.words(try text.strip_prefix("@"))
+  tag_text = text.strip_prefix("@")
+    else return if begins_with_chapter(text) { :chapter_line } else { none }
+  words = unicode.words(tag_text)
   if words is [first, second, ..] and keyword_of(first) == :hidden {
     return match parse_words(second, words[2..]) {
       :event(deed, facts, false) if deed is not :narrates => :event(deed, facts, true)
@@ -120,6 +123,21 @@ fn is_scene_break(text: Str) -> Bool {
   mark is '*' | '-' | '_'
     and text.chars.all(c => c == mark or is_invisible(c))
     and text.count("{mark}") >= 3
+}
+
+// Punctuation and symbols are ignored, though they may end the word, as in Chapter—Two.
+fn begins_with_chapter(text: Str) -> Bool {
+  var rest: Str = "chapter", has_begun = false
+  for c in text.chars {
+    if rest.is_empty() and is_between_words(c) { return true }
+    if has_begun and c.is_space() { return false }
+    if is_invisible(c) or unicode.is_punctuation_or_symbol(c) { continue }
+    if rest.chars.first() != c.lower_ascii() { return false }
+    rest = rest[1..]
+    has_begun = true
+  }
+
+  rest.is_empty()
 }
 
 // Markdown's other form of heading is a line of prose with a row of = or - just under it.
