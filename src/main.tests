@@ -734,6 +734,39 @@ test "+1h 30m isn't taken for an hour and a title" with scenarios {
   )
 }
 
+const digit_in_title = "a gap's title can't have a digit before its first letter. Write the gap with no spaces, as in +1h30m, or give a full time. If that's the title, reword it"
+
+test "+1d 09:00 isn't taken for a day and a title" with scenarios {
+  one = """
+    @scene 1934-03-03 21:00
+    @present Hale
+    @witness body
+    @scene +1d 09:00 Breakfast
+    @present Hale
+    @acts Hale: body
+    """
+  with_inquest(
+    one,
+    () => expect_refusal("check cast.md ch1.md", "ch1.md:4: error: {digit_in_title}"),
+  )
+}
+
+test "half an hour that's lost in a title can't hide a premature act" with scenarios {
+  one = """
+    @scene 1934-03-03 09:00
+    @scene +1h {each("30m—the hall", "30min", "+30m")}
+    @present Hale
+    @witness body
+    @scene 1934-03-03 10:15
+    @present Hale
+    @acts Hale: body
+    """
+  with_inquest(
+    one,
+    () => expect_refusal("check cast.md ch1.md", "ch1.md:2: error: {digit_in_title}"),
+  )
+}
+
 test "a gap can't pass the end of 9999" with scenarios {
   with_inquest("@scene 9999-12-31 23:00\n@scene +59m\n@scene +1m\n", () => {
     expect_refusal("reader cast.md ch1.md", "ch1.md:3: error: this gap would pass 9999-12-31 23:59")
