@@ -38,10 +38,28 @@ test "a gap's title can't begin with what would be more of the gap" {
   ) fails BadTag { .. }
 }
 
-test "a title that only looks like a part is accepted" {
-  title = each("30 Acacia Road", "30M", "3D", "m", "30min", "221b", "£5m ransom", "After 30m")
+test "a title that begins with a number is refused after a gap, and not after a full time" {
+  title = each("30 Acacia Road", "30M", "3D", "30min", "221b", "£5m ransom", "30m later")
+  expect parse("@scene +1h {title}") fails BadTag { .. }
+  expect parse("@scene 1931-10-03 21:00 {title}") is some(:scene(_, false))
+}
+
+test "words in a title never change a gap" {
+  title = each("m", "After 30m", "Flat 221b", "and a half", "at night", "at 09:00")
   expect parse("@scene +1h {title}") == :scene_after(Gap(60), false)
-  expect parse("@scene 1931-10-03 21:00 30m later") is some(:scene(_, false))
+}
+
+test "no number that follows a gap is dropped, however it's written" (number: u16) {
+  lead = each("", "+", "+ ", "- ", "(", "—", "& ", "**", "\u{200b}", "½ ")
+  unit = each("", "m", "H", "min", " minutes", ":00", ".5h", "m—the hall", "m...later")
+  expect is_refused("@scene +1d {lead}{number}{unit}")
+}
+
+test "a gap is refused just when its title has a digit before any letter" {
+  pieces = List.filled_by(4, _ => each("0", "9", "m", "Ж", "書", " ", "+", "٣"))
+  first = pieces.first_where(piece => piece is not " " | "+" | "٣")
+  line = "@{each("scene", "offstage")} +1h {pieces.join("")}"
+  expect (line, is_refused(line)) == (line, first is some("0" | "9"))
 }
 
 test "a gap that counts backward is refused as a gap, and a bad date as a date" {
