@@ -88,8 +88,8 @@ None.
   that fact, or say it on the page.
 - An undeclared falsehood gets the same error as an undeclared fact, "no @fact or @clue declares".
 - A premature lie's notes name the refuting facts in the order of their `@refutes` tags.
-- A gap's title is refused if its first word is a part even with punctuation after it, as in
-  `+1h 30m, the hall`, or is several parts, as in `+1d 2h30m`. `£5m` and `3D` aren't parts.
+- In a gap's title, a letter of any script counts as its first letter. A title with a digit and no
+  letter at all, as in `+1d 09:00`, is refused.
 - Punctuation or a symbol may end the word "chapter", as in `Chapter—Two`, or be inside it, as in
   `**C**hapter 2`. `Chapter2`, `Chapter's` and `2. Chapter` don't stop a gap.
 - When a gap is refused, the gaps that count from it aren't reported as well.

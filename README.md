@@ -107,8 +107,12 @@ break between the two makes no difference. Reports print the full time that's wo
 
 A gap is `+` and then whole numbers of days, hours and minutes, as `d`, `h` and `m`, in that order
 and with no spaces. Leave out any that you don't need. `+90m` is fine, and `+0m` makes two scenes
-simultaneous. A gap is refused if it's malformed, if it would pass 9999-12-31 23:59, or if its title
-begins with what looks like more of it, as in `+1h 30m`. The title may begin with am or pm.
+simultaneous. A gap is refused if it's malformed, or if it would pass 9999-12-31 23:59.
+
+A gap is also refused if its title has a digit, 0 to 9, before its first letter, as in `+1h 30min`
+or `+1d 09:00 Breakfast`. So `30 Acacia Road` and `£5m ransom` can only follow a full time, while
+`Flat 221b` is fine after either. A gap's title may begin with am or pm. **Words in a title never
+change a time:** `+1h and a half` is one hour, and `11:00 at night` is eleven in the morning.
 
 **The first scene in a file, or after any Markdown heading or chapter line, needs its full time.** A
 gap is refused there, since moving the chapter would change what people know. A `---` just under a
@@ -223,9 +227,9 @@ read into a list of tags. That reading is only tested, as the last list below sa
 - Refusing a tag inside a line, and leaving one that's switched off as prose.
 - That the list keeps the tags in page order, with each file's end marked and nothing added, and so
   that reordering files gives the same scenes.
-- Refusing a malformed tag or gap, a gap with too many digits to count, a title that looks like more
-  of its gap, a time that needs its am or pm, a `@deduces` with no `@deduction`, and a name that's
-  declared twice or has "to" in it, and that these checks refuse nothing else.
+- Refusing a malformed tag or gap, a gap with too many digits to count, a gap's title with a digit
+  before its first letter, a time that needs its am or pm, a `@deduces` with no `@deduction`, and a
+  name that's declared twice or has "to" in it, and that these checks refuse nothing else.
 - All wording and layout, including putting the right clues and lines into a finding's message, the
   order of what `knows` lists, and how other ties are broken. So is which refuting facts a note
   names, and in what order.

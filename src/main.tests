@@ -717,6 +717,8 @@ test "a malformed gap is refused at its line" with scenarios {
   )
 }
 
+const digit_in_title = "a gap's title can't have a digit before its first letter. Write the gap with no spaces, as in +1h30m, or give a full time. If that's the title, reword it"
+
 test "+1h 30m isn't taken for an hour and a title" with scenarios {
   one = """
     @scene 1934-03-03 09:00
@@ -729,12 +731,10 @@ test "+1h 30m isn't taken for an hour and a title" with scenarios {
     one,
     () => expect_refusal(
       "check cast.md ch1.md",
-      "ch1.md:5: error: write a gap with no spaces, as in +1h30m. If that's the title, reword it",
+      "ch1.md:4: error: {digit_in_title}\nch1.md:5: error: {digit_in_title}",
     ),
   )
 }
-
-const digit_in_title = "a gap's title can't have a digit before its first letter. Write the gap with no spaces, as in +1h30m, or give a full time. If that's the title, reword it"
 
 test "+1d 09:00 isn't taken for a day and a title" with scenarios {
   one = """

@@ -204,23 +204,23 @@ fn is_meant_as_gap(body: Str) -> Bool {
 }
 
 fn leading_gap(body: Str) -> Gap {
-  words = body.split(' ').list()
-  if words.get(1) is some(first) and is_stray_part(first) {
+  (gap, title) = body.cut(' ')
+  if title is some(text) and begins_with_number(text) {
     fail BadTag {
-      message: "write a gap with no spaces, as in +1h30m. If that's the title, reword it",
+      message: "a gap's title can't have a digit before its first letter. Write the gap with no spaces, as in +1h30m, or give a full time. If that's the title, reword it",
     }
   }
 
-  parsed = gaps.parse(words[0]) catch _ { fail BadTag { message: gap_too_long } }
+  parsed = gaps.parse(gap) catch _ { fail BadTag { message: gap_too_long } }
   parsed else fail BadTag {
     message: "expected a gap such as +10m or +1d2h30m, with d, h and m in that order and no spaces",
   }
 }
 
-// As a title's first word, this was probably meant to belong to the gap before it.
-fn is_stray_part(word: Str) -> Bool {
-  (bare, _) = unicode.split_suffix_where(word, unicode.is_punctuation_or_symbol)
-  gaps.is_parts(bare)
+// A number that comes before any letter may have been meant as part of the time.
+fn begins_with_number(title: Str) -> Bool {
+  (lead, _) = unicode.split_prefix_where(title, c => not unicode.is_letter(c))
+  lead.chars.any(c => c is '0'..='9')
 }
 
 fn leading_time(body: Str) -> StoryTime? {
