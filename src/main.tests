@@ -809,6 +809,16 @@ test "a tag inside a line isn't lost" with scenarios {
   })
 }
 
+test "a tag in bold, italics or backticks isn't lost" with scenarios {
+  tag = each("**@acts**", "*@acts*", "_@acts_", "`@acts`", "> @acts:")
+  with_inquest("@scene 1934-03-03 09:00\n@present Dunn\n{tag} Dunn: body\n", () => {
+    expect_refusal(
+      "check cast.md ch1.md",
+      "ch1.md:3: error: @acts is inside a line. Give the tag its own line, or write \\@ if it's prose",
+    )
+  })
+}
+
 test "an address or an escaped tag is prose, and a tag on its own line counts in a comment"
     with scenarios {
   chapter = """
