@@ -104,6 +104,18 @@ test "a book whose tag is joined onto the line above is refused at that line" (s
   expect mistakes([lines.join("\n")]).map(mistake => Text(mistake.cut(' ').0)) == ["ch1:{at}:"]
 }
 
+test "a book with marks around a tag's word is refused at that line" (seed: u32) {
+  var rng = random.new(seed)
+  var lines =
+    novels.random_novel(edit rng, each(false, true)).chapters.flat_map(chapter => chapter.text)
+  tagged = List.filled_by(lines.size, at => at).filter(at => lines[at].starts_with("@"))
+  at = rng.choice(tagged) else return
+  (open, close) = each(("**", "**"), ("_", "_"), ("`", "`"), ("<b>", "</b>"), ("> ", ":"))
+  (word, rest) = lines[at].cut(' ')
+  lines[at] = "{open}{word}{close} {rest else ""}"
+  expect mistakes([lines.join("\n")]).map(mistake => Text(mistake.cut(' ').0)) == ["ch1:{at + 1}:"]
+}
+
 test "a scene ends at a heading or with its file, and the next one starts empty" {
   outside = explain(:outside_scene)
   expect mistakes([opening + "# Two\n@witness boots"]) == ["ch1:4: {outside}"]

@@ -153,10 +153,12 @@ test "a letter is still a letter with its accent written after it" {
   expect parse("Write to सीता@witness now") is none
 }
 
-test "a tag's word has to end at a space or with its line" {
-  for code in 0..=0xffff {
+test "only a letter or a digit after its word makes a tag prose" {
+  for code in 0..=0x10ffff {
     c = Char.of(u32(code)) else continue
-    expect (code, is_refused("Rain. @acts{c}Ann: will")) == (code, c.is_space())
+    label = unicode.category(c).label
+    is_prose = label.starts_with("L") or label == "Nd"
+    expect (code, is_refused("Rain. @acts{c}Ann: will")) == (code, not is_prose)
   }
 
   expect parse(each("Meet @ scene two", "Ask @ann now", "Ask @act now", "Signed, @")) is none
