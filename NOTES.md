@@ -58,8 +58,9 @@ None.
 - A word processor's line, paragraph or page break starts a new line, so a tag may follow it. Line
   numbers count only LF, CR LF and CR, as a text editor's do.
 - A tag inside a line is refused in a title or a description too, and only a line's first is named.
-  Any script's letters and digits make an `@` prose, accents and all, and any space ends its word.
-  `@ acts`, with a space after the `@`, is a tag only where it begins a line.
+  Any script's letters and digits make it prose, before the `@` (accents and all) or after the word.
+  `@ acts`, with a space after the `@`, is a tag only where it begins a line, and `@**acts**` is
+  only refused there.
 - A heading is a line that begins with #s, and then a space or a tab or nothing more, or a row of
   `=` or `-` just under a line of prose. After a blank line or a tag, such a row only ends a scene
   if it's a break, such as `---`.

@@ -44,9 +44,10 @@ Files are UTF-8 text or Markdown. A line that begins with `@` is a tag, and the 
 may have spaces, but no commas or colons, and their case and spacing don't matter.
 
 Give each tag its own line. A book is refused if an `@` further along a line is followed by a tag's
-word, in any case, and then a space or the line's end, as in `> @witness wet boots`. That's prose if
-a letter, a digit or `\` comes just before the `@`, as in an address. A tag on its own line still
-counts inside a `<!-- -->` comment. To switch a tag off, or to begin prose with `@`, write `\@`.
+word, in any case, as in `> @witness wet boots` or `**@acts** Ash: new will`. That's prose if a
+letter or a digit comes straight after the word, or if a letter, a digit or `\` comes just before
+the `@`, as in an address. A tag on its own line still counts inside a `<!-- -->` comment. To switch
+a tag off, or to begin prose with `@`, write `\@`.
 
 Declarations can go anywhere, in any file:
 

@@ -96,9 +96,8 @@ fn is_invisible(c: Char) -> Bool {
 fn stray_tag(text: Str) -> Str? {
   for at, byte in text.bytes {
     if byte != '@' or at == 0 or makes_prose(text[..at]) { continue }
-    (word, rest) = unicode.split_prefix_where(text[at + 1..], unicode.is_letter)
-    is_whole = rest.is_empty() or (rest.chars.first() is some(next) and next.is_space())
-    if is_whole and keyword_of(word) is not none { return word }
+    (word, _) = unicode.split_prefix_where(text[at + 1..], is_letter_or_digit)
+    if keyword_of(word) is not none { return word }
   }
 
   none
@@ -109,9 +108,11 @@ fn makes_prose(text: Str) -> Bool {
   // An accent may be a character of its own, after its letter.
   (base, _) =
     unicode.split_suffix_where(text, c => unicode.category(c) is :nonspacing_mark | :spacing_mark)
-  (_, last) = unicode.split_suffix_where(base, c => unicode.is_letter(c) or unicode.is_digit(c))
+  (_, last) = unicode.split_suffix_where(base, is_letter_or_digit)
   not last.is_empty() or text.ends_with("\\")
 }
+
+fn is_letter_or_digit(c: Char) -> Bool { unicode.is_letter(c) or unicode.is_digit(c) }
 
 fn is_heading(text: Str) -> Bool {
   (marks, title) = unicode.split_prefix_where(text, c => c == '#')
