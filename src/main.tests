@@ -788,6 +788,31 @@ test "a manuscript that can't be read gets no verdict" with scenarios {
   })
 }
 
+test "one mistyped name in @present brings no false errors, and hides no others" with scenarios {
+  one = """
+    @scene 1934-03-03 09:00
+    @present Hael, Dunn
+    @witness body
+    @acts Dunn: body
+    @says Hale to Dunn: body
+    @acts Hale: bdoy
+    @scene +1h
+    @present Hale
+    @acts Dunn: body
+    """
+  with_inquest(
+    one,
+    () => expect_refusal(
+      "check cast.md ch1.md",
+      """
+        ch1.md:2: error: no @character declares "Hael"
+        ch1.md:6: error: no @fact or @clue declares "bdoy"
+        ch1.md:9: error: Dunn isn't present
+        """,
+    ),
+  )
+}
+
 test "a tag after a word processor's line break is followed" with scenarios {
   chapter = "@scene 1931-10-03 21:00\u{2028}@present Ann\nShe blushed.\u{2028}@acts Ann: will"
   with_chapter(chapter, () => expect_output("check cast one", 1, """
@@ -951,5 +976,17 @@ test "the README's example" with scenarios {
         the reader is never shown "new will"
       3 problems in 4 scenes.
       """)
+  })
+}
+
+test "Vrea for Vera in the README's example is one error" with scenarios {
+  with_chapter("", () => {
+    write_file("cast.md", example_cast)
+    write_file("ch1.md", example_one.replace("@present Vera", "@present Vrea"))
+    write_file("ch2.md", example_two)
+    expect_refusal(
+      "check cast.md ch1.md ch2.md",
+      "ch1.md:4: error: no @character declares \"Vrea\"",
+    )
   })
 }
