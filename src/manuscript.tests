@@ -194,6 +194,73 @@ test "every tag that can't be followed is reported" {
   ]
 }
 
+test "a mistyped name in any @present of a sound book is its only error" (seed: u32) {
+  var rng = random.new(seed)
+  var lines =
+    novels.random_novel(edit rng, each(false, true)).chapters.flat_map(chapter => chapter.text)
+  arrivals = List
+    .filled_by(lines.size, at => at)
+    .filter(at => lines[at].starts_with("@present") and not lines[at].chars.any(is_soft_break))
+  at = rng.choice(arrivals) else return
+  var people = lines[at].trim_prefix("@present ").split(',').map(name => Text(name))
+  people[rng.below(people.size)] = "Zed"
+  lines[at] = "@present {people.join(",")}"
+  expect mistakes([lines.join("\n")]) == ["ch1:{at + 1}: no @character declares \"Zed\""]
+}
+
+const careless_tags: List<Text> = [
+  "@scene 1931-10-03 21:00",
+  "@offstage 1931-10-03 22:00",
+  "* * *",
+  "Chapter 2",
+  "@present Ann",
+  "@present Zed",
+  "@present Bob, Zed, Cy",
+  "@leaves Ann",
+  "@leaves Cy, Zed",
+  "@witness boots",
+  "@witness bots",
+  "@witness Bob, Cy: boots",
+  "@says Ann to Bob: boots",
+  "@says Cy to Cy: boots",
+  "@lies Bob to Zed: boots",
+  "@acts Cy: bots",
+  "@acts Zed: boots",
+  "@narrates boots",
+]
+
+// The other book has everyone in the room from the typo to the end of its scene.
+test "after a mistyped @present, a scene has the errors that it would with everyone there" (
+  seed: u32,
+) {
+  var rng = random.new(seed)
+  var careless: Text = opening, crowded: Text = opening
+  var is_in_scene = true, is_after_typo = false
+  for _ in 0..30 {
+    tag = careless_tags[rng.below(careless_tags.size)]
+    if tag.contains("1931") or tag == "* * *" {
+      is_in_scene = tag != "* * *"
+      is_after_typo = false
+    }
+
+    if is_in_scene and tag.starts_with("@present") and tag.contains("Zed") { is_after_typo = true }
+    careless += "{tag}\n"
+    crowded += if is_after_typo { "{tag}\u{2028}@present Ann, Bob, Cy\n" } else { "{tag}\n" }
+  }
+
+  expect mistakes([careless]) == mistakes([crowded])
+}
+
+test "a mistyped name excuses no absence before it, in another scene or from another tag" {
+  (typo, absent) = ("no @character declares \"Zed\"", "Cy isn't present")
+  expect mistakes([opening + "@acts Cy: boots\n@present Zed"])
+    == ["ch1:3: {absent}", "ch1:4: {typo}"]
+  expect mistakes([opening + "@present Zed\n@scene +1h\n@acts Cy: boots\n@witness boots"])
+    == ["ch1:3: {typo}", "ch1:5: {absent}", "ch1:6: {explain(:no_witness)}"]
+  expect mistakes([opening + "{each("@leaves Zed", "@acts Zed: boots")}\n@acts Cy: boots"])
+    == ["ch1:3: {typo}", "ch1:4: {absent}"]
+}
+
 test "a deduction has to be declared, though that may come later" {
   deduced = opening + "@deduces Ann: killer"
   expect mistakes([deduced]) == ["ch1:3: no @deduction leads to \"killer\""]
