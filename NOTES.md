@@ -69,7 +69,9 @@ None.
 - A scene with a full time is refused if its title begins with an am or a pm that would change its
   hour, as in `11:00 PM` or `12:30 a.m.`. It isn't converted, since "PM" may be a post-mortem.
 - Mistakes in tags are reported a kind at a time, starting with malformed lines, so mending some may
-  bring up others.
+  bring up others. A tag gets one error at most, so only its first undeclared name is reported.
+- After an undeclared name in a `@present`, even someone who `@leaves` isn't called absent in that
+  scene. An undeclared name in any other tag excuses nobody.
 - If someone learns a fact in two simultaneous scenes, a note from `check` names the one that's
   printed first. `knows` and `trace` put such scenes in the order of their files' names.
 - `trace` may call a fact new to someone in each of two simultaneous scenes.

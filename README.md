@@ -66,7 +66,8 @@ plain title or any other ornament, such as `~ ~ ~`, doesn't end a scene, so if y
 `@scene` after one, its tags join the scene above with no warning.
 
 A scene's tags happen in order, and everyone that they name has to be present. Any tag that takes a
-fact can take a list.
+fact can take a list. An undeclared name in a `@present` is an error, and until it's mended, the
+rest of that scene gets no error for someone being absent or for nobody being present.
 
 | Tag | Meaning |
 |-|-|
@@ -231,6 +232,7 @@ read into a list of tags. That reading is only tested, as the last list below sa
 - Refusing a malformed tag or gap, a gap with too many digits to count, a gap's title with a digit
   before its first letter, a time that needs its am or pm, a `@deduces` with no `@deduction`, and a
   name that's declared twice or has "to" in it, and that these checks refuse nothing else.
+- Which errors a refused book gets, including those that are left out after a mistyped `@present`.
 - All wording and layout, including putting the right clues and lines into a finding's message, the
   order of what `knows` lists, and how other ties are broken. So is which refuting facts a note
   names, and in what order.

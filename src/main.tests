@@ -774,12 +774,12 @@ test "a gap can't pass the end of 9999" with scenarios {
 }
 
 test "a manuscript that can't be read gets no verdict" with scenarios {
-  with_chapter("@scene 1931-10-03 21:00\n@present A\u{1b}n\n@acts Bob: will", () => {
+  with_chapter("@scene 1931-10-03 21:00\n@acts Bob: will\n@present A\u{1b}n", () => {
     expect_refusal(
       "check cast one",
       """
-        one:2: error: no @character declares "A\u{fffd}n"
-        one:3: error: Bob isn't present
+        one:2: error: Bob isn't present
+        one:3: error: no @character declares "A\u{fffd}n"
         """,
     )
     expect_refusal("check cast two", "whoknew: \"two\": no such file or folder")

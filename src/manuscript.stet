@@ -23,7 +23,11 @@ pub data Mistake { place: Place, message: Text }
 pub data Invalid { mistakes: List<Mistake> }
 
 // A scene that's still being read.
-type Stage { is_offstage: Bool, present: List<Character> = [] }
+type Stage {
+  is_offstage: Bool,
+  present: List<Character> = [],
+  has_stranger: Bool = false,  // A @present had an undeclared name, so anyone may be here.
+}
 
 type Misplaced =
   | outside_scene
@@ -489,19 +493,27 @@ fn add_tag(edit story: Story, edit stage: Stage?, known: Names, tagged: [Tagged]
 fn Stage.admit(edit self, known: Names, people: [Text]) {
   claim succeeds == every name in people { known.find_character(name) is not none }
   claim @is_offstage == old @is_offstage
+  claim @has_stranger == (old @has_stranger or fails)
   claim if succeeds {
     every who: Character {
       @present.has(who) == ((old @present).has(who) or staging.is_named(known, people, who))
     }
   }
 
-  for name in people { @present.push_unique(known.character(name)) }
+  for name in people {
+    who = known.character(name) catch e {
+      @has_stranger = true
+      fail e
+    }
+
+    @present.push_unique(who)
+  }
 }
 
 fn Stage.action_for(self, known: Names, deed: Deed) -> Action {
   match deed {
     :witness(some(people)) => :witness(@find_all(known, people))
-    :witness(none) if @present.is_empty() => fail Misplaced.no_witness
+    :witness(none) if @present.is_empty() and not @has_stranger => fail Misplaced.no_witness
     :witness(none) => :witness(@present)
     :says(name, listeners) => {
       speaker = @find(known, name)
@@ -530,7 +542,7 @@ fn Stage.find(self, known: Names, name: Str) -> Character {
   claim if succeeds { known.find_character(name) == result }
 
   who = known.character(name)
-  if not @present.has(who) { fail Misplaced.absent(who) }
+  if not @present.has(who) and not @has_stranger { fail Misplaced.absent(who) }
   who
 }
 

@@ -172,22 +172,22 @@ test "a plain title, another ornament or a row that underlines nothing doesn't e
 
 test "every tag that can't be followed is reported" {
   text = opening + """
-    @present Bbo
     @witness boot
     @says Ann to Cy: boots
     @says Ann to Ann: boots
     @leaves Cy
+    @present Bbo
     @deduction killer: boots, killer
     @offstage 1931-10-04 09:00
     @witness boots
     @narrates boots
     """
   expect mistakes([text]) == [
-    "ch1:3: no @character declares \"Bbo\"",
-    "ch1:4: no @fact or @clue declares \"boot\"",
-    "ch1:5: Cy isn't present",
-    "ch1:6: {explain(:tells_self)}",
-    "ch1:7: Cy isn't present",
+    "ch1:3: no @fact or @clue declares \"boot\"",
+    "ch1:4: Cy isn't present",
+    "ch1:5: {explain(:tells_self)}",
+    "ch1:6: Cy isn't present",
+    "ch1:7: no @character declares \"Bbo\"",
     "ch1:8: {explain(:circular)}",
     "ch1:10: {explain(:no_witness)}",
     "ch1:11: {explain(:narrated_offstage)}",

@@ -2,7 +2,7 @@
 part of manuscript
 
 spec fn Stage.has_named(self, known: Names, name: Str) -> Bool {
-  known.find_character(name) is some(who) and @present.has(who)
+  known.find_character(name) is some(who) and (@present.has(who) or @has_stranger)
 }
 
 // The stage is as the first `done` tags leave it.
@@ -10,6 +10,7 @@ spec fn is_stage(known: Names, tagged: [Tagged], done: Int, stage: Stage?) -> Bo
   open = stage else return staging.setting(tagged, done) == :between_scenes
   staging.setting(tagged, done)
       == (if open.is_offstage { staging.Setting.offstage } else { :on_page })
+    and not open.has_stranger
     and every who: Character {
       open.present.has(who) == staging.is_present(known, tagged, done, who)
     }
