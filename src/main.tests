@@ -237,6 +237,53 @@ test "a name can be pasted from the manuscript with its no-break space" with sce
   })
 }
 
+const typeset_cast = """
+  @character O’Brien
+  @character İpek
+  @character Işık
+  @fact Ash's boots
+  @fact boathouse
+  """
+
+test "a name is found whichever editor typed it, and printed as it's declared" with scenarios {
+  one = """
+    @scene 1934-03-03 09:00
+    @present O'Brien, ipek, IŞIK
+    @witness ipek: Ash’s boots
+    @says IPEK to O'Brien: ash‘s boots
+    @witness O'Bri\u{200b}en, IŞIK: boat\u{ad}house
+    """
+  with_chapter("", () => {
+    write_file("cast.md", typeset_cast)
+    write_file("ch1.md", one)
+    expect_output("knows \"o'brien\" cast.md ch1.md", 0, """
+      By the end, O’Brien knows 2 facts.
+        1934-03-03 09:00  ch1.md:4  told by İpek                Ash's boots
+        1934-03-03 09:00  ch1.md:5  witnessed by O’Brien, Işık  boathouse
+      """)
+    expect_output(
+      "trace 'ASH’S BO\u{ad}OTS' cast.md",
+      0,
+      "Ash's boots\nThe reader is never shown it.",
+    )
+  })
+}
+
+test "a name with another apostrophe is a repeat, and one with another accent isn't"
+    with scenarios {
+  with_chapter("", () => {
+    write_file("cast.md", typeset_cast)
+    write_file(
+      "ch1.md",
+      "@character Zoe\n@character Zoë\n@character O'Brien\n@scene 1934-03-03 09:00\n",
+    )
+    expect_refusal(
+      "check cast.md ch1.md",
+      "ch1.md:3: error: \"O'Brien\" is already declared, at cast.md:1",
+    )
+  })
+}
+
 test "knows leaves out a lie that was told to someone else" with scenarios {
   chapter = """
     @character Cy
