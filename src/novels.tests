@@ -166,9 +166,13 @@ fn Writer.some_of(edit self, choices: [Int]) -> List<Int> {
   picked
 }
 
-// Names are in either case.
+// Names are in either case, and a few have a soft hyphen.
 fn Writer.spell(edit self, letters: Str, numbers: [Int]) -> Text {
-  numbers.map(number => "{Char(letters[@rng.below(2)])}{number}").join(", ")
+  numbers
+    .map(number => {
+      "{Char(letters[@rng.below(2)])}{if @rng.chance(0.05) { "\u{ad}" } else { "" }}{number}"
+    })
+    .join(", ")
 }
 
 // Gives a scene's time as a gap in half of the cases that allow one.

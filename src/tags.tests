@@ -169,6 +169,11 @@ fn is_refused(line: Str) -> Bool {
   false
 }
 
+test "a name with nothing that counts is as malformed as a blank one" {
+  name = each("", "\u{ad}", "\u{200b} \u{feff}")
+  expect is_refused(each("@character {name}", "@clue {name}: Wet", "@present Ann, {name}"))
+}
+
 test "an unknown tag is refused" {
   expect parse("@witnes a") fails BadTag {
     message: "@witnes isn't a tag. If this line is prose, begin it with \\@",
