@@ -55,6 +55,8 @@ None.
 - A clue that the reader is never shown isn't planted, so it's never reported as unused.
 - A name is declared once in the whole book. A character's can't have the word "to" in it, whatever
   its case. The "to" before listeners has to be in lower case.
+- A name that has only spaces and default ignorable characters is blank, so its tag is malformed.
+- A dot above an `i` never counts in a name, even if it's typed as a character of its own.
 - A word processor's line, paragraph or page break starts a new line, so a tag may follow it. Line
   numbers count only LF, CR LF and CR, as a text editor's do.
 - A tag inside a line is refused in a title or a description too, and only a line's first is named.

@@ -41,7 +41,16 @@ output couldn't be written, or 141 for a closed pipe. It only reads the files th
 
 ## Tagging a manuscript
 Files are UTF-8 text or Markdown. A line that begins with `@` is a tag, and the rest is prose. Names
-may have spaces, but no commas or colons, and their case and spacing don't matter.
+may have spaces, but no commas or colons, and their case and spacing don't matter. In every name, in
+tags and on the command line:
+
+- `'`, `‘` and `’` count as the same, and so do `"`, `“` and `”`.
+- Characters that Unicode calls default ignorable, such as a soft hyphen or a zero-width space,
+  don't count.
+- `i`, `I`, `ı` and `İ` count as one letter. Other accents matter, so `Zoe` isn't `Zoë`.
+
+Reports spell a name as it's declared, except that a control character or a direction mark is shown
+as `�`. Two declarations that differ only in these ways are refused as a repeat.
 
 Give each tag its own line. A book is refused if an `@` further along a line is followed by a tag's
 word, in any case, as in `> @witness wet boots` or `**@acts** Ash: new will`. That's prose if a

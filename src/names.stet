@@ -1,4 +1,5 @@
-// The characters and facts that a manuscript declares. A name's case and spacing don't matter.
+// The characters and facts that a manuscript declares. A name's case and spacing don't matter, and
+// nor do the ways in which editors and keyboards differ over it.
 import unicode
 import ./story { Character, Fact, Place }
 
@@ -10,7 +11,27 @@ pub data BadName { message: Text }
 
 pub spec fn is_same_name(a: Str, b: Str) -> Bool { key_of(a) == key_of(b) }
 
-fn key_of(name: Str) -> Text { unicode.name_key(unicode.words(name).join(" ")) }
+fn key_of(name: Str) -> Text {
+  visible = unicode.split_where(name, unicode.is_default_ignorable).join("")
+  with_plain_letters(unicode.name_key(unicode.words(visible).join(" ")))
+}
+
+// Straightens the quotes in lower-case text, and makes each kind of i a plain one.
+fn with_plain_letters(text: Str) -> Text {
+  var plain = "", is_on_i = false
+  for c in unicode.nfd(text).chars {
+    if unicode.category(c) != :nonspacing_mark { is_on_i = c is 'i' | 'ı' }
+    match c {
+      '‘' | '’' => plain.push('\'')
+      '“' | '”' => plain.push('"')
+      'ı' => plain.push('i')
+      '\u{307}' if is_on_i => {}  // İ in lower case is an i with this dot above it.
+      else => plain.push_char(c)
+    }
+  }
+
+  plain
+}
 
 pub fn Names.new() -> Names { Names {} }
 

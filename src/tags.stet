@@ -258,7 +258,8 @@ fn speaker_and_listeners(text: Str) -> (Text, List<Text>?)? {
 }
 
 fn name(text: Str) -> Text? {
-  if text.is_blank() or text.has(',') or text.has(':') { none } else { text.trim() }
+  is_blank = text.chars.all(c => c == ' ' or unicode.is_default_ignorable(c))
+  if is_blank or text.has(',') or text.has(':') { none } else { text.trim() }
 }
 
 fn names(text: Str) -> List<Text>? {
