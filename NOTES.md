@@ -61,8 +61,8 @@ None.
   numbers count only LF, CR LF and CR, as a text editor's do.
 - A tag inside a line is refused in a title or a description too, and only a line's first is named.
   Any script's letters and digits make it prose, before the `@` (accents and all) or after the word.
-  `@ acts`, with a space after the `@`, is a tag only where it begins a line, and `@**acts**` is
-  only refused there.
+  `@ acts`, with a space after the `@`, is a tag only where it begins a line. `@**acts**` is refused
+  at the start of a line, and is prose further along.
 - A heading is a line that begins with #s, and then a space or a tab or nothing more, or a row of
   `=` or `-` just under a line of prose. After a blank line or a tag, such a row only ends a scene
   if it's a break, such as `---`.

@@ -36,8 +36,8 @@ time are over), all that happens to one fact or falsehood, and what the reader i
     $ ../tmp/whoknew trace "wet boots" cast.md ch1.md ch2.md
     $ ../tmp/whoknew reader cast.md ch1.md ch2.md
 
-It exits with 1 if `check` found problems, 2 if a tag, a file or an argument is wrong, and 3 if the
-output couldn't be written, or 141 for a closed pipe. It only reads the files that you name.
+It exits with 1 if `check` found problems, 2 if a tag, a file or an argument is wrong, and 3 if a
+report couldn't be written, or 141 for a closed pipe. It only reads the files that you name.
 
 ## Tagging a manuscript
 Files are UTF-8 text or Markdown. A line that begins with `@` is a tag, and the rest is prose. Names
@@ -49,8 +49,8 @@ tags and on the command line:
   don't count.
 - `i`, `I`, `ı` and `İ` count as one letter. Other accents matter, so `Zoe` isn't `Zoë`.
 
-Reports spell a name as it's declared, except that a control character or a direction mark is shown
-as `�`. Two declarations that differ only in these ways are refused as a repeat.
+Two declarations that differ only in these ways are refused as a repeat. Reports spell a name as
+it's declared, except that a control character or a direction mark is shown as `�`.
 
 Give each tag its own line. A book is refused if an `@` further along a line is followed by a tag's
 word, in any case, as in `> @witness wet boots` or `**@acts** Ash: new will`. That's prose if a
