@@ -19,9 +19,13 @@ const fair_chapter = """
   @deduces Ann: killer
   """
 
-// Runs a test's commands on a machine that has the files "cast" and "one".
-fn with_chapter(chapter: Str, scene: fn()) {
-  scenarios.run(main, autostart: false, files: [("cast", cast), ("one", chapter)], scene)
+// Runs a test's commands on a machine that has cast.md, and the chapters as ch1.md, ch2.md…
+fn with_book(declarations: Str, chapters: [Str], commands: fn()) {
+  scenarios.run(main, autostart: false, () => {
+    write_file("cast.md", declarations)
+    for index, chapter in chapters { write_file("ch{index + 1}.md", chapter) }
+    commands()
+  })
 }
 
 fn expect_output(arguments: Str, exit_code: u8, stdout: Str) {
@@ -33,32 +37,31 @@ fn expect_refusal(arguments: Str, stderr: Str) {
 }
 
 test "a sound book passes" with scenarios {
-  with_chapter(fair_chapter, () => expect_output("check cast one", 0, "No problems in 1 scene."))
+  with_book(cast, [fair_chapter], () => {
+    expect_output("check cast.md ch1.md", 0, "No problems in 1 scene.")
+  })
 }
 
 test "a flashback can't use what an earlier chapter learned" with scenarios {
-  with_chapter(fair_chapter, () => {
-    write_file(
-      "two",
-      """
-        @scene 1931-10-01 09:00
-        @present Ann, Bob
-        @deduces Ann: killer
-        @acts Ann: boots
-        @lies Bob: killer
-        @says Bob: will
-        """,
-    )
-    expect_output("check cast one two", 1, """
-      two:3: premature knowledge: Ann deduces "killer" at 1931-10-01 09:00 without knowing "boots", "will"
-        Ann doesn't learn "boots" until one:5, at 1931-10-03 21:00
-        Ann doesn't learn "will" until two:6, at 1931-10-01 09:00
-      two:4: premature knowledge: Ann acts on "boots" at 1931-10-01 09:00 without knowing it
-        Ann doesn't learn "boots" until one:5, at 1931-10-03 21:00
-      two:5: premature knowledge: Bob lies about "killer" at 1931-10-01 09:00 without knowing it
+  two = """
+    @scene 1931-10-01 09:00
+    @present Ann, Bob
+    @deduces Ann: killer
+    @acts Ann: boots
+    @lies Bob: killer
+    @says Bob: will
+    """
+  with_book(cast, [fair_chapter, two], () => {
+    expect_output("check cast.md ch1.md ch2.md", 1, """
+      ch2.md:3: premature knowledge: Ann deduces "killer" at 1931-10-01 09:00 without knowing "boots", "will"
+        Ann doesn't learn "boots" until ch1.md:5, at 1931-10-03 21:00
+        Ann doesn't learn "will" until ch2.md:6, at 1931-10-01 09:00
+      ch2.md:4: premature knowledge: Ann acts on "boots" at 1931-10-01 09:00 without knowing it
+        Ann doesn't learn "boots" until ch1.md:5, at 1931-10-03 21:00
+      ch2.md:5: premature knowledge: Bob lies about "killer" at 1931-10-01 09:00 without knowing it
         Bob never learns "killer"
-      two:6: premature knowledge: Bob says "will" at 1931-10-01 09:00 without knowing it
-        Bob doesn't learn "will" until one:3, at 1931-10-03 21:00
+      ch2.md:6: premature knowledge: Bob says "will" at 1931-10-01 09:00 without knowing it
+        Bob doesn't learn "will" until ch1.md:3, at 1931-10-03 21:00
       4 problems in 2 scenes.
       """)
   })
@@ -74,12 +77,14 @@ test "a solution is unfair if its clues are printed later, or never" with scenar
     @witness boots
     @hidden witness will
     """
-  with_chapter(chapter, () => expect_output("check cast one", 1, """
-    one:3: unfair revelation: "killer" relies on "boots", "will", which the reader hasn't seen
-      the reader isn't shown "boots" until one:6
-      the reader is never shown "will"
-    1 problem in 2 scenes.
-    """))
+  with_book(cast, [chapter], () => {
+    expect_output("check cast.md ch1.md", 1, """
+      ch1.md:3: unfair revelation: "killer" relies on "boots", "will", which the reader hasn't seen
+        the reader isn't shown "boots" until ch1.md:6
+        the reader is never shown "will"
+      1 problem in 2 scenes.
+      """)
+  })
 }
 
 const marsh_end = """
@@ -94,15 +99,6 @@ const marsh_end = """
   """
 
 const by_every_clue = "@deduction ash did it: wet boots, new will, torn ticket, in the boathouse"
-
-fn expect_verdict(deductions: Str, one: Str, two: Str, exit_code: u8, stdout: Str) {
-  with_chapter("", () => {
-    write_file("cast.md", "{marsh_end}\n{deductions}")
-    write_file("ch1.md", one)
-    write_file("ch2.md", two)
-    expect_output("check cast.md ch1.md ch2.md", exit_code, stdout)
-  })
-}
 
 test "a detective can't pull a clue out of her pocket as she explains" with scenarios {
   study = """
@@ -120,12 +116,15 @@ test "a detective can't pull a clue out of her pocket as she explains" with scen
     @deduces Vera: ash did it
     @says Vera: torn ticket, ash did it
     """
-  expect_verdict(by_every_clue, study, gathering, 1, """
-    ch2.md:5: unfair revelation: "ash did it" relies on "new will", "torn ticket", which the reader hasn't seen
-      the reader only has "new will" from Vera in this scene, at ch2.md:3
-      the reader isn't shown "torn ticket" until ch2.md:6
-    1 problem in 2 scenes.
-    """)
+  declarations = "{marsh_end}\n{by_every_clue}"
+  with_book(declarations, [study, gathering], () => {
+    expect_output("check cast.md ch1.md ch2.md", 1, """
+      ch2.md:5: unfair revelation: "ash did it" relies on "new will", "torn ticket", which the reader hasn't seen
+        the reader only has "new will" from Vera in this scene, at ch2.md:3
+        the reader isn't shown "torn ticket" until ch2.md:6
+      1 problem in 2 scenes.
+      """)
+  })
 }
 
 test "her clue counts once it's seen, said by someone else or within reach" with scenarios {
@@ -146,7 +145,10 @@ test "her clue counts once it's seen, said by someone else or within reach" with
     @witness torn ticket
     @deduces Vera: ash did it
     """
-  expect_verdict(deductions, study, gathering, 0, "No problems in 2 scenes.")
+  declarations = "{marsh_end}\n{deductions}"
+  with_book(declarations, [study, gathering], () => {
+    expect_output("check cast.md ch1.md ch2.md", 0, "No problems in 2 scenes.")
+  })
 }
 
 test "her clues count for someone else, and don't make their way her nearest" with scenarios {
@@ -163,11 +165,14 @@ test "her clues count for someone else, and don't make their way her nearest" wi
     @says Vera: wet boots, new will, ash did it
     @deduces Mrs Pike: ash did it
     """
-  expect_verdict(deductions, study, gathering, 1, """
-    ch2.md:3: unfair revelation: "ash did it" relies on "torn ticket", which the reader hasn't seen
-      the reader is never shown "torn ticket"
-    1 problem in 2 scenes.
-    """)
+  declarations = "{marsh_end}\n{deductions}"
+  with_book(declarations, [study, gathering], () => {
+    expect_output("check cast.md ch1.md ch2.md", 1, """
+      ch2.md:3: unfair revelation: "ash did it" relies on "torn ticket", which the reader hasn't seen
+        the reader is never shown "torn ticket"
+      1 problem in 2 scenes.
+      """)
+  })
 }
 
 test "an unused clue is reported once, where the reader first sees it" with scenarios {
@@ -179,10 +184,12 @@ test "an unused clue is reported once, where the reader first sees it" with scen
     @witness red herring, boots
     @says Ann: boots
     """
-  with_chapter(chapter, () => expect_output("check cast one", 1, """
-    one:5: unused clue: "boots" is planted here, and nothing is ever deduced from it
-    1 problem in 1 scene.
-    """))
+  with_book(cast, [chapter], () => {
+    expect_output("check cast.md ch1.md", 1, """
+      ch1.md:5: unused clue: "boots" is planted here, and nothing is ever deduced from it
+      1 problem in 1 scene.
+      """)
+  })
 }
 
 test "a clue isn't used just because it leads back to itself" with scenarios {
@@ -193,10 +200,12 @@ test "a clue isn't used just because it leads back to itself" with scenarios {
     @witness Ann: boots
     @says Ann: boots
     """
-  with_chapter(chapter, () => expect_output("check cast one", 1, """
-    one:4: unused clue: "boots" is planted here, and nothing is ever deduced from it
-    1 problem in 1 scene.
-    """))
+  with_book(cast, [chapter], () => {
+    expect_output("check cast.md ch1.md", 1, """
+      ch1.md:4: unused clue: "boots" is planted here, and nothing is ever deduced from it
+      1 problem in 1 scene.
+      """)
+  })
 }
 
 const flashback = """
@@ -208,32 +217,31 @@ const flashback = """
   """
 
 test "knows lists a character's facts up to a time, and the lies that still stand" with scenarios {
-  with_chapter(fair_chapter, () => {
-    write_file("two", flashback)
-    expect_output("knows ann cast one two --at '1931-10-03 20:59'", 0, """
+  with_book(cast, [fair_chapter, flashback], () => {
+    expect_output("knows ann cast.md ch1.md ch2.md --at '1931-10-03 20:59'", 0, """
       As of 1931-10-03 20:59, Ann knows 0 facts.
       Ann has been lied to about these, and doesn't know the truth:
-        1931-10-01 09:00  two:4  lied about by Bob  will
+        1931-10-01 09:00  ch2.md:4  lied about by Bob  will
       """)
-    expect_output("knows ann cast one two --at '1931-10-03 21:00'", 0, """
+    expect_output("knows ann cast.md ch1.md ch2.md --at '1931-10-03 21:00'", 0, """
       As of 1931-10-03 21:00, Ann knows 3 facts.
-        1931-10-03 21:00  one:5  told by Bob     boots: The boots were wet
-        1931-10-03 21:00  one:5  told by Bob     will
-        1931-10-03 21:00  one:6  deduced by Ann  killer: Bob did it
+        1931-10-03 21:00  ch1.md:5  told by Bob     boots: The boots were wet
+        1931-10-03 21:00  ch1.md:5  told by Bob     will
+        1931-10-03 21:00  ch1.md:6  deduced by Ann  killer: Bob did it
       """)
-    expect_output("knows Bob cast one two", 0, """
+    expect_output("knows Bob cast.md ch1.md ch2.md", 0, """
       By the end, Bob knows 2 facts.
-        1931-10-01 09:00  two:3  witnessed by Bob  will
-        1931-10-03 21:00  one:3  witnessed by Bob  boots: The boots were wet
+        1931-10-01 09:00  ch2.md:3  witnessed by Bob  will
+        1931-10-03 21:00  ch1.md:3  witnessed by Bob  boots: The boots were wet
       """)
-    expect_refusal("knows Cy cast one", "whoknew: no @character declares \"Cy\"")
-    expect run_command("knows Ann cast one --at teatime").exit_code == 2
+    expect_refusal("knows Cy cast.md ch1.md", "whoknew: no @character declares \"Cy\"")
+    expect run_command("knows Ann cast.md ch1.md --at teatime").exit_code == 2
   })
 }
 
 test "a name can be pasted from the manuscript with its no-break space" with scenarios {
-  with_chapter("@character Mme\u{a0}Roux", () => {
-    expect_output("knows 'Mme\u{a0}Roux' one", 0, "By the end, Mme Roux knows 0 facts.")
+  with_book(cast, ["@character Mme\u{a0}Roux"], () => {
+    expect_output("knows 'Mme\u{a0}Roux' ch1.md", 0, "By the end, Mme Roux knows 0 facts.")
   })
 }
 
@@ -253,9 +261,7 @@ test "a name is found whichever editor typed it, and printed as it's declared" w
     @says IPEK to O'Brien: ash‘s boots
     @witness O'Bri\u{200b}en, IŞIK: boat\u{ad}house
     """
-  with_chapter("", () => {
-    write_file("cast.md", typeset_cast)
-    write_file("ch1.md", one)
+  with_book(typeset_cast, [one], () => {
     expect_output("knows \"o'brien\" cast.md ch1.md", 0, """
       By the end, O’Brien knows 2 facts.
         1934-03-03 09:00  ch1.md:4  told by İpek                Ash's boots
@@ -271,12 +277,8 @@ test "a name is found whichever editor typed it, and printed as it's declared" w
 
 test "a name with another apostrophe is a repeat, and one with another accent isn't"
     with scenarios {
-  with_chapter("", () => {
-    write_file("cast.md", typeset_cast)
-    write_file(
-      "ch1.md",
-      "@character Zoe\n@character Zoë\n@character O'Brien\n@scene 1934-03-03 09:00\n",
-    )
+  one = "@character Zoe\n@character Zoë\n@character O'Brien\n@scene 1934-03-03 09:00\n"
+  with_book(typeset_cast, [one], () => {
     expect_refusal(
       "check cast.md ch1.md",
       "ch1.md:3: error: \"O'Brien\" is already declared, at cast.md:1",
@@ -292,36 +294,39 @@ test "knows leaves out a lie that was told to someone else" with scenarios {
     @witness Bob: will
     @lies Bob to Cy: will
     """
-  with_chapter(chapter, () => {
-    expect_output("knows Ann cast one", 0, "By the end, Ann knows 0 facts.")
-    expect_output("knows Cy cast one", 0, """
+  with_book(cast, [chapter], () => {
+    expect_output("knows Ann cast.md ch1.md", 0, "By the end, Ann knows 0 facts.")
+    expect_output("knows Cy cast.md ch1.md", 0, """
       By the end, Cy knows 0 facts.
       Cy has been lied to about these, and doesn't know the truth:
-        1931-10-03 21:00  one:5  lied about by Bob  will
+        1931-10-03 21:00  ch1.md:5  lied about by Bob  will
       """)
   })
 }
 
 test "trace follows a fact in story order, and reader lists facts in page order" with scenarios {
-  with_chapter(fair_chapter, () => {
-    write_file("two", flashback)
-    expect_output("trace will cast one two", 0, """
+  with_book(cast, [fair_chapter, flashback], () => {
+    expect_output("trace will cast.md ch1.md ch2.md", 0, """
       will
-        1931-10-01 09:00  two:3  witnessed by Bob (new to Bob; hidden from the reader)
-        1931-10-01 09:00  two:4  lied about by Bob to Ann
-        1931-10-01 09:00  two:5  acted on by Ann (premature)
-        1931-10-03 21:00  one:3  witnessed by Bob
-        1931-10-03 21:00  one:5  told by Bob to Ann (new to Ann)
-      The reader is first shown it at one:3.
+        1931-10-01 09:00  ch2.md:3  witnessed by Bob (new to Bob; hidden from the reader)
+        1931-10-01 09:00  ch2.md:4  lied about by Bob to Ann
+        1931-10-01 09:00  ch2.md:5  acted on by Ann (premature)
+        1931-10-03 21:00  ch1.md:3  witnessed by Bob
+        1931-10-03 21:00  ch1.md:5  told by Bob to Ann (new to Ann)
+      The reader is first shown it at ch1.md:3.
       """)
-    expect_output("trace killer cast two", 0, "killer: Bob did it\nThe reader is never shown it.")
-    expect_output("reader cast two one", 0, """
+    expect_output(
+      "trace killer cast.md ch2.md",
+      0,
+      "killer: Bob did it\nThe reader is never shown it.",
+    )
+    expect_output("reader cast.md ch2.md ch1.md", 0, """
       The reader is shown 3 facts.
-        1931-10-03 21:00  one:3  witnessed by Bob  boots: The boots were wet
-        1931-10-03 21:00  one:3  witnessed by Bob  will
-        1931-10-03 21:00  one:6  deduced by Ann    killer: Bob did it
+        1931-10-03 21:00  ch1.md:3  witnessed by Bob  boots: The boots were wet
+        1931-10-03 21:00  ch1.md:3  witnessed by Bob  will
+        1931-10-03 21:00  ch1.md:6  deduced by Ann    killer: Bob did it
       """)
-    expect_refusal("trace knife cast one", "whoknew: no @fact or @clue declares \"knife\"")
+    expect_refusal("trace knife cast.md ch1.md", "whoknew: no @fact or @clue declares \"knife\"")
   })
 }
 
@@ -366,11 +371,6 @@ const alibi_broken = """
   @deduces Hale: cora did it
   """
 
-fn with_alibi(one: Str, two: Str, scene: fn()) {
-  files: [(Str, [u8])] = [("cast.md", alibi_cast), ("ch1.md", one), ("ch2.md", two)]
-  scenarios.run(main, autostart: false, files: files, scene)
-}
-
 test "a lie needs a refuting fact, and the maid who repeats it only needs to have heard it"
     with scenarios {
   one = """
@@ -381,12 +381,14 @@ test "a lie needs a refuting fact, and the maid who repeats it only needs to hav
     @says Maid: on the train
     @witness no trains
     """
-  with_alibi(one, "", () => expect_output("check cast.md ch1.md", 1, """
-    ch1.md:4: premature knowledge: Dunn lies about "on the train" at 1934-03-03 08:00 without knowing it's false
-      Dunn never learns "at the house"
-      Dunn doesn't learn "no trains" until ch1.md:6, at 1934-03-03 08:00
-    1 problem in 2 scenes.
-    """))
+  with_book(alibi_cast, [one], () => {
+    expect_output("check cast.md ch1.md", 1, """
+      ch1.md:4: premature knowledge: Dunn lies about "on the train" at 1934-03-03 08:00 without knowing it's false
+        Dunn never learns "at the house"
+        Dunn doesn't learn "no trains" until ch1.md:6, at 1934-03-03 08:00
+      1 problem in 2 scenes.
+      """)
+  })
 }
 
 test "a stale belief's note gives the first refuting fact that's known in its scene"
@@ -402,13 +404,15 @@ test "a stale belief's note gives the first refuting fact that's known in its sc
     @witness Hale: at the house
     @says Hale: on the train
     """
-  with_alibi(one, "", () => expect_output("check cast.md ch1.md", 1, """
-    ch1.md:7: stale belief: Dunn relies on "on the train" at 1934-03-03 12:00, knowing it's false
-      Dunn learns "no trains" at ch1.md:6, at 1934-03-03 12:00
-    ch1.md:9: stale belief: Hale relies on "on the train" at 1934-03-03 12:00, knowing it's false
-      Hale learns "no trains" at ch1.md:6, at 1934-03-03 12:00
-    2 problems in 3 scenes.
-    """))
+  with_book(alibi_cast, [one], () => {
+    expect_output("check cast.md ch1.md", 1, """
+      ch1.md:7: stale belief: Dunn relies on "on the train" at 1934-03-03 12:00, knowing it's false
+        Dunn learns "no trains" at ch1.md:6, at 1934-03-03 12:00
+      ch1.md:9: stale belief: Hale relies on "on the train" at 1934-03-03 12:00, knowing it's false
+        Hale learns "no trains" at ch1.md:6, at 1934-03-03 12:00
+      2 problems in 3 scenes.
+      """)
+  })
 }
 
 test "an unexposed falsehood is reported at its first showing, after any other problem there"
@@ -427,31 +431,35 @@ test "an unexposed falsehood is reported at its first showing, after any other p
     @witness no trains
     @says Maid: on the train
     """
-  with_alibi(one, two, () => expect_output("check cast.md ch1.md ch2.md", 1, """
-    ch1.md:3: premature knowledge: Dunn acts on "on the train" at 1934-03-03 08:00 without knowing it
-      Dunn doesn't learn "on the train" until ch1.md:4, at 1934-03-03 08:00
-    ch1.md:4: premature knowledge: Maid lies about "on the train" at 1934-03-03 08:00 without knowing it's false
-      Maid never learns "at the house"
-      Maid doesn't learn "no trains" until ch2.md:3, at 1934-03-03 12:00
-    ch1.md:4: unexposed falsehood: the reader is shown "on the train" here, and never anything that refutes it
-    ch1.md:6: premature knowledge: Dunn deduces "cora did it" at 1934-03-03 08:00 without knowing "quarrel"
-      Dunn never learns "quarrel"
-    ch1.md:6: unexposed falsehood: the reader is shown "cora did it" here, and never anything that refutes it
-    ch2.md:4: stale belief: Maid relies on "on the train" at 1934-03-03 12:00, knowing it's false
-      Maid learns "no trains" at ch2.md:3, at 1934-03-03 12:00
-    6 problems in 3 scenes.
-    """))
+  with_book(alibi_cast, [one, two], () => {
+    expect_output("check cast.md ch1.md ch2.md", 1, """
+      ch1.md:3: premature knowledge: Dunn acts on "on the train" at 1934-03-03 08:00 without knowing it
+        Dunn doesn't learn "on the train" until ch1.md:4, at 1934-03-03 08:00
+      ch1.md:4: premature knowledge: Maid lies about "on the train" at 1934-03-03 08:00 without knowing it's false
+        Maid never learns "at the house"
+        Maid doesn't learn "no trains" until ch2.md:3, at 1934-03-03 12:00
+      ch1.md:4: unexposed falsehood: the reader is shown "on the train" here, and never anything that refutes it
+      ch1.md:6: premature knowledge: Dunn deduces "cora did it" at 1934-03-03 08:00 without knowing "quarrel"
+        Dunn never learns "quarrel"
+      ch1.md:6: unexposed falsehood: the reader is shown "cora did it" here, and never anything that refutes it
+      ch2.md:4: stale belief: Maid relies on "on the train" at 1934-03-03 12:00, knowing it's false
+        Maid learns "no trains" at ch2.md:3, at 1934-03-03 12:00
+      6 problems in 3 scenes.
+      """)
+  })
 }
 
 test "the sergeant relies on an alibi that he has already broken" with scenarios {
-  with_alibi(alibi_told, alibi_broken, () => expect_output("check cast.md ch1.md ch2.md", 1, """
-    ch1.md:8: unexposed falsehood: the reader is shown "cora did it" here, and never anything that refutes it
-    ch2.md:6: stale belief: Dunn relies on "on the train" at 1934-03-03 14:00, knowing it's false
-      Dunn learns "no trains" at ch2.md:3, at 1934-03-03 12:00
-    ch2.md:8: stale belief: Dunn relies on "on the train" at 1934-03-03 14:00, knowing it's false
-      Dunn learns "no trains" at ch2.md:3, at 1934-03-03 12:00
-    3 problems in 5 scenes.
-    """))
+  with_book(alibi_cast, [alibi_told, alibi_broken], () => {
+    expect_output("check cast.md ch1.md ch2.md", 1, """
+      ch1.md:8: unexposed falsehood: the reader is shown "cora did it" here, and never anything that refutes it
+      ch2.md:6: stale belief: Dunn relies on "on the train" at 1934-03-03 14:00, knowing it's false
+        Dunn learns "no trains" at ch2.md:3, at 1934-03-03 12:00
+      ch2.md:8: stale belief: Dunn relies on "on the train" at 1934-03-03 14:00, knowing it's false
+        Dunn learns "no trains" at ch2.md:3, at 1934-03-03 12:00
+      3 problems in 5 scenes.
+      """)
+  })
 }
 
 test "a falsehood may be exposed on an earlier page, and believed in a simultaneous scene"
@@ -475,9 +483,11 @@ test "a falsehood may be exposed on an earlier page, and believed in a simultane
     @says Dunn: on the train, cora did it
     @acts Hale: on the train
     """
-  with_alibi(one, two, () => expect_output("check cast.md ch1.md ch2.md", 0, """
-    No problems in 5 scenes.
-    """))
+  with_book(alibi_cast, [one, two], () => {
+    expect_output("check cast.md ch1.md ch2.md", 0, """
+      No problems in 5 scenes.
+      """)
+  })
 }
 
 test "knows lists the falsehoods that are still believed, between the facts and the lies"
@@ -491,10 +501,8 @@ test "knows lists the falsehoods that are still believed, between the facts and 
     @present Dunn, Julian
     @says Julian: at the house
     """
-  with_alibi(
-    alibi_told,
-    two,
-    () => expect_output("knows Dunn cast.md ch1.md ch2.md --at '1934-03-03 12:00'", 0, """
+  with_book(alibi_cast, [alibi_told, two], () => {
+    expect_output("knows Dunn cast.md ch1.md ch2.md --at '1934-03-03 12:00'", 0, """
       As of 1934-03-03 12:00, Dunn knows 2 facts.
         1934-03-03 10:00  ch1.md:7  witnessed by Hale, Dunn, Maid  quarrel
         1934-03-03 12:00  ch2.md:4  witnessed by Dunn, Julian      no trains
@@ -502,19 +510,21 @@ test "knows lists the falsehoods that are still believed, between the facts and 
         1934-03-03 10:00  ch1.md:8  deduced by Dunn  cora did it
       Dunn has been lied to about these, and doesn't know the truth:
         1934-03-03 12:00  ch2.md:3  lied about by Julian  at the house: Julian was at the house at ten
-      """),
-  )
+      """)
+  })
 }
 
 test "reader lists falsehoods after the facts" with scenarios {
-  with_alibi(alibi_told, alibi_broken, () => expect_output("reader cast.md ch1.md ch2.md", 0, """
-    The reader is shown 2 facts.
-      1934-03-03 10:00  ch1.md:7  witnessed by Hale, Dunn, Maid  quarrel
-      1934-03-03 12:00  ch2.md:3  witnessed by Dunn              no trains
-    The reader is shown these, which are false:
-      1934-03-03 08:00  ch1.md:3  lied about by Julian  on the train: Julian caught the 9.15
-      1934-03-03 10:00  ch1.md:8  deduced by Dunn       cora did it
-    """))
+  with_book(alibi_cast, [alibi_told, alibi_broken], () => {
+    expect_output("reader cast.md ch1.md ch2.md", 0, """
+      The reader is shown 2 facts.
+        1934-03-03 10:00  ch1.md:7  witnessed by Hale, Dunn, Maid  quarrel
+        1934-03-03 12:00  ch2.md:3  witnessed by Dunn              no trains
+      The reader is shown these, which are false:
+        1934-03-03 08:00  ch1.md:3  lied about by Julian  on the train: Julian caught the 9.15
+        1934-03-03 10:00  ch1.md:8  deduced by Dunn       cora did it
+      """)
+  })
 }
 
 test "trace follows a falsehood, and says how long each believer keeps it" with scenarios {
@@ -529,10 +539,8 @@ test "trace follows a falsehood, and says how long each believer keeps it" with 
     @hidden says Hale to Julian: on the train
     @says Dunn to Hale: no trains
     """
-  with_alibi(
-    alibi_told,
-    two,
-    () => expect_output("trace 'On The Train' cast.md ch2.md ch1.md", 0, """
+  with_book(alibi_cast, [alibi_told, two], () => {
+    expect_output("trace 'On The Train' cast.md ch2.md ch1.md", 0, """
       on the train: Julian caught the 9.15
         1934-03-03 08:00  ch1.md:3  lied about by Julian to Maid (new to Maid)
         1934-03-03 10:00  ch1.md:6  told by Maid to Hale, Dunn (new to Hale, Dunn)
@@ -542,24 +550,22 @@ test "trace follows a falsehood, and says how long each believer keeps it" with 
       Maid still believes it at the end.
       Hale believes it until ch2.md:9, at 1934-03-03 14:00.
       Dunn believes it until ch2.md:3, at 1934-03-03 12:00.
-      """),
-  )
+      """)
+  })
 }
 
 test "a fact can't be deduced from a falsehood" with scenarios {
   one = "# One\n@fact julian is innocent\n@deduction julian is innocent: quarrel, on the train\n"
-  with_alibi(
-    one,
-    "",
-    () => expect_refusal(
+  with_book(alibi_cast, [one], () => {
+    expect_refusal(
       "check cast.md ch1.md",
       "ch1.md:3: error: \"on the train\" is a falsehood, so no fact can be deduced from it",
-    ),
-  )
+    )
+  })
 }
 
 test "a falsehood that nothing refutes is refused" with scenarios {
-  with_alibi("# One\n@falsehood suicide: She took her own life\n", "", () => {
+  with_book(alibi_cast, ["# One\n@falsehood suicide: She took her own life\n"], () => {
     expect_refusal("check cast.md ch1.md", "ch1.md:2: error: no @refutes disproves \"suicide\"")
   })
 }
@@ -571,10 +577,6 @@ const inquest_cast = """
   @fact body
   @fact new will
   """
-
-fn with_inquest(one: Str, scene: fn()) {
-  scenarios.run(main, autostart: false, files: [("cast.md", inquest_cast), ("ch1.md", one)], scene)
-}
 
 test "check prints the full time of a scene that's timed by a gap" with scenarios {
   one = """
@@ -594,11 +596,13 @@ test "check prints the full time of a scene that's timed by a gap" with scenario
     @present Dunn
     @witness new will
     """
-  with_inquest(one, () => expect_output("check cast.md ch1.md", 1, """
-    ch1.md:12: premature knowledge: Dunn acts on "new will" at 1934-03-03 09:10 without knowing it
-      Dunn doesn't learn "new will" until ch1.md:15, at 1934-03-03 10:40
-    1 problem in 3 scenes.
-    """))
+  with_book(inquest_cast, [one], () => {
+    expect_output("check cast.md ch1.md", 1, """
+      ch1.md:12: premature knowledge: Dunn acts on "new will" at 1934-03-03 09:10 without knowing it
+        Dunn doesn't learn "new will" until ch1.md:15, at 1934-03-03 10:40
+      1 problem in 3 scenes.
+      """)
+  })
 }
 
 test "trace follows gaps into a new year and over a leap day" with scenarios {
@@ -616,14 +620,16 @@ test "trace follows gaps into a new year and over a leap day" with scenarios {
     @present Hale
     @acts Hale: body
     """
-  with_inquest(one, () => expect_output("trace body cast.md ch1.md", 0, """
-    body
-      1931-12-31 23:50  ch1.md:3   witnessed by Maid (new to Maid)
-      1932-01-01 00:05  ch1.md:6   told by Maid to Dunn (new to Dunn; hidden from the reader)
-      1932-02-29 00:00  ch1.md:9   told by Dunn to Hale (new to Hale)
-      1932-03-01 02:00  ch1.md:12  acted on by Hale
-    The reader is first shown it at ch1.md:3.
-    """))
+  with_book(inquest_cast, [one], () => {
+    expect_output("trace body cast.md ch1.md", 0, """
+      body
+        1931-12-31 23:50  ch1.md:3   witnessed by Maid (new to Maid)
+        1932-01-01 00:05  ch1.md:6   told by Maid to Dunn (new to Dunn; hidden from the reader)
+        1932-02-29 00:00  ch1.md:9   told by Dunn to Hale (new to Hale)
+        1932-03-01 02:00  ch1.md:12  acted on by Hale
+      The reader is first shown it at ch1.md:3.
+      """)
+  })
 }
 
 test "+0m is simultaneous, and a gap after a flashback stays in the past" with scenarios {
@@ -648,8 +654,7 @@ test "+0m is simultaneous, and a gap after a flashback stays in the past" with s
     @says Maid: new will
     @acts Dunn: body
     """
-  with_inquest(one, () => {
-    write_file("ch2.md", two)
+  with_book(inquest_cast, [one, two], () => {
     expect_output("check cast.md ch1.md ch2.md", 1, """
       ch1.md:7: premature knowledge: Hale says "body" at 1934-03-03 09:00 without knowing it
         Hale doesn't learn "body" until ch1.md:4, at 1934-03-03 09:00
@@ -675,7 +680,7 @@ test "--at stops among scenes that are timed by gaps, but isn't a gap itself" wi
     @present Dunn
     @witness no trains
     """
-  with_inquest(one, () => {
+  with_book(inquest_cast, [one], () => {
     expect_output("knows Dunn cast.md ch1.md --at '1934-03-03 11:30'", 0, """
       As of 1934-03-03 11:30, Dunn knows 1 fact.
         1934-03-03 09:00  ch1.md:6  witnessed by Dunn  body
@@ -689,16 +694,16 @@ test "--at stops among scenes that are timed by gaps, but isn't a gap itself" wi
 const no_scene_before = "this gap has no scene to count from. The first scene in a file or after a heading needs its full time"
 
 test "a book can't open with a gap" with scenarios {
-  with_inquest("", () => {
-    write_file("book.md", "{inquest_cast}\n@scene +10m The hall\n@present Hale\n@witness body\n")
-    expect_refusal("check book.md", "book.md:6: error: {no_scene_before}")
+  with_book("", ["{inquest_cast}\n@scene +10m The hall\n@present Hale\n@witness body\n"], () => {
+    expect_refusal("check ch1.md", "ch1.md:6: error: {no_scene_before}")
   })
 }
 
 test "moving a chapter that opens with a gap can't change what anyone knows" with scenarios {
-  with_inquest("@deduction new will: body\n@scene 1934-03-03 09:00\n", () => {
-    write_file("ch2.md", "@scene +10m\n@present Dunn\n@deduces Dunn: new will\n")
-    write_file("ch3.md", "@scene 1934-03-03 18:00\n@present Dunn\n@witness body\n")
+  one = "@deduction new will: body\n@scene 1934-03-03 09:00\n"
+  two = "@scene +10m\n@present Dunn\n@deduces Dunn: new will\n"
+  three = "@scene 1934-03-03 18:00\n@present Dunn\n@witness body\n"
+  with_book(inquest_cast, [one, two, three], () => {
     order = each("ch1.md ch2.md ch3.md", "ch1.md ch3.md ch2.md")
     expect_refusal("knows Dunn cast.md {order}", "ch2.md:1: error: {no_scene_before}")
   })
@@ -719,13 +724,12 @@ test "a gap can't count from above a plain CHAPTER TWO" with scenarios {
     @present Dunn
     @acts Dunn: body
     """
-  with_inquest(
-    one,
-    () => expect_refusal(
+  with_book(inquest_cast, [one], () => {
+    expect_refusal(
       "check cast.md ch1.md",
       "ch1.md:6: error: this gap can't count from above line 5, which begins with \"chapter\". A chapter's first scene needs its full time",
-    ),
-  )
+    )
+  })
 }
 
 test "a chapter line doesn't end a scene, and lookalikes stay prose" with scenarios {
@@ -745,23 +749,24 @@ test "a chapter line doesn't end a scene, and lookalikes stay prose" with scenar
     @present Hale, Dunn
     @says Hale: body
     """
-  with_inquest(one, () => expect_output("check cast.md ch1.md", 1, """
-    ch1.md:11: premature knowledge: Dunn acts on "body" at 1934-03-03 10:00 without knowing it
-      Dunn doesn't learn "body" until ch1.md:14, at 1934-03-03 11:30
-    1 problem in 3 scenes.
-    """))
+  with_book(inquest_cast, [one], () => {
+    expect_output("check cast.md ch1.md", 1, """
+      ch1.md:11: premature knowledge: Dunn acts on "body" at 1934-03-03 10:00 without knowing it
+        Dunn doesn't learn "body" until ch1.md:14, at 1934-03-03 11:30
+      1 problem in 3 scenes.
+      """)
+  })
 }
 
 test "a malformed gap is refused at its line" with scenarios {
   one =
     "@scene 1934-03-03 09:00\n@present Hale\n@witness body\n@scene +1h\n@scene +30m1h The hall\n"
-  with_inquest(
-    one,
-    () => expect_refusal(
+  with_book(inquest_cast, [one], () => {
+    expect_refusal(
       "check cast.md ch1.md",
       "ch1.md:5: error: expected a gap such as +10m or +1d2h30m, with d, h and m in that order and no spaces",
-    ),
-  )
+    )
+  })
 }
 
 const digit_in_title = "a gap's title can't have a digit before its first letter. Write the gap with no spaces, as in +1h30m, or give a full time. If that's the title, reword it"
@@ -774,13 +779,12 @@ test "+1h 30m isn't taken for an hour and a title" with scenarios {
     @scene +1h 30 Acacia Road
     @scene +1h 30m The hall
     """
-  with_inquest(
-    one,
-    () => expect_refusal(
+  with_book(inquest_cast, [one], () => {
+    expect_refusal(
       "check cast.md ch1.md",
       "ch1.md:4: error: {digit_in_title}\nch1.md:5: error: {digit_in_title}",
-    ),
-  )
+    )
+  })
 }
 
 test "+1d 09:00 isn't taken for a day and a title" with scenarios {
@@ -792,10 +796,9 @@ test "+1d 09:00 isn't taken for a day and a title" with scenarios {
     @present Hale
     @acts Hale: body
     """
-  with_inquest(
-    one,
-    () => expect_refusal("check cast.md ch1.md", "ch1.md:4: error: {digit_in_title}"),
-  )
+  with_book(inquest_cast, [one], () => {
+    expect_refusal("check cast.md ch1.md", "ch1.md:4: error: {digit_in_title}")
+  })
 }
 
 test "half an hour that's lost in a title can't hide a premature act" with scenarios {
@@ -808,30 +811,29 @@ test "half an hour that's lost in a title can't hide a premature act" with scena
     @present Hale
     @acts Hale: body
     """
-  with_inquest(
-    one,
-    () => expect_refusal("check cast.md ch1.md", "ch1.md:2: error: {digit_in_title}"),
-  )
+  with_book(inquest_cast, [one], () => {
+    expect_refusal("check cast.md ch1.md", "ch1.md:2: error: {digit_in_title}")
+  })
 }
 
 test "a gap can't pass the end of 9999" with scenarios {
-  with_inquest("@scene 9999-12-31 23:00\n@scene +59m\n@scene +1m\n", () => {
+  with_book(inquest_cast, ["@scene 9999-12-31 23:00\n@scene +59m\n@scene +1m\n"], () => {
     expect_refusal("reader cast.md ch1.md", "ch1.md:3: error: this gap would pass 9999-12-31 23:59")
   })
 }
 
 test "a manuscript that can't be read gets no verdict" with scenarios {
-  with_chapter("@scene 1931-10-03 21:00\n@acts Bob: will\n@present A\u{1b}n", () => {
+  with_book(cast, ["@scene 1931-10-03 21:00\n@acts Bob: will\n@present A\u{1b}n"], () => {
     expect_refusal(
-      "check cast one",
+      "check cast.md ch1.md",
       """
-        one:2: error: Bob isn't present
-        one:3: error: no @character declares "A\u{fffd}n"
+        ch1.md:2: error: Bob isn't present
+        ch1.md:3: error: no @character declares "A\u{fffd}n"
         """,
     )
-    expect_refusal("check cast two", "whoknew: \"two\": no such file or folder")
-    write_file("two", [0xff, 0xfe])
-    expect_refusal("check cast two", "whoknew: \"two\": it isn't UTF-8 text")
+    expect_refusal("check cast.md ch2.md", "whoknew: \"ch2.md\": no such file or folder")
+    write_file("ch2.md", [0xff, 0xfe])
+    expect_refusal("check cast.md ch2.md", "whoknew: \"ch2.md\": it isn't UTF-8 text")
   })
 }
 
@@ -847,43 +849,44 @@ test "one mistyped name in @present brings no false errors, and hides no others"
     @present Hale
     @acts Dunn: body
     """
-  with_inquest(
-    one,
-    () => expect_refusal(
+  with_book(inquest_cast, [one], () => {
+    expect_refusal(
       "check cast.md ch1.md",
       """
         ch1.md:2: error: no @character declares "Hael"
         ch1.md:6: error: no @fact or @clue declares "bdoy"
         ch1.md:9: error: Dunn isn't present
         """,
-    ),
-  )
+    )
+  })
 }
 
 test "a tag after a word processor's line break is followed" with scenarios {
   chapter = "@scene 1931-10-03 21:00\u{2028}@present Ann\nShe blushed.\u{2028}@acts Ann: will"
-  with_chapter(chapter, () => expect_output("check cast one", 1, """
-    one:2: premature knowledge: Ann acts on "will" at 1931-10-03 21:00 without knowing it
-      Ann never learns "will"
-    1 problem in 1 scene.
-    """))
+  with_book(cast, [chapter], () => {
+    expect_output("check cast.md ch1.md", 1, """
+      ch1.md:2: premature knowledge: Ann acts on "will" at 1931-10-03 21:00 without knowing it
+        Ann never learns "will"
+      1 problem in 1 scene.
+      """)
+  })
 }
 
 test "a tag inside a line isn't lost" with scenarios {
   advice = "is inside a line. Give the tag its own line, or write \\@ if it's prose"
-  with_chapter("# One\n@scene 1931-10-04 09:00 Hall @present Bob @acts Bob: will\n", () => {
-    expect_refusal("check cast one", "one:2: error: @present {advice}")
+  with_book(cast, ["# One\n@scene 1931-10-04 09:00 Hall @present Bob @acts Bob: will\n"], () => {
+    expect_refusal("check cast.md ch1.md", "ch1.md:2: error: @present {advice}")
     write_file(
-      "one",
+      "ch1.md",
       "@scene 1931-10-04 09:00 Hall\n@present Bob\nThe letter ran:\n<!-- @Witness will -->\n",
     )
-    expect_refusal("knows Bob cast one", "one:4: error: @Witness {advice}")
+    expect_refusal("knows Bob cast.md ch1.md", "ch1.md:4: error: @Witness {advice}")
   })
 }
 
 test "a tag in bold, italics or backticks isn't lost" with scenarios {
   tag = each("**@acts**", "*@acts*", "_@acts_", "`@acts`", "> @acts:")
-  with_inquest("@scene 1934-03-03 09:00\n@present Dunn\n{tag} Dunn: body\n", () => {
+  with_book(inquest_cast, ["@scene 1934-03-03 09:00\n@present Dunn\n{tag} Dunn: body\n"], () => {
     expect_refusal(
       "check cast.md ch1.md",
       "ch1.md:3: error: @acts is inside a line. Give the tag its own line, or write \\@ if it's prose",
@@ -904,19 +907,21 @@ test "an address or an escaped tag is prose, and a tag on its own line counts in
     @acts Bob: will
     -->
     """
-  with_chapter(chapter, () => expect_output("check cast one", 1, """
-    one:8: premature knowledge: Bob acts on "will" at 1931-10-04 09:00 without knowing it
-      Bob never learns "will"
-    1 problem in 1 scene.
-    """))
+  with_book(cast, [chapter], () => {
+    expect_output("check cast.md ch1.md", 1, """
+      ch1.md:8: premature knowledge: Bob acts on "will" at 1931-10-04 09:00 without knowing it
+        Bob never learns "will"
+      1 problem in 1 scene.
+      """)
+  })
 }
 
 test "a chapter in UTF-16 with no byte-order mark isn't taken for prose" with scenarios {
-  with_chapter("", () => {
+  with_book(cast, [], () => {
     var wide = List<u8>()
     for byte in "# One\n{fair_chapter}".bytes { wide.put_le16(byte) }
-    write_file("one", wide)
-    expect run_command("check cast one").exit_code == 2
+    write_file("ch1.md", wide)
+    expect run_command("check cast.md ch1.md").exit_code == 2
   })
 }
 
@@ -929,23 +934,22 @@ test "a scene at 11:00 PM isn't put in the morning" with scenarios {
     @present Ann
     @acts Ann: killer
     """
-  with_chapter(
-    chapter,
-    () => expect_refusal(
-      "check cast one",
-      "one:1: error: use the 24-hour clock, as in 21:00 for 9 pm. If that's the title, reword it",
-    ),
-  )
+  with_book(cast, [chapter], () => {
+    expect_refusal(
+      "check cast.md ch1.md",
+      "ch1.md:1: error: use the 24-hour clock, as in 21:00 for 9 pm. If that's the title, reword it",
+    )
+  })
 }
 
 test "a chapter with an underlined title can't borrow the scene before it" with scenarios {
   with_ann = "One\n===\n@scene 1931-10-03 09:00\n@present Ann\n\n"
   with_bob = "Two\n===\n@scene 1931-10-03 21:00\n@present Bob\n\n"
   untimed = "Three\n=====\n@witness will\n\n"
-  with_chapter(each(with_ann + with_bob, with_bob + with_ann) + untimed, () => {
+  with_book(cast, [each(with_ann + with_bob, with_bob + with_ann) + untimed], () => {
     expect_refusal(
-      "knows Ann cast one",
-      "one:13: error: this tag needs a @scene above it. A heading or a file's end closes a scene, as does * * *",
+      "knows Ann cast.md ch1.md",
+      "ch1.md:13: error: this tag needs a @scene above it. A heading or a file's end closes a scene, as does * * *",
     )
   })
 }
@@ -965,25 +969,25 @@ test "a scene doesn't run on past * * *" with scenarios {
     @present Ann
     @acts Ann: will
     """
-  with_chapter(chapter, () => {
-    result = run_command("check cast one")
+  with_book(cast, [chapter], () => {
+    result = run_command("check cast.md ch1.md")
     expect result.exit_code == 2 and result.stdout == ""
-    expect result.stderr.starts_with("one:7: error: this tag needs a @scene above it.")
+    expect result.stderr.starts_with("ch1.md:7: error: this tag needs a @scene above it.")
   })
 }
 
 test "a file that's named twice isn't read twice" with scenarios {
-  with_chapter("@scene 1931-10-04 09:00 Hall\n@present Bob\n@acts Bob: will\n", () => {
-    expect_refusal("check cast one one", "whoknew: \"one\" is named twice")
+  with_book(cast, ["@scene 1931-10-04 09:00 Hall\n@present Bob\n@acts Bob: will\n"], () => {
+    expect_refusal("check cast.md ch1.md ch1.md", "whoknew: \"ch1.md\" is named twice")
   })
 }
 
 test "every command refuses just the lists that spell a file's name twice" with scenarios {
   command = each("check", "knows Ann", "trace will", "reader")
-  files = List.filled_by(3, _ => each("one", "./one", "One"))
-  with_chapter("", () => {
-    write_file("One", "")
-    arguments = "{command} {files[0]} cast {files[1]} {files[2]}"
+  files = List.filled_by(3, _ => each("ch1.md", "./ch1.md", "Ch1.md"))
+  with_book(cast, [""], () => {
+    write_file("Ch1.md", "")
+    arguments = "{command} {files[0]} cast.md {files[1]} {files[2]}"
     match files.first_where(file => files.count(other => other == file) > 1) {
       some(file) => expect_refusal(arguments, "whoknew: \"{file}\" is named twice")
       none => expect run_command(arguments).exit_code == 0
@@ -992,29 +996,26 @@ test "every command refuses just the lists that spell a file's name twice" with 
 }
 
 test "the command line is checked" with scenarios {
-  with_chapter("", () => {
+  with_book(cast, [], () => {
     expect run_command("check").exit_code == 2
     expect run_command("--help").stdout.contains("usage")
   })
 }
 
 test "a reader that goes away ends the tool with 141" with scenarios {
-  with_chapter(fair_chapter, () => {
-    process = start_command("check cast one")
+  with_book(cast, [fair_chapter], () => {
+    process = start_command("check cast.md ch1.md")
     process.close_output()
     expect process.wait_for_exit(1m) == 141
   })
 }
 
-const example_cast: [u8] = embed "../example/cast.md"
-const example_one: [u8] = embed "../example/ch1.md"
-const example_two: [u8] = embed "../example/ch2.md"
+const example_cast: Str = embed "../example/cast.md"
+const example_one: Str = embed "../example/ch1.md"
+const example_two: Str = embed "../example/ch2.md"
 
 test "the README's example" with scenarios {
-  with_chapter("", () => {
-    write_file("cast.md", example_cast)
-    write_file("ch1.md", example_one)
-    write_file("ch2.md", example_two)
+  with_book(example_cast, [example_one, example_two], () => {
     expect_output("check cast.md ch1.md ch2.md", 1, """
       ch1.md:10: unused clue: "torn ticket" is planted here, and nothing is ever deduced from it
       ch1.md:13: premature knowledge: Mrs Pike says "in the boathouse" at 1931-10-04 09:00 without knowing it
@@ -1027,10 +1028,8 @@ test "the README's example" with scenarios {
 }
 
 test "Vrea for Vera in the README's example is one error" with scenarios {
-  with_chapter("", () => {
-    write_file("cast.md", example_cast)
-    write_file("ch1.md", example_one.replace("@present Vera", "@present Vrea"))
-    write_file("ch2.md", example_two)
+  mistyped = example_one.replace("@present Vera", "@present Vrea")
+  with_book(example_cast, [mistyped, example_two], () => {
     expect_refusal(
       "check cast.md ch1.md ch2.md",
       "ch1.md:4: error: no @character declares \"Vrea\"",
