@@ -66,3 +66,14 @@ pub const inquest_cast = """
   @fact body
   @fact new will
   """
+
+pub const trains_cast = """
+  @character Hale
+  @character Dunn
+  @character Maid
+  @fact no trains
+  @fact at the house
+  @falsehood alibi
+  @refutes at the house: alibi
+  @refutes no trains: alibi
+  """

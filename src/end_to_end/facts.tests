@@ -9,6 +9,12 @@ test "a sound book passes" with scenarios {
   })
 }
 
+test "a book with no scenes passes" with scenarios {
+  with_book("@character Hale\n@character Dunn\n@character Maid\n@clue boots\n", [], () => {
+    expect_output("check cast.md", 0, "No problems in 0 scenes.")
+  })
+}
+
 test "a flashback can't use what an earlier chapter learned" with scenarios {
   two = """
     @scene 1931-10-01 09:00
@@ -171,6 +177,41 @@ test "a clue isn't used just because it leads back to itself" with scenarios {
     expect_output("check cast.md ch1.md", 1, """
       ch1.md:4: unused clue: "boots" is planted here, and nothing is ever deduced from it
       1 problem in 1 scene.
+      """)
+  })
+}
+
+test "a hidden deduction uses its clue, and someone who has left the room learns nothing"
+    with scenarios {
+  declarations = """
+    @character Hale
+    @character Dunn
+    @character Maid
+    @clue will
+    @clue boots
+    @clue ticket
+    @fact motive
+    @fact killer
+    @deduction motive: will
+    @deduction killer: motive, boots
+    """
+  chapter = """
+    @scene 1934-03-03 09:00
+    @present Hale, Dunn, Maid
+    @narrates ticket
+    @leaves Maid
+    @witness will, boots
+    @hidden deduces Hale: motive
+    @deduces Hale: killer
+    @present Maid
+    @lies Maid: boots
+    """
+  with_book(declarations, [chapter], () => {
+    expect_output("check cast.md ch1.md", 1, """
+      ch1.md:3: unused clue: "ticket" is planted here, and nothing is ever deduced from it
+      ch1.md:9: premature knowledge: Maid lies about "boots" at 1934-03-03 09:00 without knowing it
+        Maid never learns "boots"
+      2 problems in 1 scene.
       """)
   })
 }

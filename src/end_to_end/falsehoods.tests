@@ -1,7 +1,7 @@
 // What `check` reports about falsehoods.
 import server/scenarios
 import ../main { expect_output, with_book }
-import ./books { alibi_broken, alibi_cast, alibi_told }
+import ./books { alibi_broken, alibi_cast, alibi_told, trains_cast }
 
 test "a lie needs a refuting fact, and the maid who repeats it only needs to have heard it"
     with scenarios {
@@ -118,6 +118,32 @@ test "a falsehood may be exposed on an earlier page, and believed in a simultane
   with_book(alibi_cast, [one, two], () => {
     expect_output("check cast.md ch1.md ch2.md", 0, """
       No problems in 5 scenes.
+      """)
+  })
+}
+
+test "a lie's notes follow the @refutes tags, and a belief that's listed twice is stale twice"
+    with scenarios {
+  one = """
+    @scene 1934-03-03 09:00
+    @present Dunn, Maid
+    @lies Maid: alibi
+    @scene +1h
+    @present Dunn, Maid
+    @witness no trains
+    @witness Dunn: at the house
+    @acts Dunn: alibi, alibi
+    """
+  with_book(trains_cast, [one], () => {
+    expect_output("check cast.md ch1.md", 1, """
+      ch1.md:3: premature knowledge: Maid lies about "alibi" at 1934-03-03 09:00 without knowing it's false
+        Maid never learns "at the house"
+        Maid doesn't learn "no trains" until ch1.md:6, at 1934-03-03 10:00
+      ch1.md:8: stale belief: Dunn relies on "alibi" at 1934-03-03 10:00, knowing it's false
+        Dunn learns "no trains" at ch1.md:6, at 1934-03-03 10:00
+      ch1.md:8: stale belief: Dunn relies on "alibi" at 1934-03-03 10:00, knowing it's false
+        Dunn learns "no trains" at ch1.md:6, at 1934-03-03 10:00
+      3 problems in 2 scenes.
       """)
   })
 }

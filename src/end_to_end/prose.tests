@@ -14,6 +14,18 @@ test "a tag after a word processor's line break is followed" with scenarios {
   })
 }
 
+test "every kind of line break starts a line, and only LF and CR are counted" with scenarios {
+  declarations = "@character Hale\n@character Dunn\n@character Maid\n@fact body\n@fact will\n"
+  chapter = "\u{feff}@scene 1934-03-03 09:00\r\n@present Hale\rRain.\u{2028}@witness body\u{c}@narrates will\n"
+  with_book(declarations, [chapter], () => {
+    expect_output("reader cast.md ch1.md", 0, """
+      The reader is shown 2 facts.
+        1934-03-03 09:00  ch1.md:3  witnessed by Hale  body
+        1934-03-03 09:00  ch1.md:3  narrated           will
+      """)
+  })
+}
+
 test "an address or an escaped tag is prose, and a tag on its own line counts in a comment"
     with scenarios {
   chapter = """

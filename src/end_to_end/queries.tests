@@ -102,6 +102,30 @@ test "trace follows a fact in story order, and reader lists facts in page order"
   })
 }
 
+test "trace puts simultaneous scenes in the order of their files' names" with scenarios {
+  declarations = "@character Hale\n@character Dunn\n@character Maid\n@fact body: In the study\n"
+  one = "@offstage 1934-03-03 09:00\n@present Maid\n@witness body\n"
+  two = """
+    @scene 1934-03-03 10:00
+    @present Hale, Dunn, Maid
+    @lies Maid to Hale: body
+    @acts Hale: body
+    @scene 1934-03-03 09:00
+    @present Maid
+    @hidden witness body
+    """
+  with_book(declarations, [one, two], () => {
+    expect_output("trace body cast.md ch2.md ch1.md", 0, """
+      body: In the study
+        1934-03-03 09:00  ch1.md:3  witnessed by Maid (new to Maid; hidden from the reader)
+        1934-03-03 09:00  ch2.md:7  witnessed by Maid (new to Maid; hidden from the reader)
+        1934-03-03 10:00  ch2.md:3  lied about by Maid to Hale
+        1934-03-03 10:00  ch2.md:4  acted on by Hale (premature)
+      The reader is never shown it.
+      """)
+  })
+}
+
 test "trace follows a falsehood, and says how long each believer keeps it" with scenarios {
   two = """
     @scene 1934-03-03 12:00 The station

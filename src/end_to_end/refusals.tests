@@ -1,7 +1,7 @@
 // Books that get no verdict.
 import server/scenarios { run_command, write_file }
 import ../main { expect_refusal, with_book }
-import ./books { alibi_cast, cast, fair_chapter, inquest_cast }
+import ./books { alibi_cast, cast, fair_chapter, inquest_cast, trains_cast }
 
 // Files that can't be read
 
@@ -55,6 +55,8 @@ test "a tag in bold, italics or backticks isn't lost" with scenarios {
 
 // Times and gaps
 
+const use_24_hours = "use the 24-hour clock, as in 21:00 for 9 pm. If that's the title, reword it"
+
 test "a scene at 11:00 PM isn't put in the morning" with scenarios {
   chapter = """
     @scene 1931-10-03 11:00 PM The murder
@@ -65,10 +67,14 @@ test "a scene at 11:00 PM isn't put in the morning" with scenarios {
     @acts Ann: killer
     """
   with_book(cast, [chapter], () => {
-    expect_refusal(
-      "check cast.md ch1.md",
-      "ch1.md:1: error: use the 24-hour clock, as in 21:00 for 9 pm. If that's the title, reword it",
-    )
+    expect_refusal("check cast.md ch1.md", "ch1.md:1: error: {use_24_hours}")
+  })
+}
+
+test "a pm is only refused where it would change the hour" with scenarios {
+  one = "@scene 1934-03-03 21:00 pm\n@scene 1934-03-03 11:00 PM The murder\n"
+  with_book(inquest_cast, [one], () => {
+    expect_refusal("check cast.md ch1.md", "ch1.md:2: error: {use_24_hours}")
   })
 }
 
@@ -179,15 +185,22 @@ test "a gap can't count from above a plain CHAPTER TWO" with scenarios {
 
 // Scenes, and who is in them
 
+const outside_scene =
+  "this tag needs a @scene above it. A heading or a file's end closes a scene, as does * * *"
+
+test "an underlined title ends a scene" with scenarios {
+  one = "@scene 1934-03-03 09:00\n@present Hale\n\nThe inquest\n===\n@witness body\n"
+  with_book(inquest_cast, [one], () => {
+    expect_refusal("check cast.md ch1.md", "ch1.md:6: error: {outside_scene}")
+  })
+}
+
 test "a chapter with an underlined title can't borrow the scene before it" with scenarios {
   with_ann = "One\n===\n@scene 1931-10-03 09:00\n@present Ann\n\n"
   with_bob = "Two\n===\n@scene 1931-10-03 21:00\n@present Bob\n\n"
   untimed = "Three\n=====\n@witness will\n\n"
   with_book(cast, [each(with_ann + with_bob, with_bob + with_ann) + untimed], () => {
-    expect_refusal(
-      "knows Ann cast.md ch1.md",
-      "ch1.md:13: error: this tag needs a @scene above it. A heading or a file's end closes a scene, as does * * *",
-    )
+    expect_refusal("knows Ann cast.md ch1.md", "ch1.md:13: error: {outside_scene}")
   })
 }
 
@@ -252,5 +265,19 @@ test "a fact can't be deduced from a falsehood" with scenarios {
 test "a falsehood that nothing refutes is refused" with scenarios {
   with_book(alibi_cast, ["# One\n@falsehood suicide: She took her own life\n"], () => {
     expect_refusal("check cast.md ch1.md", "ch1.md:2: error: no @refutes disproves \"suicide\"")
+  })
+}
+
+test "an absence is reported by itself, before a narrated falsehood or an undeclared deduction"
+    with scenarios {
+  one = """
+    @scene 1934-03-03 09:00
+    @narrates alibi
+    @present Hale
+    @deduces Hale: no trains
+    @acts Dunn: no trains
+    """
+  with_book(trains_cast, [one], () => {
+    expect_refusal("check cast.md ch1.md", "ch1.md:5: error: Dunn isn't present")
   })
 }
