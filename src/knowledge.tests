@@ -1,4 +1,4 @@
-import ./samples { event, scene, with_falsehoods }
+import ./samples { event, scene, sight, with_falsehoods }
 
 // Describes each event's outcome in page order, with + before a learner and - before what's
 // missing.
@@ -57,8 +57,6 @@ test "a deduction needs every clue of one way, and none is made unasked" {
 test "a fact with no declared deduction can't be deduced" {
   expect outcomes([scene(1, [event(:deduce("Ann"), "boots")])]) == ["-boots"]
 }
-
-fn sight(fact: Fact) -> story.Event { event(:witness(["Ann"]), fact) }
 
 test "a falsehood is believed once it's staged or heard, even from someone who's reported" {
   acted = event(:act("Ann"), "alibi")

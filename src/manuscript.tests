@@ -93,11 +93,9 @@ test "no character that leaves no mark on the page can hide a tag" {
 
 test "a book whose tag is joined onto the line above is refused at that line" (seed: u32) {
   var rng = random.new(seed)
-  var lines =
-    novels.random_novel(edit rng, each(false, true)).chapters.flat_map(chapter => chapter.text)
+  var lines = novels.random_lines(edit rng, each(false, true))
   lines.insert(0, "# One")
-  tagged = List.filled_by(lines.size, at => at).filter(at => lines[at].starts_with("@"))
-  at = rng.choice(tagged) else return
+  at = novels.pick_line(edit rng, lines, line => line.starts_with("@")) else return
   tag = lines.remove(at)
   is_blank = unicode.split_where(lines[at - 1], is_soft_break).last() == ""
   lines[at - 1] += if is_blank { "> {tag}" } else { " {tag}" }
@@ -106,10 +104,8 @@ test "a book whose tag is joined onto the line above is refused at that line" (s
 
 test "a book with marks around a tag's word is refused at that line" (seed: u32) {
   var rng = random.new(seed)
-  var lines =
-    novels.random_novel(edit rng, each(false, true)).chapters.flat_map(chapter => chapter.text)
-  tagged = List.filled_by(lines.size, at => at).filter(at => lines[at].starts_with("@"))
-  at = rng.choice(tagged) else return
+  var lines = novels.random_lines(edit rng, each(false, true))
+  at = novels.pick_line(edit rng, lines, line => line.starts_with("@")) else return
   (open, close) = each(("**", "**"), ("_", "_"), ("`", "`"), ("<b>", "</b>"), ("> ", ":"))
   (word, rest) = lines[at].cut(' ')
   lines[at] = "{open}{word}{close} {rest else ""}"
@@ -194,14 +190,14 @@ test "every tag that can't be followed is reported" {
   ]
 }
 
+fn is_lone_present(line: Str) -> Bool {
+  line.starts_with("@present") and not line.chars.any(is_soft_break)
+}
+
 test "a mistyped name in any @present of a sound book is its only error" (seed: u32) {
   var rng = random.new(seed)
-  var lines =
-    novels.random_novel(edit rng, each(false, true)).chapters.flat_map(chapter => chapter.text)
-  arrivals = List
-    .filled_by(lines.size, at => at)
-    .filter(at => lines[at].starts_with("@present") and not lines[at].chars.any(is_soft_break))
-  at = rng.choice(arrivals) else return
+  var lines = novels.random_lines(edit rng, each(false, true))
+  at = novels.pick_line(edit rng, lines, is_lone_present) else return
   var people = lines[at].trim_prefix("@present ").split(',').map(name => Text(name))
   people[rng.below(people.size)] = "Zed"
   lines[at] = "@present {people.join(",")}"

@@ -87,6 +87,17 @@ pub fn random_novel(edit rng: Rng, has_falsehoods: Bool) -> Novel {
   Novel { chapters, subjects }
 }
 
+// The numbered lines of a whole novel, as if it were in one file.
+pub fn random_lines(edit rng: Rng, has_falsehoods: Bool) -> List<Text> {
+  random_novel(edit rng, has_falsehoods).chapters.flat_map(chapter => chapter.text)
+}
+
+// Returns the position of one of the lines that are wanted, or none if there aren't any.
+pub fn pick_line(edit rng: Rng, lines: [Text], is_wanted: fn(Str) -> Bool) -> Int? {
+  wanted = List.filled_by(lines.size, at => at).filter(at => is_wanted(lines[at]))
+  rng.choice(wanted)
+}
+
 fn random_declarations(edit rng: Rng) -> List<Declaration> {
   var all = List.filled_by(people, who => Declaration { tag: "@character P{who}" })
   for fact in 0..facts {

@@ -1,9 +1,7 @@
-import ./samples { event, mystery, scene, with_falsehoods }
+import ./samples { event, mystery, scene, sight, with_falsehoods }
 import ./story { Action, Character }
 
 fn hidden(seen: Event) -> Event { Event { ..seen, is_hidden: true } }
-
-fn sight(fact: Fact) -> Event { event(:witness(["Ann"]), fact) }
 
 // Returns the clues that the reader lacks at the last event, if each has a scene to itself.
 fn lacked(events: [Event]) -> Text {

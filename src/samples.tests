@@ -6,6 +6,8 @@ pub fn event(action: Action, fact: Fact) -> Event {
   Event { action, fact, is_hidden: false, place: Place { file: "book", line: 1 } }
 }
 
+pub fn sight(fact: Fact) -> Event { event(:witness(["Ann"]), fact) }
+
 pub fn scene(minute: Int, events: [Event]) -> Scene { Scene { time: StoryTime(minute), events } }
 
 // The killer follows from the boots and the motive, or from the diary. The motive follows from the
