@@ -29,6 +29,7 @@ type Stage {
   has_stranger: Bool = false,  // A @present had an undeclared name, so anyone may be here.
 }
 
+// Why a tag makes no sense where it stands.
 type Misplaced =
   | outside_scene
   | absent(Character)
@@ -36,10 +37,38 @@ type Misplaced =
   | tells_self
   | circular
   | narrated_offstage
+
+Misplaced is Shown {
+  fn text(self) -> Text {
+    match self {
+      :outside_scene =>
+        "this tag needs a @scene above it. A heading or a file's end closes a scene, as does * * *"
+      :absent(who) => "{who} isn't present"
+      :no_witness => "nobody is present to witness this. Use @narrates to tell only the reader"
+      :tells_self => "a speaker can't be their own listener"
+      :circular => "a fact can't be a clue to itself"
+      :narrated_offstage => "the reader doesn't see an @offstage scene, so it can't have @narrates"
+    }
+  }
+}
+
+// A tag has a falsehood where it needs a fact, or a fact where it needs a falsehood.
+type WrongKind =
   | false_refuter(Fact)
   | refutes_truth(Fact)
   | narrated_falsehood(Fact)
   | false_clue(Fact)
+
+WrongKind is Shown {
+  fn text(self) -> Text {
+    match self {
+      :false_refuter(falsehood) => "\"{falsehood}\" is a falsehood, so it can't refute anything"
+      :refutes_truth(fact) => "\"{fact}\" isn't a falsehood, so it can't be refuted"
+      :narrated_falsehood(falsehood) => "\"{falsehood}\" is a falsehood, so it can't be narrated"
+      :false_clue(falsehood) => "\"{falsehood}\" is a falsehood, so no fact can be deduced from it"
+    }
+  }
+}
 
 // Every tag can be followed, and the book has just what they describe.
 pub spec fn is_book_of(tagged: [Tagged], book: Book) -> Bool {
@@ -270,12 +299,7 @@ fn build_story(known: Names, take clues: Set<Fact>, tagged: [Tagged]) -> Story {
     invariant if mistakes.is_empty() { staging.are_deductions(known, tagged, at, story.deductions) }
 
     add_tag(edit story, edit stage, known, tagged, at) catch e {
-      message = match e {
-        names.BadName(bad) => bad.message
-        Misplaced(why) => explain(why)
-      }
-
-      mistakes.push(Mistake { place, message })
+      mistakes.push(Mistake { place, message: "{e}" })
     }
   }
 
@@ -301,13 +325,11 @@ fn find_refuters(known: Names, tagged: [Tagged]) -> Refuters {
       == every done in 0..at { staging.keeps_truth_apart(known, tagged, tagged[done].1) }
     invariant if mistakes.is_empty() { staging.are_refuters(known, tagged, at, refuters) }
 
-    sift_tag(edit refuters, known, tag, proof_only(tagged)) catch e {
-      message = match e {
-        names.BadName(bad) => bad.message
-        Misplaced(why) => explain(why)
-      }
-
-      mistakes.push(Mistake { place, message })
+    {
+      refuse_falsehoods(refuters, known, tag, proof_only(tagged))
+      record_refutes(edit refuters, known, tag, proof_only(tagged))
+    } catch e {
+      mistakes.push(Mistake { place, message: "{e}" })
     }
   }
 
@@ -315,10 +337,24 @@ fn find_refuters(known: Names, tagged: [Tagged]) -> Refuters {
   refuters
 }
 
-// Records a @refutes, and checks the names in each tag that cares whether they're false.
-fn sift_tag(edit refuters: Refuters, known: Names, tag: Tag, tagged: ProofOnly<[Tagged]>) {
+// Only a fact can be narrated, or be a clue to a fact.
+fn refuse_falsehoods(refuters: Refuters, known: Names, tag: Tag, tagged: ProofOnly<[Tagged]>) {
   proved require staging.are_falsehoods(tagged, refuters)
-  claim succeeds == staging.keeps_truth_apart(known, tagged, tag)
+  claim succeeds == (tag is :refutes(_, _) or staging.keeps_truth_apart(known, tagged, tag))
+
+  if tag is :deduction(name, clues) and not refuters.has(known.fact(name)) {
+    if first_falsehood(refuters, known, clues) is some(clue) { fail WrongKind.false_clue(clue) }
+  }
+
+  if tag is :event(:narrates, facts, _) and first_falsehood(refuters, known, facts) is some(fact) {
+    fail WrongKind.narrated_falsehood(fact)
+  }
+}
+
+// A @refutes has to name a fact, and then falsehoods.
+fn record_refutes(edit refuters: Refuters, known: Names, tag: Tag, tagged: ProofOnly<[Tagged]>) {
+  proved require staging.are_falsehoods(tagged, refuters)
+  claim succeeds == (tag is not :refutes(_, _) or staging.keeps_truth_apart(known, tagged, tag))
   claim staging.are_falsehoods(tagged, refuters)
   claim if succeeds {
     every falsehood, found in refuters {
@@ -330,17 +366,9 @@ fn sift_tag(edit refuters: Refuters, known: Names, tag: Tag, tagged: ProofOnly<[
     }
   }
 
-  if tag is :deduction(name, clues) and not refuters.has(known.fact(name)) {
-    if first_falsehood(refuters, known, clues) is some(clue) { fail Misplaced.false_clue(clue) }
-  }
-
-  if tag is :event(:narrates, facts, _) and first_falsehood(refuters, known, facts) is some(fact) {
-    fail Misplaced.narrated_falsehood(fact)
-  }
-
   if tag is :refutes(name, named) {
     refuter = known.fact(name)
-    if refuters.has(refuter) { fail Misplaced.false_refuter(refuter) }
+    if refuters.has(refuter) { fail WrongKind.false_refuter(refuter) }
     add_refuter(edit refuters, refuter, find_facts(known, named))
   }
 }
@@ -367,7 +395,7 @@ fn add_refuter(edit refuters: Refuters, refuter: Fact, refuted: [Fact]) {
       }
     }
 
-    edit found = refuters.get(falsehood) else fail Misplaced.refutes_truth(falsehood)
+    edit found = refuters.get(falsehood) else fail WrongKind.refutes_truth(falsehood)
     found.push_unique(refuter)
   }
 }
@@ -400,22 +428,6 @@ fn undeclared_deductions(story: Story) -> List<Mistake> {
       place: event.place,
       message: "no @deduction leads to \"{event.fact}\"",
     })
-}
-
-fn explain(why: Misplaced) -> Text {
-  match why {
-    :outside_scene =>
-      "this tag needs a @scene above it. A heading or a file's end closes a scene, as does * * *"
-    :absent(who) => "{who} isn't present"
-    :no_witness => "nobody is present to witness this. Use @narrates to tell only the reader"
-    :tells_self => "a speaker can't be their own listener"
-    :circular => "a fact can't be a clue to itself"
-    :narrated_offstage => "the reader doesn't see an @offstage scene, so it can't have @narrates"
-    :false_refuter(falsehood) => "\"{falsehood}\" is a falsehood, so it can't refute anything"
-    :refutes_truth(fact) => "\"{fact}\" isn't a falsehood, so it can't be refuted"
-    :narrated_falsehood(falsehood) => "\"{falsehood}\" is a falsehood, so it can't be narrated"
-    :false_clue(falsehood) => "\"{falsehood}\" is a falsehood, so no fact can be deduced from it"
-  }
 }
 
 fn Book.declare(edit self, tag: Tag, place: Place) {

@@ -113,7 +113,7 @@ test "a book with marks around a tag's word is refused at that line" (seed: u32)
 }
 
 test "a scene ends at a heading or with its file, and the next one starts empty" {
-  outside = explain(:outside_scene)
+  outside = Misplaced.outside_scene
   expect mistakes([opening + "# Two\n@witness boots"]) == ["ch1:4: {outside}"]
   expect mistakes([opening, "@present Cy\n@leaves Ann"]) == ["ch2:1: {outside}", "ch2:2: {outside}"]
   expect mistakes([opening + "@scene 1931-10-04 09:00\n@acts Ann: boots"])
@@ -130,7 +130,7 @@ test "every form of Markdown heading ends a scene" {
     "Two:\nThe inquest\n{indent}{"=".repeat(marks)}",
   )
   text = "{opening}{each("", "\n")}{indent}{heading}{trailing}\n@witness boots"
-  expect mistakes([text]) == ["ch1:{text.lines().size}: {explain(:outside_scene)}"]
+  expect mistakes([text]) == ["ch1:{text.lines().size}: {Misplaced.outside_scene}"]
 }
 
 test "three or more of one mark end a scene, however they're spaced and wherever they stand" {
@@ -138,7 +138,7 @@ test "three or more of one mark end a scene, however they're spaced and wherever
   above = each("", "Rain.\n", "Rain.\n\n", "Rain.\u{2028}", "@narrates killer\n")
   row = "{mark}{gap}".repeat(count - 1) + mark + each("", " ")
   text = "{opening}{above}{each("", "\u{feff}     ")}{row}\n@witness boots"
-  expect mistakes([text]) == ["ch1:{text.lines().size}: {explain(:outside_scene)}"]
+  expect mistakes([text]) == ["ch1:{text.lines().size}: {Misplaced.outside_scene}"]
 }
 
 test "no other short row of marks ends a scene" {
@@ -181,12 +181,12 @@ test "every tag that can't be followed is reported" {
   expect mistakes([text]) == [
     "ch1:3: no @fact or @clue declares \"boot\"",
     "ch1:4: Cy isn't present",
-    "ch1:5: {explain(:tells_self)}",
+    "ch1:5: {Misplaced.tells_self}",
     "ch1:6: Cy isn't present",
     "ch1:7: no @character declares \"Bbo\"",
-    "ch1:8: {explain(:circular)}",
-    "ch1:10: {explain(:no_witness)}",
-    "ch1:11: {explain(:narrated_offstage)}",
+    "ch1:8: {Misplaced.circular}",
+    "ch1:10: {Misplaced.no_witness}",
+    "ch1:11: {Misplaced.narrated_offstage}",
   ]
 }
 
@@ -252,7 +252,7 @@ test "a mistyped name excuses no absence before it, in another scene or from ano
   expect mistakes([opening + "@acts Cy: boots\n@present Zed"])
     == ["ch1:3: {absent}", "ch1:4: {typo}"]
   expect mistakes([opening + "@present Zed\n@scene +1h\n@acts Cy: boots\n@witness boots"])
-    == ["ch1:3: {typo}", "ch1:5: {absent}", "ch1:6: {explain(:no_witness)}"]
+    == ["ch1:3: {typo}", "ch1:5: {absent}", "ch1:6: {Misplaced.no_witness}"]
   expect mistakes([opening + "{each("@leaves Zed", "@acts Zed: boots")}\n@acts Cy: boots"])
     == ["ch1:3: {typo}", "ch1:4: {absent}"]
 }

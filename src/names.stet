@@ -9,6 +9,10 @@ pub type Names { characters: Map<Text, Declared> = Map(), facts: Map<Text, Decla
 
 pub data BadName { message: Text }
 
+pub BadName is Shown {
+  fn text(self) -> Text { @message }
+}
+
 pub spec fn is_same_name(a: Str, b: Str) -> Bool { key_of(a) == key_of(b) }
 
 fn key_of(name: Str) -> Text {
