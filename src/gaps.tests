@@ -59,7 +59,7 @@ test "a number may have any count of digits" {
     "+9223372036854775807d",
     "+1h9223372036854775807m",
   )
-  expect parse(word) fails TooLong {}
+  expect parse(word) fails BadGap.too_long
 }
 
 test "a gap carries over midnight, month and year by the calendar" {

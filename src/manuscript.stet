@@ -3,6 +3,7 @@ part proofs/manuscript
 
 import unicode
 import ./deceit
+import ./gaps { BadGap, Gap }
 import ./names { Names }
 import ./staging
 import ./story { Action, Character, Clues, Event, Fact, Place, Refuters, Scene, Story }
@@ -211,16 +212,15 @@ fn write_out_gaps(take tagged: List<Tagged>) -> List<Tagged> {
       :heading | :end_of_file => start = :no_scene
       :chapter_line if start is not :no_scene => start = :chapter_line(place.line)
       :scene(time, _) => start = :scene(time)
-      :scene_after(gap, is_offstage) => match start {
-        :scene(before) if gap.after(before) is some(time) => {
-          tagged[at].1 = :scene(time, is_offstage)
-          start = :scene(time)
-        }
-        :refused_gap => {}
-        else => {
-          mistakes.push(Mistake { place, message: explain_gap(start) })
+      :scene_after(gap, is_offstage) if start is not :refused_gap => {
+        time = start.time_after(gap) catch e {
+          mistakes.push(Mistake { place, message: "{e}" })
           start = :refused_gap
+          continue
         }
+
+        tagged[at].1 = :scene(time, is_offstage)
+        start = :scene(time)
       }
       else => {}
     }
@@ -230,16 +230,13 @@ fn write_out_gaps(take tagged: List<Tagged>) -> List<Tagged> {
   tagged
 }
 
-// Says why a gap can't count from here.
-fn explain_gap(start: Start) -> Text {
-  match start {
-    :no_scene => no_scene_before
-    :chapter_line(line) => "this gap can't count from above line {line}, which begins with \"chapter\". A chapter's first scene needs its full time"
-    else => tags.gap_too_long
+fn Start.time_after(self, gap: Gap) -> StoryTime {
+  match self {
+    :scene(before) => gap.after(before) else fail BadGap.too_long
+    :chapter_line(line) => fail BadGap.below_chapter_line(line)
+    :no_scene | :refused_gap => fail BadGap.no_scene_before
   }
 }
-
-const no_scene_before = "this gap has no scene to count from. The first scene in a file or after a heading needs its full time"
 
 fn declare_names(tagged: [Tagged]) -> Book {
   claim if succeeds {

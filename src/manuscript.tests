@@ -302,10 +302,10 @@ test "a scene that's timed by a gap starts empty, and may be offstage" {
 }
 
 test "a gap can't count from another chapter, which may be moved" {
-  expect mistakes(["@scene +10m"]) == ["ch1:1: {no_scene_before}"]
-  expect mistakes([opening, "@offstage +10m"]) == ["ch2:1: {no_scene_before}"]
+  expect mistakes(["@scene +10m"]) == ["ch1:1: {BadGap.no_scene_before}"]
+  expect mistakes([opening, "@offstage +10m"]) == ["ch2:1: {BadGap.no_scene_before}"]
   heading = each("# Two\n", "\n### Two", "Two\n===", "Two\n---")
-  expect mistakes(["{opening}{heading}\n@scene +10m"]) == ["ch1:5: {no_scene_before}"]
+  expect mistakes(["{opening}{heading}\n@scene +10m"]) == ["ch1:5: {BadGap.no_scene_before}"]
 }
 
 fn random_chapter_line(edit rng: random.Rng) -> Text {
@@ -355,9 +355,9 @@ test "a chapter line stops a gap wherever it stands, and doesn't end a scene" (s
 
 test "a refused gap is only blamed on a chapter line if that's what stopped it" {
   expect mistakes(["Chapter 1\n@scene +1h\nChapter 2\n\nChapter 3\n@scene +1h"])
-    == ["ch1:2: {no_scene_before}", "ch1:6: {explain_gap(:chapter_line(5))}"]
+    == ["ch1:2: {BadGap.no_scene_before}", "ch1:6: {BadGap.below_chapter_line(5)}"]
   heading = each("# Two\nChapter 2", "Chapter 2\n# Two", "Chapter 2\n===", "\n# Chapter 2")
-  expect mistakes(["{opening}{heading}\n@scene +1h"]) == ["ch1:5: {no_scene_before}"]
+  expect mistakes(["{opening}{heading}\n@scene +1h"]) == ["ch1:5: {BadGap.no_scene_before}"]
 }
 
 test "a gap counts across any other plain title" {
@@ -388,13 +388,16 @@ test "a refused gap is reported once, and not at its events or the gaps that cou
     # Two
     @scene +1m
     """
-  expect mistakes([text])
-    == ["ch1:1: {no_scene_before}", "ch1:5: {tags.gap_too_long}", "ch1:8: {no_scene_before}"]
+  expect mistakes([text]) == [
+    "ch1:1: {BadGap.no_scene_before}",
+    "ch1:5: {BadGap.too_long}",
+    "ch1:8: {BadGap.no_scene_before}",
+  ]
 }
 
 test "a gap is too long however many digits it has" {
   gap = "+{"9".repeat(each(10..=25))}{each("d", "h", "m")}"
-  expect mistakes(["{opening}@scene {gap}"]) == ["ch1:3: {tags.gap_too_long}"]
+  expect mistakes(["{opening}@scene {gap}"]) == ["ch1:3: {BadGap.too_long}"]
 }
 
 test "a name is declared once, and can't be mistaken for a speaker and a listener" {

@@ -54,8 +54,6 @@ table Keyword | form: Str {
 
 pub data BadTag { message: Text }
 
-pub const gap_too_long = "this gap would pass 9999-12-31 23:59"
-
 // Returns none for prose, unless it's a chapter line.
 pub fn parse(line: Str) -> Tag? {
   // A line that begins with @ is never taken for prose, a heading or a break.
@@ -172,8 +170,10 @@ fn parse_body(keyword: Keyword, body: Str) -> Tag? {
     :falsehood => declaration(:falsehood, head, tail)
     :deduction => :deduction(try name(head), try names(try tail))
     :refutes => :refutes(try name(head), try names(try tail))
-    :scene | :offstage if is_meant_as_gap(body) =>
-      :scene_after(leading_gap(body), keyword == :offstage)
+    :scene | :offstage if gaps.is_meant_as_gap(body) => {
+      gap = gaps.leading_gap(body) catch e { fail BadTag { message: "{e}" } }
+      :scene_after(gap, keyword == :offstage)
+    }
     :scene | :offstage => :scene(try leading_time(body), keyword == :offstage)
     :present => :present(try names(body))
     :leaves => :leaves(try names(body))
@@ -198,31 +198,6 @@ fn declaration(kind: FactKind, head: Str, description: Str?) -> Tag? {
 }
 
 fn event(deed: Deed, facts: Str) -> Tag? { :event(deed, try names(facts), false) }
-
-fn is_meant_as_gap(body: Str) -> Bool {
-  (word, _) = body.cut(' ')
-  word.starts_with("+") or (word.strip_prefix("-") is some(rest) and gaps.is_parts(rest))
-}
-
-fn leading_gap(body: Str) -> Gap {
-  (gap, title) = body.cut(' ')
-  if title is some(text) and begins_with_number(text) {
-    fail BadTag {
-      message: "a gap's title can't have a digit before its first letter. Write the gap with no spaces, as in +1h30m, or give a full time. If that's the title, reword it",
-    }
-  }
-
-  parsed = gaps.parse(gap) catch _ { fail BadTag { message: gap_too_long } }
-  parsed else fail BadTag {
-    message: "expected a gap such as +10m or +1d2h30m, with d, h and m in that order and no spaces",
-  }
-}
-
-// A number that comes before any letter may have been meant as part of the time.
-fn begins_with_number(title: Str) -> Bool {
-  (lead, _) = unicode.split_prefix_where(title, c => not unicode.is_letter(c))
-  lead.chars.any(c => c is '0'..='9')
-}
 
 fn leading_time(body: Str) -> StoryTime? {
   words = body.split(' ').list()
