@@ -7,7 +7,9 @@ import printf
 import ./findings
 import ./manuscript { Book }
 import ./names
+import ./passes/scanning { File }
 import ./queries
+import ./refusal
 import ./story_time { StoryTime }
 import ./verdict
 
@@ -45,10 +47,7 @@ fn read_book(files: [cli.File]) -> Book {
     named.add(file.text())
   }
 
-  manuscript.read(files.map(file => manuscript.File {
-    name: file.text(),
-    text: io.read_text(file.path()),
-  }))
+  manuscript.read(files.map(file => File { name: file.text(), text: io.read_text(file.path()) }))
 }
 
 fn check(book: Book) -> Report {
@@ -95,7 +94,7 @@ fn main() -> u8 {
       io.Error(error) => ["{program}: {error}"]
       NamedTwice(file) => ["{program}: \"{file.name}\" is named twice"]
       names.BadName(bad) => ["{program}: {bad.message}"]
-      manuscript.Invalid(invalid) => invalid.mistakes.map(it => "{it.place}: error: {it.message}")
+      refusal.Invalid(invalid) => invalid.mistakes.map(it => "{it.place}: error: {it.message}")
     })
   }
 

@@ -3,20 +3,20 @@ import unicode
 import ./novels
 
 const cast = "@character Ann\n@character Bob\n@character Cy\n@clue boots\n@fact killer\n"
-const opening = "@scene 1931-10-03 21:00\n@present Ann, Bob\n"
+pub const opening = "@scene 1931-10-03 21:00\n@present Ann, Bob\n"
 
 // The declarations come last, which has to make no difference.
-fn read_chapters(texts: [Str]) -> Book {
+pub fn read_chapters(texts: [Str]) -> Book {
   var files = List<File>()
   for index, text in texts { files.push(File { name: "ch{index + 1}", text }) }
   read(files + [File { name: "cast", text: cast }])
 }
 
-fn events(text: Str) -> List<Event> {
+pub fn events(text: Str) -> List<Event> {
   read_chapters([text]).story.scenes.flat_map(scene => scene.events)
 }
 
-fn mistakes(texts: [Str]) -> List<Text> {
+pub fn mistakes(texts: [Str]) -> List<Text> {
   _ = read_chapters(texts) catch e {
     return e.mistakes.map(mistake => "{mistake.place}: {mistake.message}")
   }
@@ -69,47 +69,6 @@ test "an event is hidden by its tag or by its scene" {
     + "@offstage 1931-10-03 22:00\n@present Ann\n@witness boots, killer"
   expect events(text).map(event => (event.place.line, event.is_hidden))
     == [(3, true), (4, false), (7, true), (7, true)]
-}
-
-test "a byte-order mark and CR LF are accepted" {
-  expect events("\u{feff}@scene 1931-10-03 21:00\r\n@narrates boots\r\n").size == 1
-}
-
-test "a lone CR or an invisible character doesn't turn a tag into prose" {
-  text = "Rain.\r@scene 1931-10-03 21:00\r\n\u{feff}@narrates boots\n\u{200b} @narrates killer"
-  expect events(text).map(event => event.place.line) == [3, 4]
-}
-
-test "no character that leaves no mark on the page can hide a tag" {
-  for code in 0..=0x10ffff {
-    c = Char.of(u32(code)) else continue
-    is_unseen = unicode.is_default_ignorable(c)
-      or unicode.category(c) is :control | :space_separator | :line_separator | :paragraph_separator
-    if is_unseen {
-      expect (code, events("{opening}{c}@narrates boots").size) == (code, 1)
-    }
-  }
-}
-
-test "a book whose tag is joined onto the line above is refused at that line" (seed: u32) {
-  var rng = random.new(seed)
-  var lines = novels.random_lines(edit rng, each(false, true))
-  lines.insert(0, "# One")
-  at = novels.pick_line(edit rng, lines, line => line.starts_with("@")) else return
-  tag = lines.remove(at)
-  is_blank = unicode.split_where(lines[at - 1], is_soft_break).last() == ""
-  lines[at - 1] += if is_blank { "> {tag}" } else { " {tag}" }
-  expect mistakes([lines.join("\n")]).map(mistake => Text(mistake.cut(' ').0)) == ["ch1:{at}:"]
-}
-
-test "a book with marks around a tag's word is refused at that line" (seed: u32) {
-  var rng = random.new(seed)
-  var lines = novels.random_lines(edit rng, each(false, true))
-  at = novels.pick_line(edit rng, lines, line => line.starts_with("@")) else return
-  (open, close) = each(("**", "**"), ("_", "_"), ("`", "`"), ("<b>", "</b>"), ("> ", ":"))
-  (word, rest) = lines[at].cut(' ')
-  lines[at] = "{open}{word}{close} {rest else ""}"
-  expect mistakes([lines.join("\n")]).map(mistake => Text(mistake.cut(' ').0)) == ["ch1:{at + 1}:"]
 }
 
 test "a scene ends at a heading or with its file, and the next one starts empty" {
@@ -191,7 +150,7 @@ test "every tag that can't be followed is reported" {
 }
 
 fn is_lone_present(line: Str) -> Bool {
-  line.starts_with("@present") and not line.chars.any(is_soft_break)
+  line.starts_with("@present") and not line.chars.any(scanning.is_soft_break)
 }
 
 test "a mistyped name in any @present of a sound book is its only error" (seed: u32) {
@@ -261,11 +220,6 @@ test "a deduction has to be declared, though that may come later" {
   deduced = opening + "@deduces Ann: killer"
   expect mistakes([deduced]) == ["ch1:3: no @deduction leads to \"killer\""]
   expect mistakes([deduced, "@deduction killer: boots"]).is_empty()
-}
-
-test "a broken scene tag is reported once, and not at each of its events" {
-  expect mistakes(["@scene teatime\n@present Ann\n@witness boots"])
-    == ["ch1:1: expected @scene YYYY-MM-DD HH:MM [TITLE]"]
 }
 
 fn times(texts: [Str]) -> List<Text> {

@@ -3,11 +3,12 @@
 import random
 import tasks
 import ./findings
-import ./manuscript { Book, File }
+import ./manuscript { Book }
 import ./novels {
   Line, Refutation, Rule, Scene, clock, facts, falsehoods, hours, is_clue, is_false, people,
   random_novel, title,
 }
+import ./passes/scanning { File }
 import ./queries
 import ./story_time
 

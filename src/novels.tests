@@ -2,7 +2,7 @@
 // and facts are numbers here, and are called P0, P1… and f0, f1… in the text. Falsehoods are
 // numbered after the facts.
 import random { Rng }
-import ./manuscript { File }
+import ./passes/scanning { File }
 
 // There are few of each, so that tags often meet and scenes are often simultaneous. It takes four
 // people for a speaker to name two listeners and leave someone out.
