@@ -3,18 +3,15 @@ part proofs/manuscript
 
 import ./deceit
 import ./names { Names }
+import ./passes/declaring { Declarations, declare_names }
 import ./passes/scanning { File, find_tags }
 import ./passes/timing { write_out_gaps }
 import ./refusal { Mistake, refuse_any }
 import ./staging
-import ./story { Action, Character, Clues, Event, Fact, Place, Refuters, Scene, Story }
+import ./story { Action, Character, Clues, Event, Fact, Refuters, Scene, Story }
 import ./tags { Deed, Tag, Tagged }
 
-pub data Book {
-  story: Story = Story { deductions: Map(), clues: Set(), scenes: [] },
-  names: Names = Names.new(),
-  descriptions: Map<Fact, Text> = Map(),
-}
+pub data Book { story: Story, names: Names, descriptions: Map<Fact, Text> }
 
 // A scene that's still being read.
 type Stage {
@@ -92,13 +89,13 @@ pub fn read(files: [File]) -> Book {
   tagged = write_out_gaps(find_tags(files))
 
   // Names are declared for the whole book, so that moving a chapter can't undeclare one.
-  var book = declare_names(tagged)
-  book.story = build_story(book.names, book.story.clues, tagged)
-  book.story.refuters = find_refuters(book.names, tagged)
-  refuse_any(unrefuted_falsehoods(book.story.refuters, tagged))
-  refuse_any(undeclared_deductions(book.story))
-  proof facts_stay_apart(book.names, tagged, book.story)
-  book
+  Declarations { names: known, descriptions, clues } = declare_names(tagged)
+  var story = build_story(known, clues, tagged)
+  story.refuters = find_refuters(known, tagged)
+  refuse_any(unrefuted_falsehoods(story.refuters, tagged))
+  refuse_any(undeclared_deductions(story))
+  proof facts_stay_apart(known, tagged, story)
+  Book { story, names: known, descriptions }
 }
 
 // A book that's accepted is the very same book as it would be with every gap written out.
@@ -107,44 +104,6 @@ pub proof fn gaps_change_no_answer(files: [File], in_full: [File]) {
     and find_tags(in_full) returns written
     and staging.is_written_out(all, written)
   claim if read(files) returns book { read(in_full) returns same and identical(book, same) }
-}
-
-fn declare_names(tagged: [Tagged]) -> Book {
-  claim if succeeds {
-    every name: Text {
-      result.names.find_character(name) == staging.character_named(tagged, tagged.size, name)
-    }
-  }
-
-  claim if succeeds {
-    every name: Text {
-      result.names.find_fact(name) == staging.fact_named(tagged, tagged.size, name)
-    }
-  }
-
-  claim if succeeds { staging.are_clues(tagged, tagged.size, result.story.clues) }
-
-  var book = Book {}, mistakes = List<Mistake>()
-  for at, (place, tag) in tagged {
-    invariant if mistakes.is_empty() {
-      every name: Text {
-        book.names.find_character(name) == staging.character_named(tagged, at, name)
-      }
-    }
-
-    invariant if mistakes.is_empty() {
-      every name: Text {
-        book.names.find_fact(name) == staging.fact_named(tagged, at, name)
-      }
-    }
-
-    invariant if mistakes.is_empty() { staging.are_clues(tagged, at, book.story.clues) }
-
-    book.declare(tag, place) catch e { mistakes.push(Mistake { place, message: e.message }) }
-  }
-
-  refuse_any(mistakes)
-  book
 }
 
 fn build_story(known: Names, take clues: Set<Fact>, tagged: [Tagged]) -> Story {
@@ -296,15 +255,6 @@ fn undeclared_deductions(story: Story) -> List<Mistake> {
       place: event.place,
       message: "no @deduction leads to \"{event.fact}\"",
     })
-}
-
-fn Book.declare(edit self, tag: Tag, place: Place) {
-  if tag is :character(name) { @names.declare_character(name, place) }
-  if tag is :fact(name, description, kind) {
-    @names.declare_fact(name, place)
-    @descriptions[Fact(name)] = description
-    if kind == :clue { @story.clues.add(Fact(name)) }
-  }
 }
 
 fn add_tag(edit story: Story, edit stage: Stage?, known: Names, tagged: [Tagged], at: Size) {

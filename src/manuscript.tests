@@ -221,12 +221,6 @@ test "a deduction has to be declared, though that may come later" {
   expect mistakes([deduced, "@deduction killer: boots"]).is_empty()
 }
 
-test "a name is declared once, and can't be mistaken for a speaker and a listener" {
-  expect mistakes(["@fact Boots"]) == ["cast:4: \"boots\" is already declared, at ch1:1"]
-  expect mistakes(["@character Maid {each("to", "To", "TO", "t\u{ad}o")} Ann"])
-    == ["ch1:1: a name can't have the word \"to\", which @says puts before listeners"]
-}
-
 const alibi = "@falsehood alibi\n@refutes boots: alibi\n"
 
 test "a falsehood's refuters are kept once each, in the order of their tags, wherever those are" {
