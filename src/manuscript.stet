@@ -2,14 +2,15 @@
 part proofs/manuscript
 
 import ./deceit
-import ./names { Names }
+import ./names { Names, without_repeats }
 import ./passes/declaring { Declarations, declare_names }
+import ./passes/falsehoods { find_refuters, unrefuted_falsehoods }
 import ./passes/scanning { File, find_tags }
 import ./passes/timing { write_out_gaps }
 import ./refusal { Mistake, refuse_any }
 import ./staging
-import ./story { Action, Character, Clues, Event, Fact, Refuters, Scene, Story }
-import ./tags { Deed, Tag, Tagged }
+import ./story { Action, Character, Clues, Event, Fact, Scene, Story }
+import ./tags { Deed, Tagged }
 
 pub data Book { story: Story, names: Names, descriptions: Map<Fact, Text> }
 
@@ -39,24 +40,6 @@ Misplaced is Shown {
       :tells_self => "a speaker can't be their own listener"
       :circular => "a fact can't be a clue to itself"
       :narrated_offstage => "the reader doesn't see an @offstage scene, so it can't have @narrates"
-    }
-  }
-}
-
-// A tag has a falsehood where it needs a fact, or a fact where it needs a falsehood.
-type WrongKind =
-  | false_refuter(Fact)
-  | refutes_truth(Fact)
-  | narrated_falsehood(Fact)
-  | false_clue(Fact)
-
-WrongKind is Shown {
-  fn text(self) -> Text {
-    match self {
-      :false_refuter(falsehood) => "\"{falsehood}\" is a falsehood, so it can't refute anything"
-      :refutes_truth(fact) => "\"{fact}\" isn't a falsehood, so it can't be refuted"
-      :narrated_falsehood(falsehood) => "\"{falsehood}\" is a falsehood, so it can't be narrated"
-      :false_clue(falsehood) => "\"{falsehood}\" is a falsehood, so no fact can be deduced from it"
     }
   }
 }
@@ -134,120 +117,6 @@ fn build_story(known: Names, take clues: Set<Fact>, tagged: [Tagged]) -> Story {
   story
 }
 
-// Also refuses any tag that would have a falsehood pass for a fact, or a fact for a falsehood.
-fn find_refuters(known: Names, tagged: [Tagged]) -> Refuters {
-  claim succeeds == every (_, tag) in tagged { staging.keeps_truth_apart(known, tagged, tag) }
-  claim if succeeds { staging.are_refuters(known, tagged, tagged.size, result) }
-
-  var refuters: Refuters = Map(), mistakes = List<Mistake>()
-  for at, (_, tag) in tagged {
-    invariant staging.are_falsehoods(tagged[..at], refuters)
-    invariant every _, found in refuters { found.size == 0 }
-
-    if tag is :fact(name, _, :falsehood) { refuters[Fact(name)] = [] }
-  }
-
-  for at, (place, tag) in tagged {
-    invariant mistakes.is_empty()
-      == every done in 0..at { staging.keeps_truth_apart(known, tagged, tagged[done].1) }
-    invariant if mistakes.is_empty() { staging.are_refuters(known, tagged, at, refuters) }
-
-    {
-      refuse_falsehoods(refuters, known, tag, proof_only(tagged))
-      record_refutes(edit refuters, known, tag, proof_only(tagged))
-    } catch e {
-      mistakes.push(Mistake { place, message: "{e}" })
-    }
-  }
-
-  refuse_any(mistakes)
-  refuters
-}
-
-// Only a fact can be narrated, or be a clue to a fact.
-fn refuse_falsehoods(refuters: Refuters, known: Names, tag: Tag, tagged: ProofOnly<[Tagged]>) {
-  proved require staging.are_falsehoods(tagged, refuters)
-  claim succeeds == (tag is :refutes(_, _) or staging.keeps_truth_apart(known, tagged, tag))
-
-  if tag is :deduction(name, clues) and not refuters.has(known.fact(name)) {
-    if first_falsehood(refuters, known, clues) is some(clue) { fail WrongKind.false_clue(clue) }
-  }
-
-  if tag is :event(:narrates, facts, _) and first_falsehood(refuters, known, facts) is some(fact) {
-    fail WrongKind.narrated_falsehood(fact)
-  }
-}
-
-// A @refutes has to name a fact, and then falsehoods.
-fn record_refutes(edit refuters: Refuters, known: Names, tag: Tag, tagged: ProofOnly<[Tagged]>) {
-  proved require staging.are_falsehoods(tagged, refuters)
-  claim succeeds == (tag is not :refutes(_, _) or staging.keeps_truth_apart(known, tagged, tag))
-  claim staging.are_falsehoods(tagged, refuters)
-  claim if succeeds {
-    every falsehood, found in refuters {
-      every fact: Fact {
-        found.has(fact)
-          == ((old refuters)[falsehood].has(fact)
-            or staging.says_refutes(known, tag, fact, falsehood))
-      }
-    }
-  }
-
-  if tag is :refutes(name, named) {
-    refuter = known.fact(name)
-    if refuters.has(refuter) { fail WrongKind.false_refuter(refuter) }
-    add_refuter(edit refuters, refuter, find_facts(known, named))
-  }
-}
-
-fn add_refuter(edit refuters: Refuters, refuter: Fact, refuted: [Fact]) {
-  claim succeeds == every fact in refuted { (old refuters).has(fact) }
-  claim every fact: Fact { refuters.has(fact) == (old refuters).has(fact) }
-  claim if succeeds {
-    every falsehood, found in refuters {
-      every fact: Fact {
-        found.has(fact)
-          == ((old refuters)[falsehood].has(fact) or (fact == refuter and refuted.has(falsehood)))
-      }
-    }
-  }
-
-  for at, falsehood in refuted {
-    invariant every fact: Fact { refuters.has(fact) == (old refuters).has(fact) }
-    invariant every fact in refuted[..at] { refuters.has(fact) }
-    invariant every other, found in refuters {
-      every fact: Fact {
-        found.has(fact)
-          == ((old refuters)[other].has(fact) or (fact == refuter and refuted[..at].has(other)))
-      }
-    }
-
-    edit found = refuters.get(falsehood) else fail WrongKind.refutes_truth(falsehood)
-    found.push_unique(refuter)
-  }
-}
-
-fn first_falsehood(refuters: Refuters, known: Names, named: [Text]) -> Fact? {
-  find_facts(known, named).first_where(fact => refuters.has(fact))
-}
-
-fn unrefuted_falsehoods(refuters: Refuters, tagged: [Tagged]) -> List<Mistake> {
-  claim result.is_empty() == every (_, tag) in tagged {
-    if tag is :fact(name, _, :falsehood) {
-      refuters.get(Fact(name)) is some(found) and found.size > 0
-    }
-  }
-
-  var mistakes = List<Mistake>()
-  for (place, tag) in tagged {
-    if tag is :fact(name, _, :falsehood) and refuters[Fact(name)].is_empty() {
-      mistakes.push(Mistake { place, message: "no @refutes disproves \"{name}\"" })
-    }
-  }
-
-  mistakes
-}
-
 fn undeclared_deductions(story: Story) -> List<Mistake> {
   story.events()
     .filter(event => event.action is :deduce(_) and not story.deductions.has(event.fact))
@@ -278,7 +147,7 @@ fn add_tag(edit story: Story, edit stage: Stage?, known: Names, tagged: [Tagged]
     :heading | :scene_break | :end_of_file => stage = none
     :deduction(name, clue_names) => {
       fact = known.fact(name)
-      clues = find_facts(known, clue_names)
+      clues = known.facts(clue_names)
       if clues.has(fact) { fail Misplaced.circular }
       spec way = clues
       story.deductions.get_or_insert(fact, []).push(clues)
@@ -384,16 +253,3 @@ fn Stage.find_all(self, known: Names, people: [Text]) -> List<Character> {
 
   without_repeats(people.map(name => @find(known, name)))
 }
-
-fn find_facts(known: Names, named: [Text]) -> List<Fact> {
-  claim succeeds == every name in named { known.find_fact(name) is not none }
-  claim if succeeds {
-    result.all_distinct(fact => fact) and every fact: Fact {
-      result.has(fact) == any name in named { known.find_fact(name) == fact }
-    }
-  }
-
-  without_repeats(named.map(name => known.fact(name)))
-}
-
-fn without_repeats<T: Key + Copy>(items: [T]) -> List<T> { Set.of(items).keys() }

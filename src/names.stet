@@ -91,6 +91,20 @@ pub fn Names.fact(self, name: Str) -> Fact {
   @find_fact(name) else fail BadName { message: "no @fact or @clue declares \"{name}\"" }
 }
 
+// Returns each fact once, however often it's named.
+pub fn Names.facts(self, named: [Text]) -> List<Fact> {
+  claim succeeds == every name in named { @find_fact(name) is not none }
+  claim if succeeds {
+    result.all_distinct(fact => fact) and every fact: Fact {
+      result.has(fact) == any name in named { @find_fact(name) == fact }
+    }
+  }
+
+  without_repeats(named.map(name => @fact(name)))
+}
+
+pub fn without_repeats<T: Key + Copy>(items: [T]) -> List<T> { Set.of(items).keys() }
+
 fn declare(edit declared: Map<Text, Declared>, name: Str, place: Place) {
   key = key_of(name)
   if declared.get(key) is some(first) {
