@@ -1,6 +1,6 @@
 // What a manuscript's tags mean: who is present, who hears what, and which scene it happens in. The
-// claims in manuscript.stet hold the code to these definitions, which never run. The tags are
-// always the whole book's, in page order.
+// claims in manuscript.stet and passes/ hold the code to these definitions, which never run. The
+// tags are always the whole book's, in page order.
 import ./knowing
 import ./names { Names, is_same_name }
 import ./story { Action, Character, Clues, Event, Fact, Refuters, Scene, Story }
