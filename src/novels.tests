@@ -12,7 +12,7 @@ pub const falsehoods = 3
 pub const hours = 4
 
 // Besides LF and CR, these are all that Unicode says must break a line.
-const soft_breaks: List<Text> = ["\u{b}", "\u{c}", "\u{85}", "\u{2028}", "\u{2029}"]
+pub const soft_breaks: List<Text> = ["\u{b}", "\u{c}", "\u{85}", "\u{2028}", "\u{2029}"]
 
 pub type Verb = witness | says | lies | deduces | acts | narrates
 

@@ -34,9 +34,7 @@ fn File.lines(self) -> List<Line> {
 }
 
 // Word processors put these at the end of a line, a paragraph or a page.
-pub fn is_soft_break(c: Char) -> Bool {
-  c is '\u{b}' | '\u{c}' | '\u{85}' | '\u{2028}' | '\u{2029}'
-}
+fn is_soft_break(c: Char) -> Bool { c is '\u{b}' | '\u{c}' | '\u{85}' | '\u{2028}' | '\u{2029}' }
 
 // Each of these lines is prose, or else its tag is in the list.
 spec fn has_tags(tagged: [Tagged], file: Text, lines: [Line]) -> Bool {

@@ -6,13 +6,10 @@ import ../refusal { Mistake, refuse_any }
 import ../staging
 import ../story { Action, Character, Clues, Event, Fact, Scene, Story }
 import ../tags { Deed, Tagged }
+import ./room { Room }
 
 // A scene that's still being read.
-type Stage {
-  is_offstage: Bool,
-  present: List<Character> = [],
-  has_stranger: Bool = false,  // A @present had an undeclared name, so anyone may be here.
-}
+type Stage { is_offstage: Bool, room: Room = :holding([]) }
 
 // Why a tag makes no sense where it stands.
 type Misplaced =
@@ -99,17 +96,22 @@ fn add_tag(edit story: Story, edit stage: Stage?, known: Names, tagged: [Tagged]
     :scene_after(_, _) => panic("every gap has been written out")
     :present(people) => {
       edit open = stage else fail Misplaced.outside_scene
-      open.admit(known, people)
+      arriving = find_characters(known, people) catch e {
+        open.room = :unknown
+        fail e
+      }
+
+      open.room.admit(arriving)
     }
     :leaves(people) => {
       edit open = stage else fail Misplaced.outside_scene
       leaving = open.find_all(known, people)
-      open.present.retain(who => not leaving.has(who))
+      open.room.dismiss(leaving)
     }
     :event(deed, facts, is_hidden) => {
       open = stage else fail Misplaced.outside_scene
       action = open.action_for(known, deed)
-      prove open.present.is_empty() or open.present.has(open.present[0])
+      prove open.room.people().is_empty() or open.room.people().has(open.room.people()[0])
       events = facts.map(name => Event {
         action,
         fact: known.fact(name),
@@ -128,31 +130,20 @@ fn add_tag(edit story: Story, edit stage: Stage?, known: Names, tagged: [Tagged]
   }
 }
 
-fn Stage.admit(edit self, known: Names, people: [Text]) {
+fn find_characters(known: Names, people: [Text]) -> List<Character> {
   claim succeeds == every name in people { known.find_character(name) is not none }
-  claim @is_offstage == old @is_offstage
-  claim @has_stranger == (old @has_stranger or fails)
   claim if succeeds {
-    every who: Character {
-      @present.has(who) == ((old @present).has(who) or staging.is_named(known, people, who))
-    }
+    every who: Character { result.has(who) == staging.is_named(known, people, who) }
   }
 
-  for name in people {
-    who = known.character(name) catch e {
-      @has_stranger = true
-      fail e
-    }
-
-    @present.push_unique(who)
-  }
+  people.map(name => known.character(name))
 }
 
 fn Stage.action_for(self, known: Names, deed: Deed) -> Action {
   match deed {
     :witness(some(people)) => :witness(@find_all(known, people))
-    :witness(none) if @present.is_empty() and not @has_stranger => fail Misplaced.no_witness
-    :witness(none) => :witness(@present)
+    :witness(none) if @room.is_known_empty() => fail Misplaced.no_witness
+    :witness(none) => :witness(@room.people())
     :says(name, listeners) => {
       speaker = @find(known, name)
       :say(speaker, @audience(known, speaker, listeners))
@@ -169,23 +160,23 @@ fn Stage.action_for(self, known: Names, deed: Deed) -> Action {
 }
 
 fn Stage.audience(self, known: Names, speaker: Character, named: List<Text>?) -> List<Character> {
-  people = named else return @present.filter(who => who != speaker)
+  people = named else return @room.people().filter(who => who != speaker)
   listeners = @find_all(known, people)
   if listeners.has(speaker) { fail Misplaced.tells_self }
   listeners
 }
 
 fn Stage.find(self, known: Names, name: Str) -> Character {
-  claim succeeds == @has_named(known, name)
+  claim succeeds == @may_name(known, name)
   claim if succeeds { known.find_character(name) == result }
 
   who = known.character(name)
-  if not @present.has(who) and not @has_stranger { fail Misplaced.absent(who) }
+  if @room.is_known_absent(who) { fail Misplaced.absent(who) }
   who
 }
 
 fn Stage.find_all(self, known: Names, people: [Text]) -> List<Character> {
-  claim succeeds == every name in people { @has_named(known, name) }
+  claim succeeds == every name in people { @may_name(known, name) }
   claim if succeeds {
     every who: Character { result.has(who) == staging.is_named(known, people, who) }
   }

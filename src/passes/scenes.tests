@@ -1,7 +1,6 @@
 import random
 import ../manuscript { events, mistakes, opening }
 import ../novels
-import ./scanning
 
 test "an event reaches whoever is present at that line, or just those that it names" {
   text = opening + """
@@ -129,7 +128,7 @@ test "every tag that can't be followed is reported" {
 }
 
 fn is_lone_present(line: Str) -> Bool {
-  line.starts_with("@present") and not line.chars.any(scanning.is_soft_break)
+  line.starts_with("@present") and not novels.soft_breaks.any(mark => line.contains(mark))
 }
 
 test "a mistyped name in any @present of a sound book is its only error" (seed: u32) {

@@ -1,8 +1,9 @@
 // Terms and lemmas for the steps that prove `build_story` right.
 part of scenes
 
-spec fn Stage.has_named(self, known: Names, name: Str) -> Bool {
-  known.find_character(name) is some(who) and (@present.has(who) or @has_stranger)
+// A tag may name them, since they're declared and aren't known to be absent.
+spec fn Stage.may_name(self, known: Names, name: Str) -> Bool {
+  known.find_character(name) is some(who) and not @room.is_known_absent(who)
 }
 
 // The stage is as the first `done` tags leave it.
@@ -10,9 +11,9 @@ spec fn is_stage(known: Names, tagged: [Tagged], done: Int, stage: Stage?) -> Bo
   open = stage else return staging.setting(tagged, done) == :between_scenes
   staging.setting(tagged, done)
       == (if open.is_offstage { staging.Setting.offstage } else { :on_page })
-    and not open.has_stranger
+    and open.room is :holding(present)
     and every who: Character {
-      open.present.has(who) == staging.is_present(known, tagged, done, who)
+      present.has(who) == staging.is_present(known, tagged, done, who)
     }
 }
 
