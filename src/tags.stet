@@ -1,6 +1,8 @@
-// Reads one line of a manuscript. Names aren't looked up here.
+// The grammar of tags. It reads one line at a time, and leaves it to prose.stet to judge what isn't
+// a tag. Names aren't looked up here.
 import unicode
 import ./gaps { Gap }
+import ./prose
 import ./story { Place }
 import ./story_time { StoryTime }
 
@@ -62,18 +64,18 @@ pub fn parse(line: Str) -> Tag? {
   }
 
   // Files that were joined together may have a byte-order mark in the middle.
-  (_, text) = unicode.split_prefix_where(line, is_invisible)
+  (_, text) = unicode.split_prefix_where(line, prose.is_invisible)
   prove if line.starts_with("@") { text == line }
-  if stray_tag(text) is some(word) {
+  if prose.stray_tag(text, word => keyword_of(word) is not none) is some(word) {
     fail BadTag {
       message: "@{word} is inside a line. Give the tag its own line, or write \\@ if it's prose",
     }
   }
 
-  if is_heading(text) { return :heading }
-  if is_scene_break(text) { return :scene_break }
+  if prose.is_heading(text) { return :heading }
+  if prose.is_scene_break(text) { return :scene_break }
   tag_text = text.strip_prefix("@")
-    else return if begins_with_chapter(text) { :chapter_line } else { none }
+    else return if prose.is_chapter_line(text) { :chapter_line } else { none }
   words = unicode.words(tag_text)
   if words is [first, second, ..] and keyword_of(first) == :hidden {
     return match parse_words(second, words[2..]) {
@@ -83,69 +85,6 @@ pub fn parse(line: Str) -> Tag? {
   }
 
   parse_words(words.first() else "", words[min(1, words.size)..])
-}
-
-fn is_invisible(c: Char) -> Bool {
-  is_control = c is '\u{0}'..='\u{1f}' | '\u{7f}'..='\u{9f}'
-  is_control or c.is_space() or unicode.is_default_ignorable(c)
-}
-
-// Returns the word of the first tag that doesn't begin the text, and isn't switched off.
-fn stray_tag(text: Str) -> Str? {
-  for at, byte in text.bytes {
-    if byte != '@' or at == 0 or makes_prose(text[..at]) { continue }
-    (word, _) = unicode.split_prefix_where(text[at + 1..], is_letter_or_digit)
-    if keyword_of(word) is not none { return word }
-  }
-
-  none
-}
-
-// An @ after this text is part of a word, as in an address, or else is escaped.
-fn makes_prose(text: Str) -> Bool {
-  // An accent may be a character of its own, after its letter.
-  (base, _) =
-    unicode.split_suffix_where(text, c => unicode.category(c) is :nonspacing_mark | :spacing_mark)
-  (_, last) = unicode.split_suffix_where(base, is_letter_or_digit)
-  not last.is_empty() or text.ends_with("\\")
-}
-
-fn is_letter_or_digit(c: Char) -> Bool { unicode.is_letter(c) or unicode.is_digit(c) }
-
-fn is_heading(text: Str) -> Bool {
-  (marks, title) = unicode.split_prefix_where(text, c => c == '#')
-  not marks.is_empty() and (unicode.trim(title).is_empty() or title[0] is ' ' | '\t')
-}
-
-fn is_scene_break(text: Str) -> Bool {
-  mark = text.chars.first() else return false
-  mark is '*' | '-' | '_'
-    and text.chars.all(c => c == mark or is_invisible(c))
-    and text.count("{mark}") >= 3
-}
-
-// Punctuation and symbols are ignored, though they may end the word, as in Chapter—Two.
-fn begins_with_chapter(text: Str) -> Bool {
-  var rest: Str = "chapter", has_begun = false
-  for c in text.chars {
-    if rest.is_empty() and is_between_words(c) { return true }
-    if has_begun and c.is_space() { return false }
-    if is_invisible(c) or unicode.is_punctuation_or_symbol(c) { continue }
-    if rest.chars.first() != c.lower_ascii() { return false }
-    rest = rest[1..]
-    has_begun = true
-  }
-
-  rest.is_empty()
-}
-
-// Markdown's other form of heading is a line of prose with a row of = or - just under it.
-pub fn underlines(line: Str, above: Str) -> Bool {
-  marks = unicode.trim_where(line, is_invisible)
-  title = unicode.trim_where(above, is_invisible)
-  is_row = marks.bytes.all(mark => mark == '=') or marks.bytes.all(mark => mark == '-')
-  is_prose = not title.is_empty() and not title.starts_with("@") and not is_scene_break(title)
-  is_row and not marks.is_empty() and is_prose
 }
 
 fn keyword_of(word: Str) -> Keyword? { Keyword.from_name(word.lower_ascii()) }
@@ -214,16 +153,12 @@ fn leading_time(body: Str) -> StoryTime? {
 // The title begins with an am or a pm that would make this a different hour.
 fn changes_hour(title: Str, hour: Int) -> Bool {
   lower = title.lower_ascii()
-  words = unicode.split_where(lower, is_between_words).filter(word => not word.is_empty())
+  words = unicode.split_where(lower, prose.is_between_words).filter(word => not word.is_empty())
   match words {
     ["am", ..] | ["a", "m", ..] => hour == 12
     ["pm", ..] | ["p", "m", ..] => hour < 12
     else => false
   }
-}
-
-fn is_between_words(c: Char) -> Bool {
-  c.is_space() or (unicode.is_punctuation_or_symbol(c) and c is not '\'' | '’')
 }
 
 fn speaker_and_listeners(text: Str) -> (Text, List<Text>?)? {

@@ -1,5 +1,6 @@
 // Finds the tags in a manuscript's files, and lists them in page order.
 import unicode
+import ../prose
 import ../refusal { Mistake, refuse_any }
 import ../story { Place }
 import ../tags { Tagged }
@@ -59,7 +60,7 @@ fn tags_on(file: Text, lines: [Line], edit mistakes: List<Mistake>) -> List<Tagg
     }
 
     if parsed is some(tag) { found.push((place, tag)) }
-    if at > 0 and tags.underlines(line.text, lines[at - 1].text) { found.push((place, :heading)) }
+    if at > 0 and prose.underlines(line.text, lines[at - 1].text) { found.push((place, :heading)) }
   }
 
   // A scene never runs on into the next file, which may be a different one tomorrow.
