@@ -2,7 +2,7 @@
 part proofs/findings
 
 import ./fairness
-import ./knowledge { Stale }
+import ./knowledge { Slip, Stale }
 import ./manuscript { Book }
 import ./payoffs
 import ./story { Character, Fact, Place, Story }
@@ -43,14 +43,13 @@ pub fn find(book: Book) -> List<Finding> {
     prove timeline.is_step(book.story, nth, step)
     prove book.story.pages().get(nth) == step.event
     prove verdict.has_problem(book, nth, :premature) == step.outcome.is_premature()
-    prove verdict.has_problem(book, nth, :stale) == (step.outcome.stale is not none)
+    prove verdict.has_problem(book, nth, :stale) == step.outcome.is_stale()
     prove verdict.has_problem(book, nth, :unfair) == not step.reading.missing.is_empty()
     prove verdict.has_problem(book, nth, :unused)
       == (step.reading.is_first_showing and unused_clues.has(step.event.fact))
     prove verdict.has_problem(book, nth, :unexposed)
       == (step.reading.is_first_showing and is_unexposed(book.story, step.event.fact, showings))
-    if step.outcome.is_premature() { findings.push(premature(book.story, step, lessons)) }
-    if step.outcome.stale is some(belief) { findings.push(stale(step, belief, lessons)) }
+    if step.outcome.slip is some(slip) { findings.push(slipped(step, slip, lessons)) }
     if not step.reading.missing.is_empty() { findings.push(unfair(step, showings)) }
     if step.reading.is_first_showing and unused_clues.has(step.event.fact) {
       findings.push(unused(step))
@@ -155,15 +154,23 @@ fn is_unexposed(story: Story, fact: Fact, showings: Map<Fact, Place>) -> Bool {
   story.is_false(fact) and not story.refuters_of(fact).any(refuter => showings.has(refuter))
 }
 
-fn premature(story: Story, step: Step, lessons: Lessons) -> Finding {
-  is_false_lie = step.event.action is :lie(_, _) and story.is_false(step.event.fact)
-  needed = if is_false_lie { story.refuters_of(step.event.fact) } else { step.outcome.missing[..] }
-  (who, verb, lack) = match step.event.action {
-    :say(who, _) => (who, "says", "it")
-    :lie(who, _) if is_false_lie => (who, "lies about", "it's false")
-    :lie(who, _) => (who, "lies about", "it")
-    :act(who) => (who, "acts on", "it")
-    :deduce(who) => (who, "deduces", quoted(step.outcome.missing))
+fn slipped(step: Step, slip: Slip, lessons: Lessons) -> Finding {
+  match slip {
+    :missing(clues) if step.event.action is :deduce(_) =>
+      premature(step, quoted(clues), clues, lessons)
+    :missing(facts) => premature(step, "it", facts, lessons)
+    :unwitting_lie(refuters) => premature(step, "it's false", refuters, lessons)
+    :stale(belief) => stale(step, belief, lessons)
+  }
+}
+
+// The message ends "without knowing" and then `lack`. Each fact that's `needed` gets a note.
+fn premature(step: Step, lack: Str, needed: [Fact], lessons: Lessons) -> Finding {
+  (who, verb) = match step.event.action {
+    :say(who, _) => (who, "says")
+    :lie(who, _) => (who, "lies about")
+    :act(who) => (who, "acts on")
+    :deduce(who) => (who, "deduces")
     :witness(_) | :narrate => panic("only an event with an actor can lack knowledge")
   }
 

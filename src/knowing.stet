@@ -95,17 +95,13 @@ pub spec fn is_premature(story: Story, scene: Scene, at: Int) -> Bool {
   is_unfounded(story, scene, at) and stale_belief(story, scene, at) is none
 }
 
-// These are the facts that the event's actor needs and lacks. For a deduction, they come from a
-// way that lacks no more clues than any other.
+// These are the facts that the actor of a premature event needs and lacks. For a deduction, they
+// come from a way that lacks no more clues than any other.
 pub spec fn lacks(story: Story, scene: Scene, at: Int, missing: [Fact]) -> Bool {
   event = scene.events.get(at) else return false
   match event.action {
-    :say(_, _) | :lie(_, _) | :act(_) => if is_unfounded(story, scene, at) {
-      missing == [event.fact]
-    } else {
-      missing.size == 0
-    }
-    :deduce(who) if sees_through(story, scene, at, who, event.fact) => missing == [event.fact]
+    :lie(_, _) if story.is_false(event.fact) => false  // See `refute_lie`.
+    :say(_, _) | :lie(_, _) | :act(_) => missing == [event.fact]
     :deduce(who) => if story.deductions.get(event.fact) is some(ways) and ways.size > 0 {
       (any clues in ways {
         missing == clues.filter(clue => not holds(story, scene, at, who, clue))
@@ -116,8 +112,16 @@ pub spec fn lacks(story: Story, scene: Scene, at: Int, missing: [Fact]) -> Bool 
     } else {
       missing == [event.fact]
     }
-    :witness(_) | :narrate => missing.size == 0
+    :witness(_) | :narrate => false
   }
+}
+
+// The event is a lie about a falsehood, and these are all the facts that refute it.
+pub spec fn refute_lie(story: Story, scene: Scene, at: Int, refuters: [Fact]) -> Bool {
+  event = scene.events.get(at) else return false
+  event.action is :lie(_, _)
+    and story.is_false(event.fact)
+    and refuters == story.refuters_of(event.fact)
 }
 
 // They've learned the fact of the event at this position after it, and hadn't before.

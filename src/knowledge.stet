@@ -8,11 +8,17 @@ import ./story_time { StoryTime }
 // What came of one event.
 pub data Outcome {
   learners: List<Character>,  // Those who know or believe its fact now, and didn't before.
-  missing: List<Fact>,  // What its actor had to know, believe or see through, and didn't.
-  stale: Stale?,  // The first of those that is a falsehood which the actor has seen through.
+  slip: Slip?,  // It's none if its actor had all the knowledge and belief that it takes.
 }
 
-pub fn Outcome.is_premature(self) -> Bool { not @missing.is_empty() and @stale is none }
+pub type Slip =
+  | missing(List<Fact>)  // The actor had to know or believe all of these, and doesn't.
+  | unwitting_lie(refuters: List<Fact>)  // They lie about a falsehood, and know none of these.
+  | stale(Stale)
+
+pub fn Outcome.is_premature(self) -> Bool { @slip is some(:missing(_) | :unwitting_lie(_)) }
+
+pub fn Outcome.is_stale(self) -> Bool { @slip is some(:stale(_)) }
 
 // `who` relies on the falsehood, though they know these facts that refute it.
 pub data Stale { who: Character, falsehood: Fact, refuters: List<Fact> }
@@ -41,19 +47,31 @@ fn Minds.holds(self, story: Story, who: Character, fact: Fact) -> Bool {
   @has_learned(who, fact) and not @sees_through(story, who, fact)
 }
 
-fn Minds.first_stale(self, story: Story, who: Character, missing: [Fact]) -> Stale? {
-  falsehood = try missing.first_where(fact => @sees_through(story, who, fact))
+// `unheld` is what they need, and don't know or believe. The slip is stale if that's because
+// they've seen through any of it.
+fn Minds.slip_over(self, story: Story, who: Character, take unheld: List<Fact>) -> Slip? {
+  if unheld.is_empty() { return none }
+  falsehood =
+    unheld.first_where(fact => @sees_through(story, who, fact)) else return :missing(unheld)
   refuters = story.refuters_of(falsehood).filter(refuter => @has_learned(who, refuter))
-  Stale { who, falsehood, refuters }
+  :stale(Stale { who, falsehood, refuters })
 }
 
 pub spec fn is_right(story: Story, scene: Scene, at: Int, outcome: Outcome) -> Bool {
-  (outcome.missing.size > 0) == knowing.is_unfounded(story, scene, at)
-    and outcome.stale?.falsehood == knowing.stale_belief(story, scene, at)
-    and knowing.lacks(story, scene, at, outcome.missing)
-    and every who: Character {
-      outcome.learners.has(who) == knowing.learns(story, scene, at, who)
-    }
+  is_right_slip(story, scene, at, outcome.slip) and every who: Character {
+    outcome.learners.has(who) == knowing.learns(story, scene, at, who)
+  }
+}
+
+spec fn is_right_slip(story: Story, scene: Scene, at: Int, slip: Slip?) -> Bool {
+  (slip is not none) == knowing.is_unfounded(story, scene, at) and match slip {
+    some(:stale(belief)) => knowing.stale_belief(story, scene, at) == belief.falsehood
+    some(:missing(facts)) =>
+      knowing.is_premature(story, scene, at) and knowing.lacks(story, scene, at, facts)
+    some(:unwitting_lie(refuters)) =>
+      knowing.is_premature(story, scene, at) and knowing.refute_lie(story, scene, at, refuters)
+    none => knowing.stale_belief(story, scene, at) is none
+  }
 }
 
 spec fn are_right(story: Story, scene: Scene, outcomes: [Outcome]) -> Bool {
@@ -135,53 +153,43 @@ fn outcome_of(story: Story, scene: Scene, at: Size, minds: Minds) -> Outcome {
   proof same_beliefs(story, scene, at, minds)
   event = scene.events[at]
   fact = event.fact
-  missing = find_missing(story, scene, at, minds)
+  slip = find_slip(story, scene, at, minds)
   informed: List<Character> = match event.action {
     :witness(people) | :say(_, people) => people
     :lie(_, people) => if story.is_false(fact) { people } else { [] }
-    :deduce(who) => if missing.is_empty() { [who] } else { [] }
+    :deduce(who) => if slip is none { [who] } else { [] }
     :act(_) | :narrate => []
   }
 
   learners = informed.filter(
     who => not minds.has_learned(who, fact) and not minds.sees_through(story, who, fact)
   )
-  stale = if event.action.actor() is some(who) {
-    minds.first_stale(story, who, missing)
-  } else {
-    none
-  }
-
-  Outcome { learners, missing, stale }
+  Outcome { learners, slip }
 }
 
-fn find_missing(story: Story, scene: Scene, at: Size, minds: Minds) -> List<Fact> {
+fn find_slip(story: Story, scene: Scene, at: Size, minds: Minds) -> Slip? {
   proved require at < scene.events.size and is_up_to(story, scene, at, minds)
-  claim (result.size > 0) == knowing.is_unfounded(story, scene, at)
-  claim knowing.lacks(story, scene, at, result)
-  claim knowing.stale_belief(story, scene, at)
-    == if scene.events[at].action.actor() is some(who) {
-      result.first_where(fact => knowing.sees_through(story, scene, at, who, fact))
-    } else {
-      none
-    }
+  claim is_right_slip(story, scene, at, result)
 
   proof same_beliefs(story, scene, at, minds)
   event = scene.events[at]
   fact = event.fact
   match event.action {
     :lie(who, _) if story.is_false(fact) => if minds.sees_through(story, who, fact) {
-      []
+      none
     } else {
-      [fact]
+      :unwitting_lie(story.refuters_of(fact))
     }
     :say(who, _) | :lie(who, _) | :act(who) => if minds.holds(story, who, fact) {
-      []
+      none
     } else {
-      [fact]
+      minds.slip_over(story, who, [fact])
     }
-    :deduce(who) if minds.sees_through(story, who, fact) => [fact]
-    :deduce(who) => story.missing_clues(fact, clue => minds.holds(story, who, clue))
-    :witness(_) | :narrate => []
+    :deduce(who) if minds.sees_through(story, who, fact) => minds.slip_over(story, who, [fact])
+    :deduce(who) => {
+      unheld = story.missing_clues(fact, clue => minds.holds(story, who, clue))
+      minds.slip_over(story, who, unheld)
+    }
+    :witness(_) | :narrate => none
   }
 }

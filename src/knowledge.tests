@@ -1,11 +1,20 @@
 import ./samples { event, scene, sight, with_falsehoods }
 
-// Describes each event's outcome in page order, with + before a learner and - before what's
-// missing.
+// Describes each event's outcome in page order, with + before a learner, and then its slip.
 fn outcomes(scenes: [Scene]) -> List<Text> {
   follow(with_falsehoods(scenes)).flat_map(each_scene => each_scene.map(outcome => {
-    (outcome.learners.map(who => "+{who}") + outcome.missing.map(fact => "-{fact}")).join(" ")
+    (outcome.learners.map(who => "+{who}") + describe(outcome.slip)).join(" ")
   }))
+}
+
+// Puts - before what's missing, ? before what would refute a lie, and ! before a stale belief.
+fn describe(slip: Slip?) -> List<Text> {
+  match slip {
+    some(:missing(facts)) => facts.map(fact => "-{fact}")
+    some(:unwitting_lie(refuters)) => refuters.map(fact => "?{fact}")
+    some(:stale(belief)) => ["!{belief.falsehood}"]
+    none => []
+  }
 }
 
 test "a fact passes from a witness to a listener, who learns it once" {
@@ -61,23 +70,24 @@ test "a fact with no declared deduction can't be deduced" {
 test "a falsehood is believed once it's staged or heard, even from someone who's reported" {
   acted = event(:act("Ann"), "alibi")
   heard = event(each(:say("Bob", ["Ann"]), :lie("Bob", ["Ann"])), "alibi")
+  is_lie = heard.action is :lie(_, _)
   expect outcomes([scene(1, [acted, sight("alibi"), acted])]) == ["-alibi", "+Ann", ""]
   expect outcomes([scene(1, [heard, acted, event(:act("Bob"), "alibi")])])
-    == ["+Ann -alibi", "", "-alibi"]
+    == [if is_lie { "+Ann ?boots ?diary" } else { "+Ann -alibi" }, "", "-alibi"]
 }
 
 test "any one refuting fact ends a belief, or stops it from starting" {
   (refuter, acted) = (sight(each("boots", "diary")), event(:act("Ann"), "alibi"))
   expect outcomes([scene(1, [sight("alibi"), refuter, sight("alibi"), acted])])
-    == ["+Ann", "+Ann", "", "-alibi"]
+    == ["+Ann", "+Ann", "", "!alibi"]
   expect outcomes([scene(2, [sight("alibi"), acted]), scene(1, [refuter])])
-    == ["", "-alibi", "+Ann"]
+    == ["", "!alibi", "+Ann"]
   expect outcomes([scene(1, [refuter]), scene(1, [sight("alibi"), acted])]) == ["+Ann", "+Ann", ""]
 }
 
 test "a liar has to have seen through the falsehood, and needn't have heard it" {
   lie = event(:lie("Ann", []), "alibi")
-  expect outcomes([scene(1, [sight("alibi"), lie])]) == ["+Ann", "-alibi"]
+  expect outcomes([scene(1, [sight("alibi"), lie])]) == ["+Ann", "?boots ?diary"]
   expect outcomes([scene(1, [sight("diary"), lie])]) == ["+Ann", ""]
 }
 
@@ -94,7 +104,7 @@ fn relied_on(ways: [story.Clues], seen: [Fact]) -> Fact? {
     with_falsehoods([scene(1, seen.map(fact => sight(fact)) + [event(:deduce("Ann"), "suicide")])])
   book.refuters["note"] = ["diary"]
   book.deductions["suicide"] = copy ways
-  follow(book)[0][seen.size].stale?.falsehood
+  if follow(book)[0][seen.size].slip is some(:stale(belief)) { belief.falsehood } else { none }
 }
 
 test "a deduction is stale for its own falsehood, or else for the first in its nearest way" {

@@ -164,7 +164,7 @@ fn history_row(step: Step) -> List<Text> {
   var remarks = List<Text>()
   if not step.outcome.learners.is_empty() { remarks.push("new to {listed(step.outcome.learners)}") }
   if step.outcome.is_premature() { remarks.push("premature") }
-  if step.outcome.stale is not none { remarks.push("stale") }
+  if step.outcome.is_stale() { remarks.push("stale") }
   if step.event.is_hidden { remarks.push("hidden from the reader") }
   var what = source(step.event.action)
   if step.event.action is :say(_, listeners) | :lie(_, listeners) and not listeners.is_empty() {
