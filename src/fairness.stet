@@ -157,8 +157,8 @@ pub spec fn leads_to(story: Story, clue: Fact, fact: Fact) -> Bool {
 
 // It leads to one of the story's conclusions, other than itself, or refutes a falsehood that the
 // reader is shown.
-pub spec fn is_used(story: Story, events: [Event], clue: Fact) -> Bool {
-  any event in events {
+pub spec fn is_used(story: Story, clue: Fact) -> Bool {
+  any event in story.pages() {
     (concludes(event) and event.fact != clue and leads_to(story, clue, event.fact))
       or (shows(story, event) and story.refuters_of(event.fact).has(clue))
   }

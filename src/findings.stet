@@ -3,7 +3,6 @@ part proofs/findings
 
 import ./fairness
 import ./knowledge { Slip, Stale }
-import ./manuscript { Book }
 import ./payoffs
 import ./story { Character, Fact, Place, Story }
 import ./story_time { StoryTime }
@@ -27,35 +26,35 @@ data Lesson { time: StoryTime, place: Place, nth: Int }
 type Lessons = Map<(Character, Fact), Lesson>
 
 // The findings are in page order.
-pub fn find(book: Book) -> List<Finding> {
-  claim verdict.are_reported(book, verdict.problems(book, book.story.pages().size), result)
+pub fn find(story: Story) -> List<Finding> {
+  claim verdict.are_reported(story, verdict.problems(story, story.pages().size), result)
 
-  steps = timeline.in_page_order(book.story)
+  steps = timeline.in_page_order(story)
   lessons = first_lessons(steps)
   showings = first_showings(steps)
-  unused_clues = payoffs.unused_clues(book.story, book.story.events(), book.story.clues)
+  unused_clues = payoffs.unused_clues(story)
 
-  proof shown_facts(book.story, steps, showings)
+  proof shown_facts(story, steps, showings)
   var findings = List<Finding>()
   for nth, step in steps {
-    invariant verdict.are_reported(book, verdict.problems(book, nth), findings)
+    invariant verdict.are_reported(story, verdict.problems(story, nth), findings)
 
-    prove timeline.is_step(book.story, nth, step)
-    prove book.story.pages().get(nth) == step.event
-    prove verdict.has_problem(book, nth, :premature) == step.outcome.is_premature()
-    prove verdict.has_problem(book, nth, :stale) == step.outcome.is_stale()
-    prove verdict.has_problem(book, nth, :unfair) == not step.reading.missing.is_empty()
-    prove verdict.has_problem(book, nth, :unused)
+    prove timeline.is_step(story, nth, step)
+    prove story.pages().get(nth) == step.event
+    prove verdict.has_problem(story, nth, :premature) == step.outcome.is_premature()
+    prove verdict.has_problem(story, nth, :stale) == step.outcome.is_stale()
+    prove verdict.has_problem(story, nth, :unfair) == not step.reading.missing.is_empty()
+    prove verdict.has_problem(story, nth, :unused)
       == (step.reading.is_first_showing and unused_clues.has(step.event.fact))
-    prove verdict.has_problem(book, nth, :unexposed)
-      == (step.reading.is_first_showing and is_unexposed(book.story, step.event.fact, showings))
+    prove verdict.has_problem(story, nth, :unexposed)
+      == (step.reading.is_first_showing and is_unexposed(story, step.event.fact, showings))
     if step.outcome.slip is some(slip) { findings.push(slipped(step, slip, lessons)) }
     if not step.reading.missing.is_empty() { findings.push(unfair(step, showings)) }
     if step.reading.is_first_showing and unused_clues.has(step.event.fact) {
       findings.push(unused(step))
     }
 
-    if step.reading.is_first_showing and is_unexposed(book.story, step.event.fact, showings) {
+    if step.reading.is_first_showing and is_unexposed(story, step.event.fact, showings) {
       findings.push(unexposed(step))
     }
   }
@@ -63,7 +62,7 @@ pub fn find(book: Book) -> List<Finding> {
   findings
 }
 
-pub fn report(book: Book, findings: [Finding]) -> List<Text> {
+pub fn report(story: Story, findings: [Finding]) -> List<Text> {
   // Each finding gets its line, and the only others are its notes and the total.
   claim every finding in findings { result.has(headline(finding)) }
   claim result.size == findings.sum(finding => 1 + finding.notes.size) + 1
@@ -83,7 +82,7 @@ pub fn report(book: Book, findings: [Finding]) -> List<Text> {
     findings.size.with_noun("problem", "problems")
   }
 
-  lines + ["{problems} in {book.story.scenes.size.with_noun("scene", "scenes")}."]
+  lines + ["{problems} in {story.scenes.size.with_noun("scene", "scenes")}."]
 }
 
 fn headline(finding: Finding) -> Text { "{finding.place}: {finding.kind.label}: {finding.message}" }

@@ -10,6 +10,7 @@ import ./names
 import ./passes/scanning { File }
 import ./queries
 import ./refusal
+import ./story { Story }
 import ./story_time { StoryTime }
 import ./verdict
 
@@ -50,21 +51,21 @@ fn read_book(files: [cli.File]) -> Book {
   manuscript.read(files.map(file => File { name: file.text(), text: io.read_text(file.path()) }))
 }
 
-fn check(book: Book) -> Report {
-  claim result.lines == findings.report(book, findings.find(book))
+fn check(story: Story) -> Report {
+  claim result.lines == findings.report(story, findings.find(story))
   claim result.exit_code
-    == if verdict.problems(book, book.story.pages().size).size == 0 { 0 } else { 1 }
+    == if verdict.problems(story, story.pages().size).size == 0 { 0 } else { 1 }
 
-  found = findings.find(book)
+  found = findings.find(story)
   Report {
-    lines: findings.report(book, found),
+    lines: findings.report(story, found),
     exit_code: if found.is_empty() { 0 } else { found_problems },
   }
 }
 
 fn run(command: Command) -> Report {
   match command {
-    :check(files) => check(read_book(files))
+    :check(files) => check(read_book(files).story)
     :knows(name, files, until) => {
       book = read_book(files)
       Report { lines: queries.knows(book, book.names.character(name), until.at) }

@@ -385,7 +385,7 @@ test "check prints what the model does" (seed: u32) {
   var rng = random.new(seed)
   novel = random_novel(edit rng, each(false, true))
   book = manuscript.read(novel.files())
-  expect findings.report(book, findings.find(book)) == Model(novel).check()
+  expect findings.report(book.story, findings.find(book.story)) == Model(novel).check()
 }
 
 test "knows prints what the model does, in any order of chapters" (seed: u32) {
@@ -423,6 +423,6 @@ test "a damaged manuscript is checked or refused, with no crash or hang" (
   text = before + inserted + whole.last_bytes(whole.size - before.size - rng.below(4))
   _ = tasks.isolated(limits: tasks.Limits { cpu: :total(1s), memory: 1 << 28 }, () => {
     book = manuscript.read([File { name: "book", text }]) catch _ { return 0 }
-    findings.find(book).size
+    findings.find(book.story).size
   })
 }

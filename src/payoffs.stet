@@ -19,19 +19,20 @@ spec fn are_leads(story: Story, leads: Leads) -> Bool {
 // This goes through every declared deduction, and not just those that characters make, since the
 // reader may need any of them. Otherwise a clue could be called unused, though cutting it would
 // make a revelation unfair.
-pub fn unused_clues(story: Story, events: [Event], clues: Set<Fact>) -> Set<Fact> {
+pub fn unused_clues(story: Story) -> Set<Fact> {
   claim every clue: Fact {
-    result.has(clue) == (clues.has(clue) and not fairness.is_used(story, events, clue))
+    result.has(clue) == (story.clues.has(clue) and not fairness.is_used(story, clue))
   }
 
+  events = story.events()
   leads = find_leads(story)
   conclusions = Set.of(events.filter(event => is_payoff(event)).map(event => event.fact))
   exposing = find_exposing(story, events)
   var unused = Set<Fact>()
-  for clue in clues {
+  for clue in story.clues {
     invariant every done: Fact {
       unused.has(done)
-        == (clues.has(done) and not _rest.has(done) and not fairness.is_used(story, events, done))
+        == (story.clues.has(done) and not _rest.has(done) and not fairness.is_used(story, done))
     }
 
     if not exposing.has(clue) and not reaches_another(story, leads, clue, conclusions) {

@@ -1,12 +1,11 @@
-import ./samples { event, mystery, with_falsehoods }
+import ./samples { event, mystery, scene, with_falsehoods }
 import ./story { Action }
 
+// The facts that this one event uses, if every fact is a clue.
 fn used(only: Event) -> Text {
-  facts = Set.of<Fact>(["boots", "diary", "killer", "motive", "will"])
-  facts.difference(unused_clues(with_falsehoods([]), [only], facts))
-    .map(fact => "{fact}")
-    .sorted()
-    .join(" ")
+  var story = with_falsehoods([scene(1, [only])])
+  story.clues = Set.of<Fact>(["boots", "diary", "killer", "motive", "will"])
+  story.clues.difference(unused_clues(story)).map(fact => "{fact}").sorted().join(" ")
 }
 
 test "a deduction uses all that could lead to it, even off the page" {
@@ -26,12 +25,13 @@ test "nothing else uses a clue" {
 }
 
 test "a conclusion in a loop of deductions uses the rest of the loop, and not itself" {
-  var circular = mystery([])
-  circular.deductions["will"] = [["motive"]]
-  clues = Set.of<Fact>(["motive", "will"])
   concluded = event(each(:deduce("Ann"), :say("Ann", [])), "will")
-  expect unused_clues(circular, [concluded], clues).keys() == [Fact("will")]
-  expect unused_clues(circular, [concluded, event(:deduce("Ann"), "killer")], clues).is_empty()
+  var circular = mystery([scene(1, [concluded])])
+  circular.deductions["will"] = [["motive"]]
+  circular.clues = Set.of<Fact>(["motive", "will"])
+  expect unused_clues(circular).keys() == [Fact("will")]
+  circular.scenes[0].events.push(event(:deduce("Ann"), "killer"))
+  expect unused_clues(circular).is_empty()
 }
 
 test "a falsehood that's shown uses what refutes it, and one that's concluded uses its clues" {

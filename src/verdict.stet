@@ -3,7 +3,6 @@
 import ./fairness
 import ./findings { Finding, Kind }
 import ./knowing
-import ./manuscript { Book }
 import ./story { Story }
 import ./timeline
 
@@ -27,54 +26,54 @@ pub spec fn shows_unexposed_falsehood(story: Story, nth: Int) -> Bool {
 }
 
 // It's the reader's first sight of a clue that's never used.
-pub spec fn plants_unused_clue(book: Book, nth: Int) -> Bool {
-  event = book.story.pages().get(nth) else return false
-  fairness.shows(book.story, event)
-    and not fairness.was_shown(book.story, nth, event.fact)
-    and book.story.clues.has(event.fact)
-    and not fairness.is_used(book.story, book.story.pages(), event.fact)
+pub spec fn plants_unused_clue(story: Story, nth: Int) -> Bool {
+  event = story.pages().get(nth) else return false
+  fairness.shows(story, event)
+    and not fairness.was_shown(story, nth, event.fact)
+    and story.clues.has(event.fact)
+    and not fairness.is_used(story, event.fact)
 }
 
-pub spec fn has_problem(book: Book, nth: Int, kind: Kind) -> Bool {
+pub spec fn has_problem(story: Story, nth: Int, kind: Kind) -> Bool {
   opaque
 
   match kind {
-    :premature => is_premature(book.story, nth)
-    :stale => is_stale(book.story, nth)
-    :unfair => fairness.is_unfair(book.story, nth)
-    :unused => plants_unused_clue(book, nth)
-    :unexposed => shows_unexposed_falsehood(book.story, nth)
+    :premature => is_premature(story, nth)
+    :stale => is_stale(story, nth)
+    :unfair => fairness.is_unfair(story, nth)
+    :unused => plants_unused_clue(story, nth)
+    :unexposed => shows_unexposed_falsehood(story, nth)
   }
 }
 
 pub spec data Problem { nth: Int, kind: Kind }
 
 // Each problem with the first `done` events, once, in page order.
-pub spec fn problems(book: Book, done: Int) -> [Problem] {
+pub spec fn problems(story: Story, done: Int) -> [Problem] {
   claim every problem in result {
-    0 <= problem.nth < done and has_problem(book, problem.nth, problem.kind)
+    0 <= problem.nth < done and has_problem(story, problem.nth, problem.kind)
   }
 
   decreases max(done, 0)
 
   if done <= 0 { return [] }
-  problems(book, done - 1)
-    + problem_at(book, done - 1, :premature)
-    + problem_at(book, done - 1, :stale)
-    + problem_at(book, done - 1, :unfair)
-    + problem_at(book, done - 1, :unused)
-    + problem_at(book, done - 1, :unexposed)
+  problems(story, done - 1)
+    + problem_at(story, done - 1, :premature)
+    + problem_at(story, done - 1, :stale)
+    + problem_at(story, done - 1, :unfair)
+    + problem_at(story, done - 1, :unused)
+    + problem_at(story, done - 1, :unexposed)
 }
 
-pub spec fn problem_at(book: Book, nth: Int, kind: Kind) -> [Problem] {
-  if has_problem(book, nth, kind) { [Problem { nth, kind }] } else { [] }
+pub spec fn problem_at(story: Story, nth: Int, kind: Kind) -> [Problem] {
+  if has_problem(story, nth, kind) { [Problem { nth, kind }] } else { [] }
 }
 
 // There's one finding for each problem, of the same kind and at its event's line, and no others.
-pub spec fn are_reported(book: Book, due: [Problem], found: [Finding]) -> Bool {
+pub spec fn are_reported(story: Story, due: [Problem], found: [Finding]) -> Bool {
   found.size == due.size and every at, problem in due {
     found[at].kind == problem.kind
-      and book.story.pages().get(problem.nth) is some(event)
+      and story.pages().get(problem.nth) is some(event)
       and found[at].place == event.place
   }
 }
@@ -82,56 +81,48 @@ pub spec fn are_reported(book: Book, due: [Problem], found: [Finding]) -> Bool {
 // In a book with no problems, nobody in any scene knows too much or relies on what they don't
 // believe, every revelation is fair, every clue that the reader sees is used, and every falsehood
 // that they see is exposed.
-pub proof fn no_problem_hides(book: Book) {
-  spec events = book.story.pages()
+pub proof fn no_problem_hides(story: Story) {
+  spec events = story.pages()
 
-  require problems(book, events.size).size == 0
+  require problems(story, events.size).size == 0
 
-  claim every scene in book.story.scenes {
-    every at in 0..scene.events.size { not knowing.is_unfounded(book.story, scene, at) }
+  claim every scene in story.scenes {
+    every at in 0..scene.events.size { not knowing.is_unfounded(story, scene, at) }
   }
 
-  claim every nth in 0..events.size { not fairness.is_unfair(book.story, nth) }
-  claim every clue in book.story.clues {
-    if fairness.was_shown(book.story, events.size, clue) {
-      fairness.is_used(book.story, events, clue)
-    }
+  claim every nth in 0..events.size { not fairness.is_unfair(story, nth) }
+  claim every clue in story.clues {
+    if fairness.was_shown(story, events.size, clue) { fairness.is_used(story, clue) }
   }
 
-  claim every falsehood, _ in book.story.refuters {
-    if fairness.was_shown(book.story, events.size, falsehood) {
-      fairness.is_exposed(book.story, falsehood)
-    }
+  claim every falsehood, _ in story.refuters {
+    if fairness.was_shown(story, events.size, falsehood) { fairness.is_exposed(story, falsehood) }
   }
 
-  none_so_far(book, events.size)
-  timeline.spots_line_up(book.story.scenes, book.story.scenes.size)
-  prove every nth, spot in timeline.spots(book.story.scenes, book.story.scenes.size) {
-    not has_problem(book, nth, :premature)
-      and not has_problem(book, nth, :stale)
-      and not knowing.is_unfounded(book.story, book.story.scenes[spot.index], spot.at)
+  none_so_far(story, events.size)
+  timeline.spots_line_up(story.scenes, story.scenes.size)
+  prove every nth, spot in timeline.spots(story.scenes, story.scenes.size) {
+    not has_problem(story, nth, :premature)
+      and not has_problem(story, nth, :stale)
+      and not knowing.is_unfounded(story, story.scenes[spot.index], spot.at)
   }
 }
 
-proof fn none_so_far(book: Book, done: Int) {
-  require problems(book, done).size == 0
+proof fn none_so_far(story: Story, done: Int) {
+  require problems(story, done).size == 0
   claim every nth in 0..done {
-    every kind: Kind { not has_problem(book, nth, kind) }
+    every kind: Kind { not has_problem(story, nth, kind) }
   }
 
-  claim every clue in book.story.clues {
-    if fairness.was_shown(book.story, done, clue) {
-      fairness.is_used(book.story, book.story.pages(), clue)
-    }
+  claim every clue in story.clues {
+    if fairness.was_shown(story, done, clue) { fairness.is_used(story, clue) }
   }
 
-  claim every falsehood, _ in book.story.refuters {
-    if fairness.was_shown(book.story, done, falsehood) {
-      fairness.is_exposed(book.story, falsehood)
-    }
+  claim every falsehood, _ in story.refuters {
+    if fairness.was_shown(story, done, falsehood) { fairness.is_exposed(story, falsehood) }
   }
 
   decreases max(done, 0)
 
-  if done > 0 { none_so_far(book, done - 1) }
+  if done > 0 { none_so_far(story, done - 1) }
 }
