@@ -19,8 +19,12 @@ pub table Kind | label: Str {
 
 pub data Finding { kind: Kind, place: Place, message: Text, notes: List<Text> }
 
-// The nth step in page order, at which someone learns a fact.
-data Lesson { time: StoryTime, place: Place, nth: Int }
+// A step at which someone learns a fact.
+data Lesson {
+  time: StoryTime,
+  place: Place,
+  page_order: Int,  // This only breaks a tie, so that a note names the lesson that's printed first.
+}
 
 // The earliest step, in story order, at which each character learns each fact.
 type Lessons = Map<(Character, Fact), Lesson>
@@ -127,7 +131,7 @@ fn first_lessons(steps: [Step]) -> Lessons {
 
       key = (who, step.event.fact)
       if lessons.get(key) is some(first) and first.time <= step.time { continue }
-      lessons[key] = Lesson { time: step.time, place: step.event.place, nth: at }
+      lessons[key] = Lesson { time: step.time, place: step.event.place, page_order: at }
     }
   }
 
@@ -187,7 +191,7 @@ fn premature(step: Step, lack: Str, needed: [Fact], lessons: Lessons) -> Finding
 fn stale(step: Step, belief: Stale, lessons: Lessons) -> Finding {
   who = belief.who
   learned = belief.refuters.map(fact => (fact, lessons[(who, fact)]))
-  (refuter, first) = learned.min_by(((_, lesson)) => (lesson.time, lesson.nth))
+  (refuter, first) = learned.min_by(((_, lesson)) => (lesson.time, lesson.page_order))
     else panic("it takes a refuting fact to see through a falsehood")
   Finding {
     kind: :stale,

@@ -72,7 +72,7 @@ fn run(command: Command) -> Report {
     }
     :trace(name, files) => {
       book = read_book(files)
-      Report { lines: queries.history(book, book.names.fact(name)) }
+      Report { lines: queries.trace(book, book.names.fact(name)) }
     }
     :reader(files) => Report { lines: queries.reader(read_book(files)) }
   }

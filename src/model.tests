@@ -408,7 +408,7 @@ test "trace and reader print what the model does" (seed: u32) {
   novel = random_novel(edit rng, each(false, true))
   book = manuscript.read(novel.files())
   fact = rng.below(novel.subjects)
-  expect queries.history(book, book.names.fact("f{fact}")) == Model(novel).trace(fact)
+  expect queries.trace(book, book.names.fact("f{fact}")) == Model(novel).trace(fact)
   expect queries.reader(book) == Model(novel).reader()
 }
 

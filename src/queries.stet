@@ -9,7 +9,7 @@ import ./story_time { StoryTime }
 import ./timeline { Step }
 
 data Memory {
-  lessons: Map<Fact, Step>,  // What they know, and where they learned it.
+  facts: Map<Fact, Step>,    // What they know, and where they learned it.
   beliefs: Map<Fact, Step>,  // The falsehoods that they still believe, and where each began.
   lies: List<Step>,          // The lies that they've heard about facts that they don't know.
 }
@@ -20,7 +20,7 @@ spec fn is_lie_to(event: Event, who: Character) -> Bool {
 
 fn recall(story: Story, who: Character, until: StoryTime?) -> Memory {
   claim every fact: Fact {
-    result.lessons.has(fact)
+    result.facts.has(fact)
       == (not story.is_false(fact) and knowing.has_learned_by(story, until, who, fact))
   }
 
@@ -28,7 +28,7 @@ fn recall(story: Story, who: Character, until: StoryTime?) -> Memory {
     result.beliefs.has(fact) == knowing.believes_by(story, until, who, fact)
   }
 
-  claim every fact, step in result.lessons {
+  claim every fact, step in result.facts {
     step.teaches(who, fact) and knowing.is_by(step.time, until)
   }
 
@@ -44,11 +44,12 @@ fn recall(story: Story, who: Character, until: StoryTime?) -> Memory {
         and happens_by(story, until, event))
   }
 
-  var lessons = Map<Fact, Step>(), lies = List<Step>()
+  // `learned` has both facts and falsehoods, even those that they no longer believe.
+  var learned = Map<Fact, Step>(), lies = List<Step>()
   steps = timeline.in_story_order(story)
   for at, step in steps {
     invariant every fact: Fact {
-      lessons.has(fact) == is_taught(steps[..at], until, who, fact)
+      learned.has(fact) == is_taught(steps[..at], until, who, fact)
     }
 
     invariant every event: Event {
@@ -57,38 +58,37 @@ fn recall(story: Story, who: Character, until: StoryTime?) -> Memory {
     }
 
     if until is some(time) and step.time > time { continue }
-    if step.outcome.learners.has(who) and not lessons.has(step.event.fact) {
-      lessons[step.event.fact] = step
+    if step.outcome.learners.has(who) and not learned.has(step.event.fact) {
+      learned[step.event.fact] = step
     }
 
     if step.event.action is :lie(_, listeners) and listeners.has(who) { lies.push(step) }
   }
 
   proof steps_tell_all(story, steps, until, who)
-  lies.retain(step => not story.is_false(step.event.fact) and not lessons.has(step.event.fact))
+  lies.retain(step => not story.is_false(step.event.fact) and not learned.has(step.event.fact))
   prove every fact: Fact {
-    lessons.has(fact) == knowing.has_learned_by(story, until, who, fact)
+    learned.has(fact) == knowing.has_learned_by(story, until, who, fact)
   }
 
-  prove every fact, step in lessons { step.teaches(who, fact) and knowing.is_by(step.time, until) }
-  beliefs = still_believed(story, lessons)
-  lessons.retain((fact, _) => not story.is_false(fact))
-  Memory { lessons, beliefs, lies }
+  prove every fact, step in learned { step.teaches(who, fact) and knowing.is_by(step.time, until) }
+  facts = learned.filter((fact, _) => not story.is_false(fact))
+  Memory { facts, beliefs: still_believed(story, learned), lies }
 }
 
 // Of all that someone has learned, the falsehoods that none of it refutes.
-fn still_believed(story: Story, lessons: Map<Fact, Step>) -> Map<Fact, Step> {
+fn still_believed(story: Story, learned: Map<Fact, Step>) -> Map<Fact, Step> {
   claim every fact: Fact {
     result.has(fact)
       == (story.is_false(fact)
-        and lessons.has(fact)
-        and not any refuter in story.refuters_of(fact) { lessons.has(refuter) })
+        and learned.has(fact)
+        and not any refuter in story.refuters_of(fact) { learned.has(refuter) })
   }
 
-  claim every fact, step in result { lessons.get(fact) == step }
+  claim every fact, step in result { learned.get(fact) == step }
 
-  lessons.filter((fact, _) => {
-    story.is_false(fact) and not story.refuters_of(fact).any(refuter => lessons.has(refuter))
+  learned.filter((fact, _) => {
+    story.is_false(fact) and not story.refuters_of(fact).any(refuter => learned.has(refuter))
   })
 }
 
@@ -98,10 +98,10 @@ spec fn happens_by(story: Story, until: StoryTime?, event: Event) -> Bool {
 
 // Lists what someone knows and believes once the scenes at `until` are over, or at the story's end.
 pub fn knows(book: Book, who: Character, until: StoryTime?) -> List<Text> {
-  Memory { lessons, beliefs, lies } = recall(book.story, who, until)
+  Memory { facts, beliefs, lies } = recall(book.story, who, until)
   when = if until is some(time) { "As of {time}" } else { "By the end" }
-  var lines: List<Text> = ["{when}, {who} knows {lessons.size.with_noun("fact", "facts")}."]
-  lines += columns(lessons.values().map(step => fact_row(book, step)))
+  var lines: List<Text> = ["{when}, {who} knows {facts.size.with_noun("fact", "facts")}."]
+  lines += columns(facts.values().map(step => fact_row(book, step)))
   lines += section(book, "{who} believes these, which are false:", beliefs.values())
   lines + section(book, "{who} has been lied to about these, and doesn't know the truth:", lies)
 }
@@ -117,7 +117,7 @@ pub fn reader(book: Book) -> List<Text> {
 }
 
 // Lists all that happens to a fact or a falsehood, in story order.
-pub fn history(book: Book, fact: Fact) -> List<Text> {
+pub fn trace(book: Book, fact: Fact) -> List<Text> {
   all_steps = timeline.in_story_order(book.story)
   steps = all_steps.filter(step => step.event.fact == fact)
   showing = match steps.first_where(step => step.reading.is_first_showing) {
@@ -125,7 +125,7 @@ pub fn history(book: Book, fact: Fact) -> List<Text> {
     none => "The reader is never shown it."
   }
 
-  lines = [title(book, fact)] + columns(steps.map(step => history_row(step))) + [showing]
+  lines = [title(book, fact)] + columns(steps.map(step => trace_row(step))) + [showing]
   if book.story.is_false(fact) {
     lines + belief_endings(book.story, all_steps, fact)
   } else {
@@ -160,7 +160,7 @@ fn fact_row(book: Book, step: Step) -> List<Text> {
   ["{step.time}", "{step.event.place}", source(step.event.action), title(book, step.event.fact)]
 }
 
-fn history_row(step: Step) -> List<Text> {
+fn trace_row(step: Step) -> List<Text> {
   var remarks = List<Text>()
   if not step.outcome.learners.is_empty() { remarks.push("new to {listed(step.outcome.learners)}") }
   if step.outcome.is_premature() { remarks.push("premature") }
