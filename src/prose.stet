@@ -43,6 +43,7 @@ fn is_end_of_word(rest: Str) -> Bool {
 }
 
 fn is_ignored(c: Char) -> Bool {
+  if c is 'a'..='z' | 'A'..='Z' { return false }  // Most lines begin so, and this is quick to test.
   not c.is_space() and (is_invisible(c) or unicode.is_punctuation_or_symbol(c))
 }
 

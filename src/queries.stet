@@ -101,7 +101,7 @@ pub fn knows(book: Book, who: Character, until: StoryTime?) -> List<Text> {
   Memory { facts, beliefs, lies } = recall(book.story, who, until)
   when = if until is some(time) { "As of {time}" } else { "By the end" }
   var lines: List<Text> = ["{when}, {who} knows {facts.size.with_noun("fact", "facts")}."]
-  lines += columns(facts.values().map(step => fact_row(book, step)))
+  lines += columns(facts.map((_, step) => fact_row(book, step)))
   lines += section(book, "{who} believes these, which are false:", beliefs.values())
   lines + section(book, "{who} has been lied to about these, and doesn't know the truth:", lies)
 }

@@ -16,16 +16,16 @@ pub fn Room.is_known_absent(self, who: Character) -> Bool {
 
 pub fn Room.is_known_empty(self) -> Bool { self is :holding(people) and people.is_empty() }
 
-pub fn Room.admit(edit self, arriving: [Character]) {
+pub fn Room.admit(edit self, take arriving: List<Character>) {
   claim (self is :unknown) == (old self is :unknown)
   claim if self is :holding(people) {
     every who: Character {
-      people.has(who) == ((old self).people().has(who) or arriving.has(who))
+      people.has(who) == ((old self).people().has(who) or (old arriving).has(who))
     }
   }
 
   if edit self is :holding(people) {
-    for who in arriving { people.push_unique(who) }
+    for who in take arriving { people.push_unique(who) }
   }
 }
 
