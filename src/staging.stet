@@ -198,6 +198,7 @@ pub spec fn reaches(
 }
 
 pub spec fn is_action(known: Names, tags: [Tagged], at: Int, deed: Deed, action: Action) -> Bool {
+  opaque
   match deed {
     :witness(named) =>
       action is :witness(hearers) and reaches(known, tags, at, named, none, hearers)

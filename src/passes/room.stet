@@ -30,5 +30,12 @@ pub fn Room.admit(edit self, take arriving: List<Character>) {
 }
 
 pub fn Room.dismiss(edit self, leaving: [Character]) {
+  claim (self is :unknown) == (old self is :unknown)
+  claim if self is :holding(people) {
+    every who: Character {
+      people.has(who) == ((old self).people().has(who) and not leaving.has(who))
+    }
+  }
+
   if edit self is :holding(people) { people.retain(who => not leaving.has(who)) }
 }

@@ -110,8 +110,7 @@ fn add_tag(edit story: Story, edit stage: Stage?, known: Names, tagged: [Tagged]
     }
     :event(deed, facts, is_hidden) => {
       open = stage else fail Misplaced.outside_scene
-      action = open.action_for(known, deed)
-      prove open.room.people().is_empty() or open.room.people().has(open.room.people()[0])
+      action = open.action_for(known, deed, proof_only(tagged), proof_only(at))
       events = facts.map(name => Event {
         action,
         fact: known.fact(name),
@@ -139,7 +138,22 @@ fn find_characters(known: Names, people: [Text]) -> List<Character> {
   people.map(name => known.character(name))
 }
 
-fn Stage.action_for(self, known: Names, deed: Deed) -> Action {
+fn Stage.action_for(
+  self,
+  known: Names,
+  deed: Deed,
+  tagged: ProofOnly<[Tagged]>,
+  at: ProofOnly<Int>,
+) -> Action {
+  claim if is_stage(known, tagged, at, self) {
+    succeeds == staging.is_possible(known, tagged, at, deed)
+  }
+
+  claim if succeeds and is_stage(known, tagged, at, self) {
+    staging.is_action(known, tagged, at, deed, result)
+  }
+
+  prove @room.people().is_empty() or @room.people().has(@room.people()[0])
   match deed {
     :witness(some(people)) => :witness(@find_all(known, people))
     :witness(none) if @room.is_known_empty() => fail Misplaced.no_witness
