@@ -21,13 +21,6 @@ pub type Action =
   | act(who: Character)  // Someone behaves as only a person who knows the fact would.
   | narrate              // The narrator tells the reader, and no character.
 
-pub fn Action.actor(self) -> Character? {
-  match self {
-    :say(who, _) | :lie(who, _) | :deduce(who) | :act(who) => who
-    :witness(_) | :narrate => none
-  }
-}
-
 // One thing that happens to one fact. If it's hidden, the reader doesn't see it happen.
 pub data Event { action: Action, fact: Fact, is_hidden: Bool, place: Place }
 

@@ -153,7 +153,6 @@ fn Stage.action_for(
     staging.is_action(known, tagged, at, deed, result)
   }
 
-  prove @room.people().is_empty() or @room.people().has(@room.people()[0])
   match deed {
     :witness(some(people)) => :witness(@find_all(known, people))
     :witness(none) if @room.is_known_empty() => fail Misplaced.no_witness
