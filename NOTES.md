@@ -69,9 +69,6 @@ These are the ones that neither SPEC.md nor README.md gives.
 - A tag on the page that's reported still shows the reader its fact or its falsehood, and a `@says`
   or a `@deduces` still uses its clues. So later deductions may build on an unfair revelation,
   though if it's a `@clue` that was only said, rule 7 applies to it as to any other.
-- A used clue needn't be needed. It passes even if the detective got there another way, if its way
-  of deducing needs another clue that never appears, if it's only shown after the solution, or if
-  the fact that it leads to is just witnessed and repeated.
 - A clue isn't used just because it leads to a fact that refutes a falsehood. Someone has to deduce
   that fact, or say it on the page.
 
