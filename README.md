@@ -32,8 +32,8 @@ follows each character in the order of the story's times, and the reader in the 
 so flashbacks work. It only reads the files that you name, and never changes them.
 
 ## Checking a book
-Give `check` all of the book's files, in page order. The example folder also has a longer story, with
-its cast in one file and a chapter in each of two more. It has three problems:
+Give `check` all of the book's files, in page order. The example folder also has a longer story,
+with its cast in one file and a chapter in each of two more. It has three problems:
 
     $ ../tmp/whoknew check cast.md ch1.md ch2.md
     ch1.md:10: unused clue: "torn ticket" is planted here, and nothing is ever deduced from it
@@ -122,9 +122,9 @@ be present. Any of them that takes a fact can take a list.
 | `@hidden witness Vera: new will` | It happens, but is kept from the reader. It also goes before `says`, `lies`, `deduces` and `acts`. |
 
 A scene runs to the next scene, Markdown heading or break, or to the end of its file, and the next
-one starts with nobody present. A whole scene counts as happening at its time, so split a long one if
-another cuts into it. Scenes with the same time are simultaneous, and neither can use what's learned
-in the other.
+one starts with nobody present. A whole scene counts as happening at its time, so split a long one
+if another cuts into it. Scenes with the same time are simultaneous, and neither can use what's
+learned in the other.
 
 ## Playing fair with the reader
 The reader is shown any fact that's witnessed, said, deduced or narrated on the page.
@@ -135,8 +135,8 @@ it, even if that isn't the detective's way. The reader has what the earlier page
 that can be deduced from that, so you needn't spell out each step.
 
 A narrated solution isn't judged, and nor is a witnessed one. If you want it judged, give it a
-`@deduction`, and tag it with `@says` or `@deduces` in place of `@narrates`. **A solution that's said
-is only judged if it has a `@deduction`.**
+`@deduction`, and tag it with `@says` or `@deduces` in place of `@narrates`. **A solution that's
+said is only judged if it has a `@deduction`.**
 
 A detective can't pull a clue out of her pocket as she explains. If only her own `@says` in that
 scene has shown a `@clue`, it doesn't count for what she reveals there. It does once it's witnessed,
@@ -191,15 +191,15 @@ reported. Only seeing through it ends a belief, even one that was deduced from a
 |-|-|
 | `@says` and `@acts` | They believe it. It's stale if they've seen through it, and otherwise premature if they don't. |
 | `@lies` | They've seen through it, or else it's premature. |
-| `@deduces` | They know or believe its clues. It's stale if they've seen through it, or else through one of its clues, and then the first such clue is blamed. A deduction that's stale gives them nothing. |
+| `@deduces` | They know or believe its clues. It's stale if they've seen through it, or else through a clue of the way that lacks the fewest, and then the first such clue is blamed. A deduction that's stale gives them nothing. |
 
 A `@deduction` of a falsehood, such as a false solution, may use facts and falsehoods. One that
 they've seen through counts as a clue that they lack.
 
 The reader is shown a falsehood that's witnessed, said, lied or deduced on the page, and some page,
-earlier or later, has to show a fact that refutes it. It isn't enough that the reader could work that
-fact out, or that someone lies about it or acts on it. A falsehood is never an unfair revelation.
-Deducing it, or saying it on the page, uses its clues as for a fact.
+earlier or later, has to show a fact that refutes it. It isn't enough that the reader could work
+that fact out, or that someone lies about it or acts on it. A falsehood is never an unfair
+revelation. Deducing it, or saying it on the page, uses its clues as for a fact.
 
 `knows` and `reader` count only facts, and list falsehoods after them: those that the character
 still believes at that time, or those that the reader is shown. `trace` marks who comes to believe a
@@ -255,23 +255,24 @@ In each of these cases, a book can pass with no warning when it shouldn't.
 
 **Clues and solutions**
 - A solution whose `@deduction` you forgot isn't judged when it's said.
-- A clue counts as used even if the deduction is hidden or offstage, so that the reader never sees it
-  pay off.
+- A clue counts as used even if the deduction is hidden or offstage, so that the reader never sees
+  it pay off.
 - A used clue needn't be needed. It passes even if the detective got there another way, if its way
   of deducing needs another clue that never appears, if it's only shown after the solution, or if
   the fact that it leads to is just witnessed and repeated.
 
 ## The fine print
-**Refused books.** A book with a mistake in its tags gets a list of errors in place of a report. It's
-refused for any of these:
+**Refused books.** A book with a mistake in its tags gets a list of errors in place of a report.
+It's refused for any of these:
 
 - A tag is malformed, or is inside a line.
 - A name is undeclared, or is declared twice.
 - A scene's tag is outside any scene, or names someone who's absent.
 - A speaker is their own listener, a `@witness` has nobody present, or a `@narrates` is offstage.
 - A fact is its own clue, or a `@deduces` has no `@deduction`.
-- A falsehood is narrated, is a clue to a fact or a `@clue`, or has nothing to refute it, or a
-  `@refutes` has the wrong kind of name on either side.
+- A falsehood is narrated, or has nothing to refute it.
+- A fact or a clue has a `@deduction` from a falsehood, or a `@refutes` has the wrong kind of name
+  on either side.
 - A gap has no scene to count from, or would pass 9999-12-31 23:59.
 - A gap's title has a digit, 0 to 9, before its first letter, as in `+1h 30min` or
   `+1d 09:00 Breakfast`. So `30 Acacia Road` and `£5m ransom` can only follow a full time, while
@@ -280,10 +281,10 @@ refused for any of these:
 After an undeclared name in a `@present`, the rest of that scene gets no error for someone being
 absent or for nobody being present, until the name is mended.
 
-**Tags inside a line.** A book is refused if an `@` further along a line is followed by a tag's word,
-in any case, as in `> @witness wet boots` or `**@acts** Ash: new will`. That's prose if a letter or a
-digit comes straight after the word, or if a letter, a digit or `\` comes just before the `@`, as in
-an address. To switch a tag off, or to begin prose with `@`, write `\@`.
+**Tags inside a line.** A book is refused if an `@` further along a line is followed by a tag's
+word, in any case, as in `> @witness wet boots` or `**@acts** Ash: new will`. That's prose if a
+letter or a digit comes straight after the word, or if a letter, a digit or `\` comes just before
+the `@`, as in an address. To switch a tag off, or to begin prose with `@`, write `\@`.
 
 **Breaks and headings.** A break is a line of only three or more of the same mark, `*`, `-` or `_`,
 spaced or not, such as `* * *`. A `---` just under a line of prose makes a heading, so leave a blank
@@ -304,100 +305,67 @@ it's declared, except that a control character or a direction mark is shown as `
 with `ch1.md ./ch1.md`, or a file and a link to it, it's read twice, and its problems are reported
 twice.
 
-**Exit codes.** The program exits with 1 if `check` found problems, 2 if a tag, a file or an argument
-is wrong, and 3 if a report couldn't be written, or 141 for a closed pipe.
+**Exit codes.** The program exits with 1 if `check` found problems, 2 if a tag, a file or an
+argument is wrong, and 3 if a report couldn't be written, or 141 for a closed pipe.
 
 ## What's proved, and what's tested
-The proofs hold for every book, in any run that finishes. Most of them start once the text has been
-read into a list of tags. That reading is only tested, as the last list below says.
+A rule that's **proved** has been checked mathematically for every possible book, in any run that
+finishes. One that's only **tested** has been tried on many books, and could still be wrong for
+yours. In short, the reasoning about your tags is proved. Reading those tags out of your text, and
+wording the reports, are only tested.
 
-**What the tags mean** (defined in src/staging.stet)
-- A line that begins with `@` is never skipped. It's read as a tag, or the book is refused.
-- A book that's accepted has just the names, clues, falsehoods, deductions and refutations that it
-  declares, and just the scenes and events that its tags describe, in their order and hidden as they
-  say.
-- A scene that's timed by a gap comes that many minutes after the scene before it. Working out these
-  times refuses a gap exactly when it would pass 9999-12-31 23:59, or has no scene above it since
-  the last heading, the last chapter line or the start of its file.
-- A book that's accepted has the same scenes, events and names as it would with every gap written as
-  a full time. Working out gaps changes nothing in a book that has none.
-- A chapter that has its own file, or begins with a Markdown heading or a chapter line, has the same
-  times wherever it's put. That isn't so under any other plain title, where an opening gap counts
-  from the scene above.
-- Someone is present from their `@present` until their `@leaves` or the end of the scene. An event
-  reaches everyone in its list, or with no list, everyone present but the speaker. Nobody learns
-  anything while they're out of the room.
-- A book is refused for an undeclared name, someone who's absent, a scene's tag outside any scene,
-  a speaker as their own listener, a fact as its own clue, a `@witness` with nobody present, or
-  `@narrates` offstage. The check for these refuses nothing else.
-- A book is refused for a narrated falsehood, a fact that's deduced from one, or a `@refutes` with
-  an undeclared name or the wrong kind. The check for these refuses nothing else either. In a book
-  that's accepted, something refutes every falsehood.
+### Proved, once the tags have been read
+**Your story is the one that you tagged.**
+- An accepted book has just the people, facts, deductions, scenes and events that its tags describe.
+  None is dropped, added or moved, and each event reaches just the people that its tag says.
+- A book is refused if a tag names someone undeclared or absent, can't happen where it stands, or
+  takes a falsehood for a fact or a fact for a falsehood. Those checks refuse nothing else.
+- A gap puts its scene exactly that long after the one before, just as the full time would. A
+  chapter that has its own file, a heading or a chapter line keeps its times wherever you move it.
 
-**Who knows what** (src/knowing.stet)
-- A character learns a fact exactly when they first witness it, are told it, or make a declared
-  deduction from what they already know. Someone who only hears lies about it never knows it.
-- A character comes to believe a falsehood exactly when they first witness it, hear it, or deduce it
-  from what they know and believe, without having seen through it. They believe it until they do.
-- Reordering scenes, deductions and refutations never changes what anyone knows or believes, as long
-  as each scene stays whole and keeps its story time. So that a chapter is safe to move, start it
-  with its own `@scene` and a full time.
-- `knows` finds exactly the facts that someone knows by the time given, the falsehoods that they
-  believe then, and the lies that they've heard by then about the other facts.
+**People know just what they should.**
+- A character learns a fact exactly when they first witness it, are told it, or deduce it from what
+  they know. Nobody learns a fact from a lie, or anything while they're out of the room.
+- They believe a falsehood from when they witness, hear or deduce it until they see through it, and
+  at no other time. No falsehood ever gives a character or the reader a fact.
+- Reordering scenes never changes what anyone knows or believes, as long as each scene stays whole
+  and keeps its time.
+- `knows` finds exactly the facts, the beliefs and the lies that this page says it does.
 
-**What a falsehood can't do** (src/deceit.stet)
-- Nobody believes one unless they witnessed, heard or deduced it earlier in that scene or at an
-  earlier time, and nobody believes one while they know a fact that refutes it.
-- It never supplies a fact. Everyone would know the same facts at each point if every falsehood were
-  cut from the book, and no deduction that uses one puts a fact within the reader's reach.
+**`check` misses nothing, and invents nothing.**
+- It finds every problem of the five kinds, as this page defines them, and no others. Each is
+  reported once, in page order, at its own tag's line.
+- It never calls a solution unfair if each clue of some way to deduce it was witnessed earlier on
+  the page, or shown in a scene that's printed earlier.
+- The clues that it finds missing are those of a way that lacks the fewest.
 
-**What `check` reports** (src/verdict.stet and src/fairness.stet)
-- It finds each problem once, in page order, with the right kind and line, and finds nothing else.
-  Each gets a line in the report, and the report's exit code is 1 if there are any, and otherwise 0.
-- A belief is stale exactly when someone says, acts on or deduces a falsehood that they've seen
-  through, or uses such a falsehood as a clue. The one that's blamed is the one in the tag, or else
-  the first such clue. If there are several ways to deduce something, they're judged on the first
-  that lacks the fewest clues.
-- Anything else that someone does is premature exactly when they lack the knowledge or the belief
-  for it, or lie about a falsehood without having seen through it.
-- A revelation of a fact is unfair exactly when the reader lacks a clue of every declared way to
-  deduce it. The reader has what earlier pages showed and all that follows from that, leaving aside
-  clues that only the revealer has said, in that scene. A lie shows the reader no fact.
-- A revelation is never unfair if each clue of some way to deduce it was witnessed earlier on the
-  page, or shown in a scene that's printed earlier.
-- A clue that the reader is shown is unused exactly when no chain of declared deductions leads from
-  it to another fact or a falsehood that is deduced, or said on the page, and it refutes no
-  falsehood that the reader is shown.
-- A falsehood that the reader is shown is unexposed exactly when no page shows a fact that refutes
-  it.
-- The clues that are found missing, for a character or the reader, are those of a way that lacks the
-  fewest. The lines that are found for the notes are where each fact is first learned or first
-  shown. A missing clue is put down to the revealer's word exactly when it was shown earlier.
+### Only tested
+- **Reading your text.** That covers splitting it into lines, reading each tag's words, times and
+  gaps, recognizing headings, breaks and chapter lines, and telling which spellings are the same
+  name. It also covers keeping the tags in page order, and noticing where each file ends. One part
+  is proved: a line whose very first character is `@` is never taken for prose.
+- **The other refusals,** such as a malformed tag, a tag inside a line, a name that's declared twice
+  or a `@deduces` with no `@deduction`, and which errors a refused book gets.
+- **What's printed.** That covers the wording and layout of every report, which facts and lines go
+  into a message or a note, how ties are broken, and all that `trace` and `reader` pick to show.
+- **Running the command.** That covers reading the files, printing the whole report, exiting with
+  the right code, and never crashing or hanging.
 
-**The files** (src/main.stet)
-- A book isn't accepted if two of its files' names are spelled the same.
+The tests compare every line of all four reports with a second, simpler version of the rules, on
+random manuscripts that use every form of tag. They also try each kind of refusal, damaged
+manuscripts, books of 5,000 scenes, and each `whoknew` command on this page.
 
-**These are only tested:**
-- Splitting files into lines, reading a line's words into a tag, reading a gap as minutes, and
-  reading and printing times by the calendar. So is finding a tag after spaces or invisible
-  characters, finding headings, breaks and chapter lines, and which spellings are the same name.
-- Refusing a tag inside a line, and leaving one that's switched off as prose.
-- That the list keeps the tags in page order, with each file's end marked and nothing added, and so
-  that reordering files gives the same scenes.
-- Refusing a malformed tag or gap, a gap with too many digits to count, a gap's title with a digit
-  before its first letter, a time that needs its am or pm, a `@deduces` with no `@deduction`, and a
-  name that's declared twice or has "to" in it, and that these checks refuse nothing else.
-- Which errors a refused book gets, including those that are left out after a mistyped `@present`.
-- All wording and layout, including putting the right clues and lines into a finding's message, the
-  order of what `knows` lists, and how other ties are broken. So is which refuting facts a note
-  names, and in what order.
-- That `knows` prints all that it finds, and what `trace` and `reader` pick from the proved results,
-  including where each belief ends.
-- The rest of the command line, reading the files, and printing a report and exiting with its code.
+## For programmers
+src/manuscript.stet reads a book by the passes in src/passes/. src/knowledge.stet follows the
+characters, and src/reader.stet the reader. src/findings.stet and src/queries.stet write the
+reports.
 
-The tests compare every line of all four commands' reports with a plain model (src/model.tests), on
-random manuscripts that use every form of tag, in shuffled files, with and without falsehoods. They
-also try each kind of refusal, run each command on three books of 5,000 scenes (one of facts, one
-of falsehoods, and one of gaps, which is compared with the same book in full times), and check a
-scene with 2,000 revelations. No rule is left to a check at run time.
-That the program never crashes or hangs isn't proved, and is tested on damaged manuscripts.
+The proved rules are defined apart from that code, in src/staging.stet (what tags mean),
+src/knowing.stet (who knows what), src/deceit.stet (what a falsehood can't do), src/fairness.stet
+and src/verdict.stet (what `check` reports). `stet prove --list-claims` lists every claim, including
+some smaller ones that this page leaves out. No proved rule is left to a check at run time.
+
+The simpler version of the rules is src/model.tests, and the tests in src/end_to_end/ run whole
+books through the command. NOTES.md has the rules that must always hold, and the finer ones that
+this page doesn't give. Run `stet prove --thorough` and `stet test --thorough --scripts` to check
+everything.
