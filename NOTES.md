@@ -93,3 +93,6 @@ These are the ones that neither SPEC.md nor README.md gives.
   scene. An undeclared name in any other tag excuses nobody.
 - When a gap is refused, the gaps that count from it aren't reported as well.
 - If several files are named twice, only the first repeat is reported, before any file is read.
+
+### The command line
+- If `--help` can't be written, the exit code is 101, where a report's is 3.
