@@ -11,9 +11,10 @@ pub data Outcome {
   slip: Slip?,  // It's none if its actor had all the knowledge and belief that it takes.
 }
 
+// A lie's refuters are borrowed from the story, since a long list may be needed at every lie.
 pub type Slip =
-  | missing(List<Fact>)  // The actor had to know or believe all of these, and doesn't.
-  | unwitting_lie(refuters: List<Fact>)  // They lie about a falsehood, and know none of these.
+  | missing(List<Fact>)              // The actor had to know or believe all of these, and doesn't.
+  | unwitting_lie(refuters: [Fact])  // They lie about a falsehood, and know none of these.
   | stale(Stale)
 
 pub fn Outcome.is_premature(self) -> Bool { @slip is some(:missing(_) | :unwitting_lie(_)) }
@@ -50,6 +51,8 @@ fn Minds.holds(self, story: Story, who: Character, fact: Fact) -> Bool {
 // `unheld` is what they need, and don't know or believe. The slip is stale if that's because
 // they've seen through any of it.
 fn Minds.slip_over(self, story: Story, who: Character, take unheld: List<Fact>) -> Slip? {
+  from story
+
   if unheld.is_empty() { return none }
   falsehood =
     unheld.first_where(fact => @sees_through(story, who, fact)) else return :missing(unheld)
@@ -115,6 +118,7 @@ fn record(edit first_learned: FirstLearned, learned: Set<(Character, Fact)>, tim
 data Followed { outcomes: List<Outcome>, learned: Set<(Character, Fact)> }
 
 fn follow_scene(story: Story, first_learned: FirstLearned, scene: Scene) -> Followed {
+  from story, scene
   proved require is_right_before(story, first_learned, scene.time)
   claim are_right(story, scene, result.outcomes)
   claim are_lessons(story, scene, scene.events.size, result.learned)
@@ -147,6 +151,7 @@ fn remember(edit learned: Set<(Character, Fact)>, learners: [Character], fact: F
 }
 
 fn outcome_of(story: Story, scene: Scene, at: Size, minds: Minds) -> Outcome {
+  from story, scene
   proved require at < scene.events.size and is_up_to(story, scene, at, minds)
   claim is_right(story, scene, at, result)
 
@@ -168,6 +173,7 @@ fn outcome_of(story: Story, scene: Scene, at: Size, minds: Minds) -> Outcome {
 }
 
 fn find_slip(story: Story, scene: Scene, at: Size, minds: Minds) -> Slip? {
+  from story, scene
   proved require at < scene.events.size and is_up_to(story, scene, at, minds)
   claim is_right_slip(story, scene, at, result)
 

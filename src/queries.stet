@@ -77,15 +77,15 @@ fn recall(story: Story, who: Character, until: StoryTime?) -> Memory {
 }
 
 // Of all that someone has learned, the falsehoods that none of it refutes.
-fn still_believed(story: Story, learned: Map<Fact, Step>) -> Map<Fact, Step> {
+fn still_believed(story: Story, take learned: Map<Fact, Step>) -> Map<Fact, Step> {
   claim every fact: Fact {
     result.has(fact)
       == (story.is_false(fact)
-        and learned.has(fact)
-        and not any refuter in story.refuters_of(fact) { learned.has(refuter) })
+        and (old learned).has(fact)
+        and not any refuter in story.refuters_of(fact) { (old learned).has(refuter) })
   }
 
-  claim every fact, step in result { learned.get(fact) == step }
+  claim every fact, step in result { (old learned).get(fact) == step }
 
   learned.filter((fact, _) => {
     story.is_false(fact) and not story.refuters_of(fact).any(refuter => learned.has(refuter))
